@@ -1,0 +1,3 @@
+# Does the Survey Close
+
+A stateless UDP server that checks a survey traverse.
