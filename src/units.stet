@@ -1,0 +1,76 @@
+// Lengths and angles, and how they're written. They're counted in whole steps, so that sums of them
+// are exact. A length counts thousandths of the surveyor's unit, and an angle tenths of a second.
+
+pub const second = 10
+pub const minute = 60 * second
+pub const degree = 60 * minute
+pub const half_turn = 180 * degree
+pub const full_turn = 360 * degree
+
+// Angles turn clockwise. An azimuth is the angle from north.
+pub type Angle = Int where 0 <= it < full_turn
+pub type Distance = Int where 1 <= it <= 999_999_999
+pub type Coordinate = Int where -99_999_999_999 <= it <= 99_999_999_999
+
+type Thousandths = Decimal(3)
+type Tenths = Decimal(1)
+
+// Decimal's reader would also take a slip of the finger such as "12e1" for a number.
+fn is_plain_number(word: Str) -> Bool {
+  word.trim_prefix("-").bytes.all(c => c.is_digit() or c == '.')
+}
+
+fn read_length(word: Str) -> Int? {
+  if is_plain_number(word) { (try Thousandths.read(word)).units } else { none }
+}
+
+pub fn read_distance(word: Str) -> Distance? { Distance.of(try read_length(word)) }
+
+pub fn read_coordinate(word: Str) -> Coordinate? { Coordinate.of(try read_length(word)) }
+
+// Reads a number of seconds, such as "7.5", as an angle.
+pub fn read_seconds(word: Str) -> Angle? {
+  if word.starts_with("-") or not is_plain_number(word) { return none }
+  Angle.of((try Tenths.read(word)).units)
+}
+
+// Reads degrees, minutes and seconds, as in "87-05-30" or "87-05-30.5". Minutes and seconds need
+// both their digits, since one that's missing is more likely dropped than a zero.
+pub fn read_angle(word: Str) -> Angle? {
+  [degrees, minutes, seconds] = word.split('-').list()[..] else return none
+  if minutes.size != 2 or seconds.cut('.').0.size != 2 { return none }
+  angle_of(try degrees.parse_digits(10), try minutes.parse_digits(10), try read_seconds(seconds))
+}
+
+fn angle_of(degrees: Int, minutes: Int, tenths: Int) -> Angle? {
+  if not (0 <= degrees < 360 and 0 <= minutes < 60 and 0 <= tenths < minute) { return none }
+  degrees * degree + minutes * minute + tenths
+}
+
+pub fn length_text(length: Int) -> Text { Thousandths.units(length).text() }
+
+pub fn seconds_text(angle: Int) -> Text { Tenths.units(angle).text() }
+
+pub fn angle_text(angle: Angle) -> Text {
+  minutes = angle % degree / minute
+  "{angle / degree}-{minutes.zero_pad(2)}-{seconds_text(angle % minute).pad_start(4, '0')}"
+}
+
+// The same direction, within one turn.
+pub fn wrapped(angle: Int) -> Angle { angle.floor_mod(full_turn) }
+
+// The same direction, reached the shorter way round.
+pub fn shortest_turn(angle: Int) -> Int {
+  claim -half_turn < result <= half_turn and (angle - result) % full_turn == 0
+
+  turn = wrapped(angle)
+  if turn > half_turn { turn - full_turn } else { turn }
+}
+
+pub fn to_radians(angle: Int) -> F64 { (F64(angle) / F64(degree)).to_radians() }
+
+pub fn from_radians(radians: F64) -> Int { nearest(radians.to_degrees() * F64(degree)) }
+
+pub fn nearest(value: F64) -> Int {
+  value.round().to_int() else panic("a traverse's lengths and angles are far inside an Int")
+}

@@ -1,0 +1,48 @@
+expect read_distance("123.45") == 123_450
+expect read_distance("7") == 7_000
+expect read_coordinate("-0.001") == -1
+expect read_seconds("7.5") == 75
+expect read_angle("87-05-30") == 87 * degree + 5 * minute + 30 * second
+expect read_angle("000-00-00.1") == 1
+expect angle_text(full_turn - 1) == "359-59-59.9"
+expect angle_text(degree + minute + second) == "1-01-01.0"
+expect length_text(-1) == "-0.001"
+
+test "a distance is refused, and never rounded or guessed at" {
+  word = each("", ".", "0", "-1", "+1", "1.0001", "12e1", "1,5", "1.2.3", "1000000", "NaN")
+  expect read_distance(word) is none
+}
+
+test "an angle is refused unless it's whole and in range" {
+  word = each(
+    "90",
+    "90-00",
+    "90-0-00",
+    "90-00-5",
+    "90-00-5.5",
+    "90-60-00",
+    "90-00-60",
+    "360-00-00",
+    "-1-00-00",
+    "90-+1-00",
+    "90-00-00.05",
+    "99999999999999999999-00-00",
+  )
+  expect read_angle(word) is none
+}
+
+test "what's written reads back" (angle: Angle, distance: Distance, coordinate: Coordinate) {
+  expect read_angle(angle_text(angle)) == angle
+  expect read_distance(length_text(distance)) == distance
+  expect read_coordinate(length_text(coordinate)) == coordinate
+}
+
+test "an angle survives a trip through radians" (angle: Angle) {
+  expect from_radians(to_radians(angle)) == angle
+}
+
+test "a turn just short of a full circle is a small turn back" {
+  expect shortest_turn(full_turn - 3) == -3
+  expect shortest_turn(-full_turn + 3) == 3
+  expect shortest_turn(-half_turn) == half_turn
+}
