@@ -1,4 +1,5 @@
 // Turns one datagram into its reply.
+import ./reply
 import ./request
 
 // The most that UDP carries over IPv4.
@@ -7,6 +8,8 @@ pub const max_datagram_size = 65_507
 // Returns none for a datagram that isn't a request. No reply begins as a request does, so two
 // servers can't be tricked into answering each other forever.
 pub fn answer(datagram: [u8]) -> Text? uses nothing {
-  id = try request.read_id(datagram.utf8_lossy())
-  "refused {id}\na traverse needs at least two stations\n"
+  text = datagram.utf8_lossy()
+  id = try request.read_id(text)
+  _ = request.read(text) catch problem { return reply.refusal(id, problem) }
+  "read {id}\n"
 }

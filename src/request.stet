@@ -1,6 +1,31 @@
 // Reads the text of a request. README.md gives its format.
+import ./traverse { AngleTolerance, Opening, Point, Ratio, Tolerance, Traverse, max_legs }
+import ./units { Angle, Coordinate, Distance }
 
 const max_name_size = 20
+
+pub data Request { stations: List<Text>, traverse: Traverse }
+  where stations.size == traverse.distances.size + 1
+
+// Why a request can't be read. Its line is none if the trouble is that a line is missing.
+pub data Problem { line: Int?, reason: Text }
+
+// A `station` or `bearing` line.
+type Station { line: Int, name: Text, angle: Angle?, distance: Distance?, is_bearing: Bool }
+
+// A `backsight` or `foresight` line, whose target is a known point's name or an azimuth.
+type Sight { line: Int, target: Text }
+
+// The lines of a request, each sound by itself, before they're fitted together.
+type FieldBook {
+  tolerance: Tolerance? = none,
+  known: Map<Text, Point> = Map(),
+  backsight: Sight? = none,
+  foresight: Sight? = none,
+  stations: List<Station> = [],
+}
+
+fn problem(line: Int?, take reason: Text) -> Problem { Problem { line, reason } }
 
 fn is_name(word: Str) -> Bool {
   1 <= word.size <= max_name_size
@@ -14,4 +39,158 @@ fn words_of(line: Str) -> List<Str> { line.cut('#').0.words().list() }
 pub fn read_id(text: Str) -> Text? {
   ["traverse", id] = words_of(text.cut('\n').0)[..] else return none
   if is_name(id) { id } else { none }
+}
+
+// Reads what follows the first line, which is `read_id`'s.
+pub fn read(text: Str) -> Request fails Problem {
+  var book = FieldBook {}
+  for index, line in text.lines() {
+    if index > 0 { book.add_line(index + 1, words_of(line)) }
+  }
+
+  book.request()
+}
+
+fn name_in(line: Int, word: Str) -> Text {
+  if is_name(word) { return word }
+  fail problem(line, "a name has up to {max_name_size} of A-Z a-z 0-9 - _ .")
+}
+
+fn angle_in(line: Int, word: Str) -> Angle {
+  units.read_angle(word) else fail problem(line, "an angle is 0-00-00 to 359-59-59.9")
+}
+
+fn distance_in(line: Int, word: Str) -> Distance {
+  units.read_distance(word) else fail problem(line, "a distance is 0.001 to 999999.999")
+}
+
+fn coordinate_in(line: Int, word: Str) -> Coordinate {
+  units.read_coordinate(word)
+    else fail problem(line, "a coordinate is -99999999.999 to 99999999.999")
+}
+
+fn read_tolerance(seconds: Str, ratio: Str) -> Tolerance? {
+  Tolerance {
+    angle: try AngleTolerance.of(try units.read_seconds(seconds)),
+    ratio: try Ratio.of(try (try ratio.strip_prefix("1:")).parse_digits(10)),
+  }
+}
+
+fn FieldBook.add_line(edit self, line: Int, words: [Str]) {
+  match words {
+    [] => {}
+    ["tolerance", seconds, ratio] => {
+      if @tolerance is not none { fail problem(line, "there's already a tolerance") }
+      @tolerance = read_tolerance(seconds, ratio)
+        else fail problem(line, "a tolerance is 0.1 to 3600 seconds, and then 1:1 to 1:1000000")
+    }
+    ["known", word, east, north] => {
+      name = name_in(line, word)
+      if @known.has(name) { fail problem(line, "{name} is already known") }
+      @known[name] = Point { east: coordinate_in(line, east), north: coordinate_in(line, north) }
+    }
+    ["backsight", target] => {
+      if @backsight is not none { fail problem(line, "there's already a backsight") }
+      @backsight = Sight { line, target }
+    }
+    ["foresight", target] => {
+      if @foresight is not none { fail problem(line, "there's already a foresight") }
+      @foresight = Sight { line, target }
+    }
+    ["station", _] | ["station", _, _] | ["station", _, _, _] | ["bearing", _, _, _] =>
+      @add_station(line, words)
+    else => fail problem(line, "the keyword is unknown, or has the wrong number of values")
+  }
+}
+
+fn FieldBook.add_station(edit self, line: Int, words: [Str]) {
+  if @stations.size > max_legs { fail problem(line, "a traverse has at most {max_legs} legs") }
+  @stations.push(Station {
+    line,
+    name: name_in(line, words[1]),
+    angle: if words.get(2) is some(word) { angle_in(line, word) } else { none },
+    distance: if words.get(3) is some(word) { distance_in(line, word) } else { none },
+    is_bearing: words[0] == "bearing",
+  })
+}
+
+fn FieldBook.request(self) -> Request {
+  tolerance = @tolerance else fail problem(none, "the tolerance is missing")
+  if @stations.size < 2 { fail problem(none, "a traverse needs at least two stations") }
+  first = @stations[0]
+  last = @stations[@stations.size - 1]
+  start = @known_point(first)
+  end = @known_point(last)
+  @check_route()
+  opening = @opening(first, start)
+  traverse = Traverse {
+    start,
+    end,
+    opening,
+    angles: @stations[opening.first_turn()..].filter_map(station => station.angle),
+    distances: @stations.filter_map(station => station.distance),
+    foresight: @closing_azimuth(last, end),
+    tolerance,
+  }
+
+  Request { stations: @stations.map(station => station.name), traverse }
+}
+
+fn FieldBook.known_point(self, station: Station) -> Point {
+  @known.get(station.name)
+    else fail problem(station.line, "a traverse can't start or end at unknown {station.name}")
+}
+
+// Only the two ends are held still, so a known point between them would be moved, and a station
+// that's visited twice would get two places.
+fn FieldBook.check_route(self) {
+  var visited = Set<Text>()
+  for index, station in @stations {
+    Station { line, name, .. } = station
+    is_last = index == @stations.size - 1
+    if is_last and station.distance is not none {
+      fail problem(line, "the last station can't have a distance")
+    }
+
+    if not is_last and station.distance is none {
+      fail problem(line, "{name} needs an angle and a distance")
+    }
+
+    if index == 0 { continue }
+    if station.is_bearing { fail problem(line, "only the first leg can have a bearing") }
+    if is_last { continue }
+    if @known.has(name) {
+      fail problem(line, "{name} is known, so end the traverse there")
+    }
+
+    if not visited.add(name) { fail problem(line, "{name} was already visited") }
+  }
+}
+
+fn FieldBook.opening(self, first: Station, start: Point) -> Opening {
+  match (first.is_bearing, @backsight) {
+    (true, none) => :bearing(first.angle else panic("a bearing line has an azimuth"))
+    (true, some(sight)) => fail problem(sight.line, "a bearing takes the place of a backsight")
+    (false, some(sight)) => :backsight(@azimuth(start, sight))
+    (false, none) => fail problem(first.line, "the first angle needs a backsight")
+  }
+}
+
+fn FieldBook.closing_azimuth(self, last: Station, end: Point) -> Angle? {
+  match (last.angle, @foresight) {
+    (none, none) => none
+    (none, some(_)) => fail problem(last.line, "the foresight needs an angle here")
+    (some(_), some(sight)) => @azimuth(end, sight)
+    (some(_), none) => fail problem(last.line, "the last angle needs a foresight")
+  }
+}
+
+fn FieldBook.azimuth(self, from: Point, sight: Sight) -> Angle {
+  if @known.get(sight.target) is some(target) {
+    return from.azimuth_to(target)
+      else fail problem(sight.line, "{sight.target} is where the instrument stands")
+  }
+
+  units.read_angle(sight.target)
+    else fail problem(sight.line, "a sight is a known point or an azimuth")
 }

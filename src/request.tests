@@ -1,0 +1,90 @@
+import ./samples { changed, link, textbook_loop, traverse_of, without_foresight }
+import ./units { degree, second }
+
+fn refusal_of(text: Str) -> Text {
+  _ = read(text) catch e { return "{e.line else 0}: {e.reason}" }
+  "read"
+}
+
+test "a traverse between known points is read" {
+  expect read(link).stations == ["A", "B", "C", "Z"]
+  expect read(link).traverse == Traverse {
+    start: Point { east: 1_000_000, north: 2_000_000 },
+    end: Point { east: 1_400_000, north: 2_200_000 },
+    opening: :backsight(0),
+    angles: [90 * degree, 90 * degree, 270 * degree, 90 * degree],
+    distances: [100_000, 200_000, 300_000],
+    foresight: 0,
+    tolerance: Tolerance { angle: 20 * second, ratio: 10_000 },
+  }
+}
+
+test "a bearing isn't a measured angle" {
+  traverse = traverse_of(textbook_loop)
+  expect traverse.opening is :bearing(azimuth) and units.angle_text(azimuth) == "126-55-17.0"
+  expect traverse.angles.size == 5 and traverse.start == traverse.end
+}
+
+test "the closing angle can be left out" {
+  traverse = traverse_of(without_foresight(link))
+  expect traverse.angles.size == 3 and traverse.foresight is none
+}
+
+test "a sight on a known point is its azimuth from the station" {
+  (place, degrees) = each(("1001 2001", 45), ("1001 1999", 135), ("1000 0", 180), ("-5 2000", 270))
+  expect traverse_of(changed(link, "1000 3000", place)).opening == :backsight(degrees * degree)
+  ahead = changed(link, "foresight 0-00-00", "foresight Y\nknown Y 1300 2300")
+  expect traverse_of(ahead).foresight == 315 * degree
+}
+
+test "comments, blank lines, tabs and CR LF change nothing" {
+  expect read(link.replace(" ", " \t").replace("\n", " # café\r\n\r\n")) == read(link)
+}
+
+test "a refusal says where and why" {
+  (part, replacement, expected) = each(
+    ("tolerance 20 1:10000", "", "0: the tolerance is missing"),
+    ("20 1:10000", "0 1:10000", "2: a tolerance is"),
+    ("1:10000", "1:0", "2: a tolerance is"),
+    ("1:10000", "10000", "2: a tolerance is"),
+    ("1:10000", "1:10000\ntolerance 90 1:10", "3: there's already a tolerance"),
+    ("known MAST", "known A", "4: A is already known"),
+    ("1400 2200", "1400 100000000", "5: a coordinate is"),
+    ("known A", "known Q", "7: a traverse can't start or end at unknown A"),
+    ("known Z", "known Q", "10: a traverse can't start or end at unknown Z"),
+    ("backsight MAST", "", "7: the first angle needs a backsight"),
+    ("backsight MAST", "backsight A", "6: A is where the instrument stands"),
+    ("backsight MAST", "backsight B", "6: a sight is a known point or an azimuth"),
+    ("backsight MAST", "backsight MAST\nbacksight Z", "7: there's already a backsight"),
+    ("station A", "bearing A", "6: a bearing takes the place of a backsight"),
+    ("station B", "bearing B", "8: only the first leg can have a bearing"),
+    ("station B", "statoin B", "8: the keyword is unknown"),
+    ("station B", "station B B", "8: the keyword is unknown"),
+    ("station B", "station é", "8: a name has"),
+    ("station B", "station MAST", "8: MAST is known, so end the traverse there"),
+    ("station C", "station B", "9: B was already visited"),
+    ("270-00-00 300", "270-61-00 300", "9: an angle is"),
+    ("270-00-00 300", "270-00-00 0", "9: a distance is"),
+    ("270-00-00 300", "270-00-00", "9: C needs an angle and a distance"),
+    ("Z 90-00-00", "Z 90-00-00 5", "10: the last station can't have a distance"),
+    ("Z 90-00-00", "Z", "10: the foresight needs an angle here"),
+    ("foresight 0-00-00", "", "10: the last angle needs a foresight"),
+    ("foresight 0-00-00", "foresight A\nforesight A", "12: there's already a foresight"),
+  )
+  expect refusal_of(changed(link, part, replacement)).starts_with(expected)
+}
+
+test "a traverse has from one leg to the most that's allowed" {
+  top = "traverse t\ntolerance 20 1:1000\nknown A 0 0\nbearing A 0-00-00 1\n"
+  middle = List.filled_by(max_legs - 1, i => "station S{i} 180-00-00 1\n").join("")
+  expect refusal_of(top) == "0: a traverse needs at least two stations"
+  expect read("{top}station A").stations.size == 2
+  expect read("{top}{middle}station A").stations.size == max_legs + 1
+  expect refusal_of("{top}{middle}station T 0-00-00 1\nstation A")
+    == "305: a traverse has at most 300 legs"
+}
+
+test "lines in any order and number are read or refused, without a panic" (picks: List<u8>) {
+  lines = "{link}\n{textbook_loop}\nstation Z".lines()
+  _ = refusal_of(picks.map(pick => lines[pick % lines.size]).join("\n"))
+}

@@ -1,0 +1,44 @@
+// Requests that several modules' tests share.
+import ./request
+import ./traverse { Traverse }
+
+// A loop of interior angles, as textbooks work it, whose first leg's azimuth is given.
+pub const textbook_loop = """
+  traverse loop
+  tolerance 10 1:10000
+  known A 10000 5000
+  bearing A 126-55-17 647.25
+  station B 231-23-43 203.03
+  station C 17-12-59 720.35
+  station D 89-03-28 610.24
+  station E 101-34-24 285.13
+  station A 100-45-37
+  foresight 126-55-17
+  """
+
+// A faultless traverse between two known points, which runs east, north and east.
+pub const link = """
+  traverse link
+  tolerance 20 1:10000
+  known MAST 1000 3000
+  known A 1000 2000
+  known Z 1400 2200
+  backsight MAST
+  station A 90-00-00 100
+  station B 90-00-00 200
+  station C 270-00-00 300
+  station Z 90-00-00
+  foresight 0-00-00
+  """
+
+// Returns the text with one part of it changed.
+pub fn changed(text: Str, part: Str, replacement: Str) -> Text {
+  if text.count(part) != 1 { panic("the sample should have {part} exactly once") }
+  text.replace(part, replacement)
+}
+
+pub fn without_foresight(text: Str) -> Text {
+  changed(text, "station Z 90-00-00\nforesight 0-00-00", "station Z")
+}
+
+pub fn traverse_of(text: Str) -> Traverse { request.read(text).traverse }
