@@ -1,4 +1,5 @@
 // Turns one datagram into its reply.
+import ./closure
 import ./reply
 import ./request
 
@@ -10,6 +11,6 @@ pub const max_datagram_size = 65_507
 pub fn answer(datagram: [u8]) -> Text? uses nothing {
   text = datagram.utf8_lossy()
   id = try request.read_id(text)
-  _ = request.read(text) catch problem { return reply.refusal(id, problem) }
-  "read {id}\n"
+  asked = request.read(text) catch problem { return reply.refusal(id, problem) }
+  reply.verdict(id, asked, closure.check(asked.traverse))
 }

@@ -18,6 +18,12 @@ pub data Tolerance { angle: AngleTolerance, ratio: Ratio }
 // azimuth, or the leg's own azimuth is given and the first station has no angle.
 pub type Opening = backsight(Angle) | bearing(Angle)
 
+pub fn Opening.azimuth(self) -> Angle {
+  match self {
+    :backsight(azimuth) | :bearing(azimuth) => azimuth
+  }
+}
+
 // The first station that has an angle.
 pub fn Opening.first_turn(self) -> Int {
   match self {
@@ -40,6 +46,8 @@ pub data Traverse {
   where 1 <= distances.size <= max_legs
     and opening.first_turn() + angles.size
       == distances.size + (if foresight is none { 0 } else { 1 })
+
+pub fn Traverse.length(self) -> Int { @distances.sum(distance => Int(distance)) }
 
 // Returns none if the points are in the same place.
 pub fn Point.azimuth_to(self, other: Point) -> Angle? {

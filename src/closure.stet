@@ -1,0 +1,156 @@
+// How far a traverse misses, and whether that's within its tolerance. A miss is always what was
+// worked out less what's known.
+import ./shares
+import ./traverse { Point, Traverse }
+import ./units { full_turn, half_turn }
+
+// A place that was worked out, or the way from one place to another.
+pub data Vector { east: Int, north: Int }
+
+pub fn Vector.of(point: Point) -> Vector { Vector { east: point.east, north: point.north } }
+
+pub fn Vector.minus(self, other: Vector) -> Vector {
+  Vector { east: @east - other.east, north: @north - other.north }
+}
+
+pub fn Vector.length(self) -> F64 { F64(@east).hypot(F64(@north)) }
+
+pub data AngleCheck { miss: Int, is_ok: Bool }
+pub data PositionCheck { miss: Vector, is_ok: Bool }
+
+// `angles` is none if there's no foresight to check them against. `measured` uses the angles as
+// they were booked, and `balanced` with their miss spread among them, which is done only if it's
+// allowed.
+pub data Closure { angles: AngleCheck?, measured: PositionCheck, balanced: PositionCheck? }
+
+pub fn Closure.closes(self) -> Bool {
+  (@angles?.is_ok else true) and @measured.is_ok and (@balanced?.is_ok else true)
+}
+
+// The tolerance, for claims. Both of its limits are squared, so that no root has to be rounded.
+pub spec fn is_within_tolerance(traverse: Traverse) -> Bool {
+  seconds = traverse.tolerance.angle
+  miss = angle_miss(traverse) else 0
+  miss * miss <= seconds * seconds * traverse.angles.size
+    and is_near_enough(traverse, position_miss(traverse, no_corrections(traverse)))
+    and is_near_enough(traverse, position_miss(traverse, angle_corrections(traverse)))
+}
+
+spec fn is_near_enough(traverse: Traverse, miss: Vector) -> Bool {
+  ratio = traverse.tolerance.ratio
+  length = traverse.distances.sum()
+  (miss.east * miss.east + miss.north * miss.north) * ratio * ratio <= length * length
+}
+
+// Whether angles that add up to `total` carry the opening azimuth exactly onto the foresight's.
+// Each leg adds half a turn, since the next angle starts by looking back along it.
+pub spec fn arrives_at(traverse: Traverse, total: Int, foresight: Int) -> Bool {
+  (traverse.opening.azimuth() + total + traverse.distances.size * half_turn - foresight) % full_turn
+    == 0
+}
+
+pub fn check(traverse: Traverse) -> Closure {
+  claim result.closes() == is_within_tolerance(traverse)
+
+  measured = check_position(traverse, no_corrections(traverse))
+  miss = angle_miss(traverse) else return Closure { angles: none, measured, balanced: none }
+  is_ok = miss * miss <= squared_angle_limit(traverse)
+  Closure {
+    angles: AngleCheck { miss, is_ok },
+    measured,
+    balanced: if is_ok { check_position(traverse, angle_corrections(traverse)) } else { none },
+  }
+}
+
+fn check_position(traverse: Traverse, corrections: [Int]) -> PositionCheck {
+  require corrections.size == traverse.angles.size
+
+  miss = position_miss(traverse, corrections)
+  length = i128(traverse.length())
+  ratio = i128(traverse.tolerance.ratio)
+  PositionCheck { miss, is_ok: miss.squared_length() * ratio * ratio <= length * length }
+}
+
+fn Vector.squared_length(self) -> i128 { i128(@east) * @east + i128(@north) * @north }
+
+fn squared_angle_limit(traverse: Traverse) -> Int {
+  traverse.tolerance.angle * traverse.tolerance.angle * traverse.angles.size
+}
+
+// The largest miss that the angles are allowed.
+pub fn angle_limit(traverse: Traverse) -> Int { squared_angle_limit(traverse).isqrt() }
+
+// Returns N for a miss of one part in N, or none if there's no miss. It's rounded down exactly, so
+// that a ratio which fails never prints as the one that was asked for.
+pub fn ratio_of(miss: Vector, length: Int) -> Int? {
+  square = miss.squared_length()
+  if square == 0 { return none }
+  most = i128(length) * length / square
+  var root = units.nearest(F64(most).sqrt())
+  if i128(root) * root > most { root -= 1 }
+  root
+}
+
+// Returns none if there's no foresight.
+pub fn angle_miss(traverse: Traverse) -> Int? {
+  claim (result is none) == (traverse.foresight is none)
+  claim if result is some(miss) and traverse.foresight is some(foresight) {
+    -half_turn < miss <= half_turn and arrives_at(traverse, traverse.angles.sum() - miss, foresight)
+  }
+
+  foresight = try traverse.foresight
+  turned = traverse.angles.sum(angle => Int(angle)) + traverse.distances.size * half_turn
+  units.shortest_turn(traverse.opening.azimuth() + turned - foresight)
+}
+
+pub fn no_corrections(traverse: Traverse) -> List<Int> { List.filled(traverse.angles.size, 0) }
+
+// Equal shares of what would take out the angles' miss.
+pub fn angle_corrections(traverse: Traverse) -> List<Int> {
+  claim result.size == traverse.angles.size
+
+  miss = angle_miss(traverse) else return no_corrections(traverse)
+  shares.spread(-miss, List.filled(traverse.angles.size, 1))
+}
+
+// The azimuth of each leg, once the corrections have been added to the angles.
+pub fn azimuths(traverse: Traverse, corrections: [Int]) -> List<Int> {
+  require corrections.size == traverse.angles.size
+  claim result.size == traverse.distances.size
+
+  var found = List<Int>(), azimuth = traverse.opening.azimuth()
+  for station in 0..traverse.distances.size {
+    at = station - traverse.opening.first_turn()
+    if at >= 0 { azimuth += traverse.angles[at] + corrections[at] }
+    found.push(units.wrapped(azimuth))
+    azimuth += half_turn
+  }
+
+  found
+}
+
+// Where each station comes out. Each place is rounded by itself, so that roundings don't pile up.
+pub fn walk(traverse: Traverse, corrections: [Int]) -> List<Vector> {
+  require corrections.size == traverse.angles.size
+  claim result.size == traverse.distances.size + 1 and result[0] == Vector.of(traverse.start)
+
+  start = Vector.of(traverse.start)
+  var places: List<Vector> = [start], east = 0.0, north = 0.0
+  for leg, azimuth in azimuths(traverse, corrections) {
+    radians = units.to_radians(azimuth)
+    east += F64(traverse.distances[leg]) * radians.sin()
+    north += F64(traverse.distances[leg]) * radians.cos()
+    places.push(Vector {
+      east: start.east + units.nearest(east),
+      north: start.north + units.nearest(north),
+    })
+  }
+
+  places
+}
+
+pub fn position_miss(traverse: Traverse, corrections: [Int]) -> Vector {
+  require corrections.size == traverse.angles.size
+
+  walk(traverse, corrections)[traverse.distances.size].minus(Vector.of(traverse.end))
+}
