@@ -1,6 +1,6 @@
 // Turns one datagram into its reply.
-import ./closure
 import ./reply
+import ./report
 import ./request
 
 // The most that UDP carries over IPv4.
@@ -12,5 +12,5 @@ pub fn answer(datagram: [u8]) -> Text? uses nothing {
   text = datagram.utf8_lossy()
   id = try request.read_id(text)
   asked = request.read(text) catch problem { return reply.refusal(id, problem) }
-  reply.verdict(id, asked, closure.check(asked.traverse))
+  reply.verdict(id, asked, report.assess(asked.traverse))
 }

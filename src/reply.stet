@@ -1,5 +1,7 @@
 // Writes the text of a reply. README.md gives its format.
-import ./closure { Closure, PositionCheck }
+import ./adjustment { Adjustment }
+import ./closure { Closure, PositionCheck, Vector }
+import ./report { Report }
 import ./request { Problem, Request }
 import ./traverse { Traverse }
 import ./units { length_text, seconds_text }
@@ -9,9 +11,12 @@ pub fn refusal(id: Str, problem: Problem) -> Text {
   "refused {id}\n{place}{problem.reason}\n"
 }
 
-pub fn verdict(id: Str, request: Request, checks: Closure) -> Text {
-  word = if checks.closes() { "closes" } else { "fails" }
-  "{word} {id}\n{closure_lines(request.traverse, checks)}"
+pub fn verdict(id: Str, request: Request, report: Report) -> Text {
+  checks = closure_lines(request.traverse, report.checks)
+  match report.outcome {
+    :adjusted(adjusted) => "closes {id}\n{checks}{adjustment_lines(request, adjusted)}"
+    :rejected => "fails {id}\n{checks}"
+  }
 }
 
 fn closure_lines(traverse: Traverse, checks: Closure) -> Text {
@@ -31,6 +36,28 @@ fn closure_lines(traverse: Traverse, checks: Closure) -> Text {
   text
 }
 
+fn adjustment_lines(request: Request, adjusted: Adjustment) -> Text {
+  names = request.stations
+  var text = ""
+  if request.traverse.foresight is not none {
+    for at, correction in adjusted.angles {
+      station = at + request.traverse.opening.first_turn()
+      text.add("turn {names[station]} {signed(seconds_text(correction))}\n")
+    }
+  }
+
+  for leg, east in adjusted.east {
+    correction = Vector { east, north: adjusted.north[leg] }
+    text.add("leg {names[leg]} {names[leg + 1]} {offset_text(correction)}\n")
+  }
+
+  for station, place in adjusted.places {
+    text.add("point {names[station]} {length_text(place.east)} {length_text(place.north)}\n")
+  }
+
+  text
+}
+
 fn position_text(traverse: Traverse, position: PositionCheck) -> Text {
   PositionCheck { miss, is_ok } = position
   distance = length_text(units.nearest(miss.length()))
@@ -38,7 +65,7 @@ fn position_text(traverse: Traverse, position: PositionCheck) -> Text {
   "{offset_text(miss)} miss {distance} ratio {ratio} {mark(is_ok)}"
 }
 
-fn offset_text(offset: closure.Vector) -> Text {
+fn offset_text(offset: Vector) -> Text {
   "{signed(length_text(offset.east))} {signed(length_text(offset.north))}"
 }
 

@@ -1,0 +1,70 @@
+// Makes up a site, and surveys it with a slightly shaky hand. It goes from places to measurements,
+// the other way from the server, so it knows the truth without using the server's arithmetic.
+import math { tau }
+import random
+import ./traverse { Opening, Point, Tolerance, Traverse }
+import ./units { Angle, full_turn, second }
+
+pub data Survey { truth: List<Point>, traverse: Traverse }
+
+// The instrument is good to about 4 seconds and 0.003, and the tolerance is 20 seconds and 1:10000.
+pub fn survey(edit rng: random.Rng, legs: Int, is_loop: Bool, has_foresight: Bool) -> Survey {
+  truth = site(edit rng, legs, is_loop)
+  opening: Opening = if rng.chance(0.5) {
+    :backsight(rng.below(full_turn))
+  } else {
+    :bearing(on_circle(direction(truth[0], truth[1])))
+  }
+
+  foresight: Angle? = if has_foresight { rng.below(full_turn) } else { none }
+
+  var angles = List<Angle>()
+  for at in opening.first_turn()..legs + (if has_foresight { 1 } else { 0 }) {
+    behind = if at == 0 { F64(opening.azimuth()) } else { direction(truth[at], truth[at - 1]) }
+    ahead = if at == legs { F64(foresight else 0) } else { direction(truth[at], truth[at + 1]) }
+    angles.push(on_circle(ahead - behind + 40.0 * rng.normal()))
+  }
+
+  var distances = List<units.Distance>()
+  for leg in 0..legs {
+    length =
+      F64(truth[leg + 1].east - truth[leg].east).hypot(F64(truth[leg + 1].north - truth[leg].north))
+    distances.push(max(1, whole(length + 3.0 * rng.normal())))
+  }
+
+  tolerance = Tolerance { angle: 20 * second, ratio: 10_000 }
+  traverse = Traverse {
+    start: truth[0],
+    end: truth[legs],
+    opening,
+    angles,
+    distances,
+    foresight,
+    tolerance,
+  }
+
+  Survey { truth, traverse }
+}
+
+fn site(edit rng: random.Rng, legs: Int, is_loop: Bool) -> List<Point> {
+  var places: List<Point> = [Point { east: rng.between(-9_000_000, 9_000_000), north: 5_000_000 }]
+  for leg in 0..legs {
+    length = F64(rng.between(80_000, 400_000))
+    heading = tau * rng.float()
+    places.push(Point {
+      east: places[leg].east + whole(length * heading.sin()),
+      north: places[leg].north + whole(length * heading.cos()),
+    })
+  }
+
+  if is_loop { places[legs] = places[0] }
+  places
+}
+
+fn direction(from: Point, to: Point) -> F64 {
+  F64(to.east - from.east).atan2(F64(to.north - from.north)) / tau * F64(full_turn)
+}
+
+fn on_circle(angle: F64) -> Angle { whole(angle).floor_mod(full_turn) }
+
+fn whole(value: F64) -> Int { value.round().to_int() else panic("a site is small") }

@@ -1,0 +1,28 @@
+// Decides what's done with a traverse.
+import ./adjustment { Adjustment }
+import ./closure { Closure, is_within_tolerance }
+import ./traverse { Traverse }
+
+pub type Outcome = adjusted(Adjustment) | rejected
+pub data Report { checks: Closure, outcome: Outcome }
+
+pub fn assess(traverse: Traverse) -> Report {
+  claim (result.outcome is :adjusted(_)) == is_within_tolerance(traverse)
+
+  // The corrections remove the very misses that are reported beside them.
+  claim if result.outcome is :adjusted(adjusted) {
+    removed = (result.checks.balanced else result.checks.measured).miss
+    adjusted.angles.sum() == -(result.checks.angles?.miss else 0)
+      and adjusted.east.sum() == -removed.east
+      and adjusted.north.sum() == -removed.north
+  }
+
+  checks = closure.check(traverse)
+  outcome: Outcome = if checks.closes() {
+    :adjusted(adjustment.adjust(traverse))
+  } else {
+    :rejected
+  }
+
+  Report { checks, outcome }
+}

@@ -1,0 +1,73 @@
+import math { pi }
+import random
+import ./field
+import ./samples { textbook_loop, traverse_of }
+
+fn adjustment_of(traverse: Traverse) -> Adjustment {
+  :adjusted(adjusted) = assess(traverse).outcome else panic("the traverse should close")
+  adjusted
+}
+
+// The compass rule as a textbook gives it, in floats and degrees, with nothing rounded.
+fn plain_compass_rule(traverse: Traverse) -> List<(F64, F64)> {
+  angles = traverse.angles.map(angle => F64(angle) / 36_000.0)
+  lengths = traverse.distances.map(distance => F64(distance))
+  (given, skipped) = match traverse.opening {
+    :backsight(azimuth) => (F64(azimuth) / 36_000.0, 0)
+    :bearing(azimuth) => (F64(azimuth) / 36_000.0, 1)
+  }
+
+  var correction = 0.0
+  if traverse.foresight is some(foresight) {
+    miss = given + angles.sum() + 180.0 * F64(lengths.size) - F64(foresight) / 36_000.0
+    correction = -(miss - 360.0 * (miss / 360.0).round()) / F64(angles.size)
+  }
+
+  var places: List<(F64, F64)> = [(F64(traverse.start.east), F64(traverse.start.north))]
+  for leg, length in lengths {
+    turns = angles[..leg + 1 - skipped].sum(angle => angle + correction)
+    azimuth = (given + turns + 180.0 * F64(leg)) * pi / 180.0
+    places.push((places[leg].0 + length * azimuth.sin(), places[leg].1 + length * azimuth.cos()))
+  }
+
+  (east, north) = places[lengths.size]
+  List.filled_by(places.size, station => {
+    part = lengths[..station].sum() / lengths.sum()
+    (
+      places[station].0 + part * (F64(traverse.end.east) - east),
+      places[station].1 + part * (F64(traverse.end.north) - north),
+    )
+  })
+}
+
+// These places were worked out separately, to a tenth of the server's step.
+test "the textbook's loop comes out at the right coordinates" {
+  expected = [
+    (10_517_443.5, 4_611_164.7),
+    (10_523_407.4, 4_408_216.0),
+    (10_716_290.1, 5_102_237.8),
+    (10_125_718.8, 5_255_928.2),
+  ]
+  places = adjustment_of(traverse_of(textbook_loop)).places
+  for at, (east, north) in expected {
+    expect F64(places[at + 1].east).is_near(east, 1.0)
+    expect F64(places[at + 1].north).is_near(north, 1.0)
+  }
+}
+
+// Two roundings of half a thousandth separate a place from the plain rule's, and a little more
+// comes from rounding the angles' corrections to a tenth of a second.
+test "a careful survey closes, near the truth and where the plain compass rule puts it" {
+  (legs, is_loop, has_foresight) = (each(4, 9, 30), each(true, false), each(true, false))
+  var rng = random.new(legs)
+  for _ in 0..20 {
+    field.Survey { truth, traverse } = field.survey(edit rng, legs, is_loop, has_foresight)
+    plain = plain_compass_rule(traverse)
+    for station, place in adjustment_of(traverse).places {
+      expect F64(place.east).is_near(plain[station].0, 1.5)
+      expect F64(place.north).is_near(plain[station].1, 1.5)
+      expect place.minus(closure.Vector.of(truth[station])).length()
+        < F64(traverse.length()) / 10_000.0
+    }
+  }
+}
