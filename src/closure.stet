@@ -15,6 +15,8 @@ pub fn Vector.minus(self, other: Vector) -> Vector {
 
 pub fn Vector.length(self) -> F64 { F64(@east).hypot(F64(@north)) }
 
+pub fn Vector.azimuth(self) -> Int { units.from_radians(F64(@east).atan2(F64(@north))) }
+
 pub data AngleCheck { miss: Int, is_ok: Bool }
 pub data PositionCheck { miss: Vector, is_ok: Bool }
 

@@ -56,5 +56,35 @@ test "a traverse that fails" {
     length 600.000
     angles -226800.0 limit 40.0 over
     measured -163.803 +267.302 miss 313.499 ratio 1:1 over
+    suspects 1 of 1
+    angle C booked 207-00-00.0 fits 270-00-00.0
     """)
+}
+
+fn expect_ending(text: Str, lines: Str) {
+  expect answer(text) is some(whole) and whole.last_bytes(lines.size + 2) == "\n{lines}\n"
+}
+
+test "a suspect is named by its stations" {
+  expect_ending(
+    changed(link, "-00 200", "-00 217.53"),
+    "suspects 1 of 1\ndistance B C booked 217.530 fits 200.000",
+  )
+  expect answer(changed(textbook_loop, "17-12-59", "33-33-33")) is some(text)
+    and text.contains("\nangle C booked 33-33-33.0 fits 17-12-")
+}
+
+test "when no one mistake explains the miss, the reply says where to start" {
+  two_distances = changed(changed(link, "-00 300", "-00 317"), "-00 200", "-00 209")
+  expect_ending(two_distances, "suspects 0 of 0\nretake distances")
+  expect_ending(changed(two_distances, "270-00", "271-00"), "suspects 0 of 0\nretake angles")
+  expect_ending(without_foresight(two_distances), "suspects 0 of 0\nretake everything")
+}
+
+test "a reply says when more suspects fit than it shows" {
+  top = "traverse t\ntolerance 20 1:10000\nknown A 0 0\nknown Z 0 795.5\nbearing A 0-00-00 100\n"
+  middle = List.filled_by(7, i => "station S{i} 180-00-00 100\n").join("")
+  expect answer("{top}{middle}station Z") is some(text)
+    and text.contains("\nsuspects 5 of 8\n")
+    and text.count("\ndistance ") == 5
 }

@@ -1,10 +1,13 @@
 // Writes the text of a reply. README.md gives its format.
 import ./adjustment { Adjustment }
+import ./blunders { Suspect }
 import ./closure { Closure, PositionCheck, Vector }
 import ./report { Report }
 import ./request { Problem, Request }
 import ./traverse { Traverse }
-import ./units { length_text, seconds_text }
+import ./units { angle_text, length_text, seconds_text }
+
+const max_suspects_shown = 5
 
 pub fn refusal(id: Str, problem: Problem) -> Text {
   place = if problem.line is some(line) { "line {line}: " } else { "" }
@@ -15,7 +18,7 @@ pub fn verdict(id: Str, request: Request, report: Report) -> Text {
   checks = closure_lines(request.traverse, report.checks)
   match report.outcome {
     :adjusted(adjusted) => "closes {id}\n{checks}{adjustment_lines(request, adjusted)}"
-    :rejected => "fails {id}\n{checks}"
+    :rejected(suspects) => "fails {id}\n{checks}{suspect_lines(request, report.checks, suspects)}"
   }
 }
 
@@ -56,6 +59,35 @@ fn adjustment_lines(request: Request, adjusted: Adjustment) -> Text {
   }
 
   text
+}
+
+fn suspect_lines(request: Request, checks: Closure, suspects: [Suspect]) -> Text {
+  shown = suspects.first_items(max_suspects_shown)
+  var text = "suspects {shown.size} of {suspects.size}\n"
+  for suspect in shown { text.add("{suspect_text(request, suspect)}\n") }
+  if suspects.is_empty() { text.add("retake {worth_retaking(checks)}\n") }
+  text
+}
+
+// The booked value comes straight from the request, which the search can't change.
+fn suspect_text(request: Request, suspect: Suspect) -> Text {
+  Request { stations: names, traverse } = request
+  match suspect.guess {
+    :angle(at, value) => {
+      name = names[at + traverse.opening.first_turn()]
+      "angle {name} booked {angle_text(traverse.angles[at])} fits {angle_text(value)}"
+    }
+    :distance(at, value) => {
+      booked = length_text(traverse.distances[at])
+      "distance {names[at]} {names[at + 1]} booked {booked} fits {length_text(value)}"
+    }
+  }
+}
+
+// Where to start when no one mistake explains the miss.
+fn worth_retaking(checks: Closure) -> Str {
+  angles = checks.angles else return "everything"
+  if angles.is_ok { "distances" } else { "angles" }
 }
 
 fn position_text(traverse: Traverse, position: PositionCheck) -> Text {

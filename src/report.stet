@@ -1,13 +1,17 @@
 // Decides what's done with a traverse.
 import ./adjustment { Adjustment }
+import ./blunders { Suspect, would_close }
 import ./closure { Closure, is_within_tolerance }
 import ./traverse { Traverse }
 
-pub type Outcome = adjusted(Adjustment) | rejected
+pub type Outcome = adjusted(Adjustment) | rejected(List<Suspect>)
 pub data Report { checks: Closure, outcome: Outcome }
 
 pub fn assess(traverse: Traverse) -> Report {
   claim (result.outcome is :adjusted(_)) == is_within_tolerance(traverse)
+  claim if result.outcome is :rejected(suspects) {
+    every suspect in suspects { would_close(traverse, suspect.guess) }
+  }
 
   // The corrections remove the very misses that are reported beside them.
   claim if result.outcome is :adjusted(adjusted) {
@@ -21,7 +25,7 @@ pub fn assess(traverse: Traverse) -> Report {
   outcome: Outcome = if checks.closes() {
     :adjusted(adjustment.adjust(traverse))
   } else {
-    :rejected
+    :rejected(blunders.suspects(traverse))
   }
 
   Report { checks, outcome }

@@ -1,0 +1,105 @@
+// Looks for one wrong measurement that would explain why a traverse fails. Geometry proposes a
+// value for each measurement in turn, and the ordinary check, run on a copy, decides whether it
+// would do.
+import ./closure { Closure, Vector, is_within_tolerance }
+import ./traverse { Traverse }
+import ./units { Angle, Distance }
+
+// Another value for one of a traverse's angles or distances.
+pub type Guess = angle(at: Size, value: Angle) | distance(at: Size, value: Distance)
+
+// The lower its cost, the likelier it is to be the blunder.
+pub data Suspect { guess: Guess, cost: F64 }
+
+pub fn Guess.is_in(self, traverse: Traverse) -> Bool {
+  match self {
+    :angle(at, _) => at < traverse.angles.size
+    :distance(at, _) => at < traverse.distances.size
+  }
+}
+
+// A copy of the traverse, as it would be if the guess were right.
+pub fn Guess.tried_on(self, traverse: Traverse) -> Traverse {
+  require @is_in(traverse)
+
+  var angles = copy traverse.angles, distances = copy traverse.distances
+  match self {
+    :angle(at, value) => angles[at] = value
+    :distance(at, value) => distances[at] = value
+  }
+
+  Traverse { ..traverse, angles, distances }
+}
+
+pub spec fn would_close(traverse: Traverse, guess: Guess) -> Bool {
+  guess.is_in(traverse) and is_within_tolerance(guess.tried_on(traverse))
+}
+
+// Returns the measurements that could each be the only blunder, likeliest first.
+pub fn suspects(traverse: Traverse) -> List<Suspect> {
+  claim every suspect in result { would_close(traverse, suspect.guess) }
+
+  estimates(traverse)
+    .filter_map(estimate => try_guess(traverse, estimate))
+    .sorted_by(suspect => suspect.cost)
+}
+
+// Returns none unless the guess would close the traverse.
+fn try_guess(traverse: Traverse, guess: Guess) -> Suspect? {
+  claim if result is some(suspect) { would_close(traverse, suspect.guess) }
+
+  trial = guess.tried_on(traverse)
+  checks = closure.check(trial)
+  if checks.closes() { Suspect { guess, cost: misfit(trial, checks) } } else { none }
+}
+
+// The sum of the squares of the angles' miss and the position's, each as a part of its limit.
+fn misfit(traverse: Traverse, checks: Closure) -> F64 {
+  position = (checks.measured.miss.length() / position_limit(traverse)).powi(2)
+  angles = checks.angles else return position
+  position + (F64(angles.miss) / F64(closure.angle_limit(traverse))).powi(2)
+}
+
+fn position_limit(traverse: Traverse) -> F64 {
+  F64(traverse.length()) / F64(traverse.tolerance.ratio)
+}
+
+// For each measurement, the value that leaves the least misfit if all the others are right.
+fn estimates(traverse: Traverse) -> List<Guess> {
+  as_booked = closure.no_corrections(traverse)
+  places = closure.walk(traverse, as_booked)
+  reached = places[traverse.distances.size]
+  end = Vector.of(traverse.end)
+
+  var guesses = List<Guess>()
+  for at, angle in traverse.angles {
+    station = places[at + traverse.opening.first_turn()]
+    turn = best_turn(traverse, reached.minus(station), end.minus(station))
+    guesses.push(:angle(at, units.wrapped(angle + turn)))
+  }
+
+  // A wrong distance slides the rest of the traverse along its leg.
+  miss = reached.minus(end)
+  for leg, azimuth in closure.azimuths(traverse, as_booked) {
+    radians = units.to_radians(azimuth)
+    excess = units.nearest(F64(miss.east) * radians.sin() + F64(miss.north) * radians.cos())
+    if Distance.of(traverse.distances[leg] - excess) is some(value) {
+      guesses.push(:distance(leg, value))
+    }
+  }
+
+  guesses
+}
+
+// A wrong angle swings the rest of the traverse around its station. `reached` and `wanted` are
+// where the end came out and where it should be, as seen from that station. The position and the
+// closing angle each say how far to swing it back, and this weighs the two by how closely each can
+// tell.
+fn best_turn(traverse: Traverse, reached: Vector, wanted: Vector) -> Int {
+  by_position = units.shortest_turn(wanted.azimuth() - reached.azimuth())
+  by_angles = -(closure.angle_miss(traverse) else return by_position)
+  position_weight = reached.length() * wanted.length() / position_limit(traverse).powi(2)
+  angles_weight = 1.0 / units.to_radians(closure.angle_limit(traverse)).powi(2)
+  gap = F64(units.shortest_turn(by_position - by_angles))
+  by_angles + units.nearest(gap * position_weight / (position_weight + angles_weight))
+}

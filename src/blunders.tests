@@ -1,0 +1,83 @@
+import random
+import ./field
+import ./samples { changed, link, textbook_loop, traverse_of, without_foresight }
+import ./units { degree, minute }
+
+fn guesses_for(text: Str) -> List<Guess> {
+  suspects(traverse_of(text)).map(suspect => suspect.guess)
+}
+
+test "a bad angle is found at its station" {
+  expect guesses_for(changed(link, "C 270-00-00", "C 275-23-17")) == [:angle(2, 270 * degree)]
+}
+
+// Only the position can tell then, and rounding that to 0.001 is worth 0.3 seconds at 300 away.
+test "a bad angle is found without a closing angle" {
+  expect guesses_for(changed(without_foresight(link), "C 270-00-00", "C 275-23-17"))
+      is [:angle(2, value)]
+    and (value - 270 * degree).abs() <= 3
+}
+
+test "a bad closing angle is found, though it moves no station" {
+  expect guesses_for(changed(link, "Z 90-00-00", "Z 93-21-00")) == [:angle(3, 90 * degree)]
+}
+
+test "after a bearing, the first angle is the second station's" {
+  expect guesses_for(changed(textbook_loop, "231-23-43", "244-41-43")) is [:angle(0, _)]
+}
+
+test "a bad distance is found by its direction" {
+  expect guesses_for(changed(link, "-00 200", "-00 217.53")) == [:distance(1, 200_000)]
+}
+
+test "parallel legs are both suspects, unless one is too short to hold the error" {
+  expect guesses_for(changed(link, "-00 300", "-00 317.53"))
+    == [:distance(0, 82_470), :distance(2, 300_000)]
+  expect guesses_for(changed(link, "-00 300", "-00 417.53")) == [:distance(2, 300_000)]
+}
+
+test "nothing is blamed for what no one mistake explains" {
+  expect guesses_for(changed(changed(link, "-00 300", "-00 317"), "-00 200", "-00 209")).is_empty()
+}
+
+fn Guess.is_for_same_measurement(self, other: Guess) -> Bool {
+  match (self, other) {
+    (:angle(a, _), :angle(b, _)) | (:distance(a, _), :distance(b, _)) => a == b
+    else => false
+  }
+}
+
+// Changes one measurement by an amount that has no pattern.
+fn wild_blunder(edit rng: random.Rng, traverse: Traverse) -> Guess {
+  if rng.chance(0.5) {
+    at = rng.below(traverse.angles.size)
+    return :angle(at, units.wrapped(traverse.angles[at] + rng.between(30 * minute, 359 * degree)))
+  }
+
+  at = rng.below(traverse.distances.size)
+  :distance(at, max(1, traverse.distances[at] + rng.between(-70_000, 70_000)))
+}
+
+// Plants a blunder in each of many careful surveys, and returns its place among the suspects. A
+// blunder that leaves its traverse within tolerance has none, and any other has to be a suspect.
+fn ranks_of(plant: fn(edit random.Rng, Traverse) -> Guess) -> List<Int> {
+  var rng = random.new(1), ranks = List<Int>()
+  for _ in 0..1000 {
+    legs = rng.between(4, 15)
+    is_loop = rng.chance(0.5)
+    has_foresight = rng.chance(0.75)
+    careful = field.survey(edit rng, legs, is_loop, has_foresight).traverse
+    blunder = plant(edit rng, careful)
+    booked = blunder.tried_on(careful)
+    if not closure.check(careful).closes() or closure.check(booked).closes() { continue }
+    rank = suspects(booked).find_where(suspect => suspect.guess.is_for_same_measurement(blunder))
+    ranks.push(rank else panic("{blunder} wasn't suspected in {careful}"))
+  }
+
+  ranks
+}
+
+test "a wild blunder is always a suspect, and nearly always the first" {
+  ranks = ranks_of(wild_blunder)
+  expect ranks.size > 900 and ranks.count(rank => rank == 0) * 100 >= ranks.size * 95
+}
