@@ -2,14 +2,18 @@
 // value for each measurement in turn, and the ordinary check, run on a copy, decides whether it
 // would do.
 import ./closure { Closure, Vector, is_within_tolerance }
+import ./slips { Slip }
 import ./traverse { Traverse }
 import ./units { Angle, Distance }
+
+// About the misfit that careful work leaves anyway. A closer fit than this is mostly luck.
+const ordinary_misfit = 0.1
 
 // Another value for one of a traverse's angles or distances.
 pub type Guess = angle(at: Size, value: Angle) | distance(at: Size, value: Distance)
 
 // The lower its cost, the likelier it is to be the blunder.
-pub data Suspect { guess: Guess, cost: F64 }
+pub data Suspect { guess: Guess, slip: Slip, cost: F64 }
 
 pub fn Guess.is_in(self, traverse: Traverse) -> Bool {
   match self {
@@ -40,17 +44,42 @@ pub fn suspects(traverse: Traverse) -> List<Suspect> {
   claim every suspect in result { would_close(traverse, suspect.guess) }
 
   estimates(traverse)
-    .filter_map(estimate => try_guess(traverse, estimate))
+    .filter_map(estimate => best_explanation(traverse, estimate))
     .sorted_by(suspect => suspect.cost)
 }
 
+// The likeliest way in which the estimate's measurement could be the blunder.
+fn best_explanation(traverse: Traverse, estimate: Guess) -> Suspect? {
+  claim if result is some(suspect) { would_close(traverse, suspect.guess) }
+
+  Slip.all
+    .filter_map(slip => try_guess(traverse, try undo(traverse, slip, estimate), slip))
+    .min_by(suspect => suspect.cost)
+}
+
+// Of the values that the slip could have come from, the one nearest to the estimate.
+fn undo(traverse: Traverse, slip: Slip, estimate: Guess) -> Guess? {
+  if slip is :unexplained { return estimate }
+  match estimate {
+    :angle(at, best) => {
+      values = slip.true_angles(traverse.angles[at])
+      :angle(at, try values.min_by(value => units.shortest_turn(value - best).abs()))
+    }
+    :distance(at, best) => {
+      values = slip.true_distances(traverse.distances[at])
+      :distance(at, try values.min_by(value => (value - best).abs()))
+    }
+  }
+}
+
 // Returns none unless the guess would close the traverse.
-fn try_guess(traverse: Traverse, guess: Guess) -> Suspect? {
+fn try_guess(traverse: Traverse, guess: Guess, slip: Slip) -> Suspect? {
   claim if result is some(suspect) { would_close(traverse, suspect.guess) }
 
   trial = guess.tried_on(traverse)
   checks = closure.check(trial)
-  if checks.closes() { Suspect { guess, cost: misfit(trial, checks) } } else { none }
+  if not checks.closes() { return none }
+  Suspect { guess, slip, cost: (misfit(trial, checks) + ordinary_misfit) * slip.rarity }
 }
 
 // The sum of the squares of the angles' miss and the position's, each as a part of its limit.

@@ -40,6 +40,23 @@ test "nothing is blamed for what no one mistake explains" {
   expect guesses_for(changed(changed(link, "-00 300", "-00 317"), "-00 200", "-00 209")).is_empty()
 }
 
+test "a slip is named, with the value that it came from" {
+  (part, booked, guess, slip) = each<(Str, Str, Guess, Slip)>(
+    ("647.25", "674.25", :distance(0, 647_250), :swapped_digits),
+    ("610.24", "616.24", :distance(3, 610_240), :wrong_digit),
+    ("17-12-59", "17-21-59", :angle(1, 17 * degree + 12 * minute + 590), :swapped_digits),
+    ("17-12-59", "18-12-59", :angle(1, 17 * degree + 12 * minute + 590), :wrong_digit),
+    ("17-12-59", "342-47-01", :angle(1, 17 * degree + 12 * minute + 590), :wrong_way),
+  )
+  first = suspects(traverse_of(changed(textbook_loop, part, booked)))[0]
+  expect first.guess == guess and first.slip == slip
+}
+
+test "swapped digits tell parallel legs apart" {
+  expect guesses_for(changed(link, "-00 300", "-00 30"))
+    == [:distance(2, 300_000), :distance(0, 370_000)]
+}
+
 fn Guess.is_for_same_measurement(self, other: Guess) -> Bool {
   match (self, other) {
     (:angle(a, _), :angle(b, _)) | (:distance(a, _), :distance(b, _)) => a == b
@@ -80,4 +97,32 @@ fn ranks_of(plant: fn(edit random.Rng, Traverse) -> Guess) -> List<Int> {
 test "a wild blunder is always a suspect, and nearly always the first" {
   ranks = ranks_of(wild_blunder)
   expect ranks.size > 900 and ranks.count(rank => rank == 0) * 100 >= ranks.size * 95
+}
+
+// Swaps two neighboring digits in the text of one measurement, as a person would.
+fn swap_blunder(edit rng: random.Rng, traverse: Traverse) -> Guess {
+  loop {
+    if rng.chance(0.5) {
+      at = rng.below(traverse.angles.size)
+      text = with_swap(edit rng, units.angle_text(traverse.angles[at]))
+      if units.read_angle(text) is some(value) { return :angle(at, value) }
+    } else {
+      at = rng.below(traverse.distances.size)
+      text = with_swap(edit rng, units.length_text(traverse.distances[at]))
+      if units.read_distance(text) is some(value) { return :distance(at, value) }
+    }
+  }
+}
+
+fn with_swap(edit rng: random.Rng, text: Str) -> Text {
+  var bytes = copy text.bytes
+  places = List.filled_by(bytes.size, at => at).filter(at => bytes[at].is_digit())
+  at = rng.below(places.size - 1)
+  bytes.swap(places[at], places[at + 1])
+  bytes.utf8_lossy()
+}
+
+test "swapped digits are always a suspect, and nearly always the first" {
+  ranks = ranks_of(swap_blunder)
+  expect ranks.size > 400 and ranks.count(rank => rank == 0) * 100 >= ranks.size * 95
 }

@@ -57,7 +57,7 @@ test "a traverse that fails" {
     angles -226800.0 limit 40.0 over
     measured -163.803 +267.302 miss 313.499 ratio 1:1 over
     suspects 1 of 1
-    angle C booked 207-00-00.0 fits 270-00-00.0
+    angle C booked 207-00-00.0 fits 270-00-00.0 swapped-digits
     """)
 }
 
@@ -68,7 +68,7 @@ fn expect_ending(text: Str, lines: Str) {
 test "a suspect is named by its stations" {
   expect_ending(
     changed(link, "-00 200", "-00 217.53"),
-    "suspects 1 of 1\ndistance B C booked 217.530 fits 200.000",
+    "suspects 1 of 1\ndistance B C booked 217.530 fits 200.000 unexplained",
   )
   expect answer(changed(textbook_loop, "17-12-59", "33-33-33")) is some(text)
     and text.contains("\nangle C booked 33-33-33.0 fits 17-12-")

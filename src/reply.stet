@@ -1,6 +1,6 @@
 // Writes the text of a reply. README.md gives its format.
 import ./adjustment { Adjustment }
-import ./blunders { Suspect }
+import ./blunders { Guess, Suspect }
 import ./closure { Closure, PositionCheck, Vector }
 import ./report { Report }
 import ./request { Problem, Request }
@@ -64,15 +64,18 @@ fn adjustment_lines(request: Request, adjusted: Adjustment) -> Text {
 fn suspect_lines(request: Request, checks: Closure, suspects: [Suspect]) -> Text {
   shown = suspects.first_items(max_suspects_shown)
   var text = "suspects {shown.size} of {suspects.size}\n"
-  for suspect in shown { text.add("{suspect_text(request, suspect)}\n") }
+  for suspect in shown {
+    text.add("{guess_text(request, suspect.guess)} {suspect.slip.word}\n")
+  }
+
   if suspects.is_empty() { text.add("retake {worth_retaking(checks)}\n") }
   text
 }
 
 // The booked value comes straight from the request, which the search can't change.
-fn suspect_text(request: Request, suspect: Suspect) -> Text {
+fn guess_text(request: Request, guess: Guess) -> Text {
   Request { stations: names, traverse } = request
-  match suspect.guess {
+  match guess {
     :angle(at, value) => {
       name = names[at + traverse.opening.first_turn()]
       "angle {name} booked {angle_text(traverse.angles[at])} fits {angle_text(value)}"

@@ -47,6 +47,15 @@ fn angle_of(degrees: Int, minutes: Int, tenths: Int) -> Angle? {
   degrees * degree + minutes * minute + tenths
 }
 
+// An angle's written digits as one number, so that 87-05-30.5 is 8705305.
+pub fn angle_as_digits(angle: Angle) -> Int {
+  angle / degree * 100_000 + angle % degree / minute * 1000 + angle % minute
+}
+
+pub fn angle_from_digits(number: Int) -> Angle? {
+  angle_of(number / 100_000, number / 1000 % 100, number % 1000)
+}
+
 pub fn length_text(length: Int) -> Text { Thousandths.units(length).text() }
 
 pub fn seconds_text(angle: Int) -> Text { Tenths.units(angle).text() }

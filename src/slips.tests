@@ -1,0 +1,25 @@
+fn true_angles(slip: Slip, booked: Str) -> List<Text> {
+  angle = units.read_angle(booked) else panic("that's an angle")
+  slip.true_angles(angle).map(value => units.angle_text(value))
+}
+
+expect Slip.swapped_digits.true_distances(12_334) == [12_343, 13_234, 21_334, 102_334]
+expect Slip.wrong_way.true_distances(12_334).is_empty()
+expect true_angles(:wrong_way, "87-10-30") == ["272-49-30.0"]
+
+test "digits swap across an angle's dashes, if that leaves an angle" {
+  expect true_angles(:swapped_digits, "127-18-30") == ["127-18-03.0", "172-18-30.0", "217-18-30.0"]
+  expect true_angles(:swapped_digits, "11-22-22") == ["11-22-20.2", "12-12-22.0", "101-22-22.0"]
+}
+
+test "any digit of a distance can be wrong, but it can't have been nothing" {
+  expect Slip.wrong_digit.true_distances(123_456).size == 81
+  expect Slip.wrong_digit.true_distances(100_000).size == 80
+}
+
+test "each slip, made again, undoes itself" (angle: Angle, distance: Distance) {
+  for slip in Slip.all {
+    expect slip.true_angles(angle).all(other => slip.true_angles(other).has(angle))
+    expect slip.true_distances(distance).all(other => slip.true_distances(other).has(distance))
+  }
+}
