@@ -27,6 +27,9 @@ fn next_datagram(socket: net.Socket) -> tasks.Next<Datagram> {
 
 // A reply that isn't made or sent is like any lost datagram, and the client asks again.
 fn handle_datagram(socket: net.Socket, datagram: Datagram) {
+  claim before Udp.reply(_, _, sent) { sent.size <= 3 * datagram.bytes.size }
+  claim Udp.reply.calls.size <= 1
+
   answer = cores.compute(() => protocol.answer(datagram.bytes)) else return
   reply = answer else return
   _ = Udp.reply(socket, datagram.sender, reply)

@@ -1,5 +1,7 @@
 // These tests run the real main on a simulated network and clock.
+import tasks
 import server/scenarios { checkpoint, send_sigterm, udp_connect_to, write_bytes }
+import ./samples { changed, link, textbook_loop }
 
 with scenarios
 
@@ -16,6 +18,18 @@ fn send(client: Str, text: Str) -> Text {
 test "a reply names the request that it answers" {
   with_server(() => {
     expect send("ann", "traverse job-17 # no stations yet\r\n").starts_with("refused job-17\n")
+  })
+}
+
+test "clients that ask at once, and again, each get the answer to their own request" {
+  requests: List<Text> = [link, changed(link, "270-00", "207-00"), textbook_loop, "traverse a"]
+  answers = requests.map(text => protocol.answer(text) else panic("that's a request"))
+  with_server(() => {
+    for _ in 0..2 {
+      replies =
+        simulate(only: [], () => tasks.map_index(requests.size, i => send("c{i}", requests[i])))
+      expect replies == answers
+    }
   })
 }
 

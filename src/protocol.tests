@@ -88,3 +88,13 @@ test "a reply says when more suspects fit than it shows" {
     and text.contains("\nsuspects 5 of 8\n")
     and text.count("\ndistance ") == 5
 }
+
+test "a request that's too small for its answer gets it once it's padded" {
+  expect answer("traverse a") == "pad a 12\n"
+  expect answer("traverse a ") == "pad a 12\n"
+  expect answer("traverse a \n") == "refused a\nthe tolerance is missing\n"
+}
+
+test "any bytes after the first line get a reply, and a reply gets none" (rest: List<u8>) {
+  expect answer(concat(["traverse a\n", rest])) is some(text) and answer(text) is none
+}

@@ -14,6 +14,8 @@ pub fn refusal(id: Str, problem: Problem) -> Text {
   "refused {id}\n{place}{problem.reason}\n"
 }
 
+pub fn plea_for_padding(id: Str, request_size: Int) -> Text { "pad {id} {request_size}\n" }
+
 pub fn verdict(id: Str, request: Request, report: Report) -> Text {
   checks = closure_lines(request.traverse, report.checks)
   match report.outcome {
