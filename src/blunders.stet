@@ -26,6 +26,22 @@ pub fn Guess.is_in(self, traverse: Traverse) -> Bool {
 pub fn Guess.tried_on(self, traverse: Traverse) -> Traverse {
   require @is_in(traverse)
 
+  // Only the one measurement differs.
+  claim result == Traverse { ..traverse, angles: result.angles, distances: result.distances }
+  claim result.angles.size == traverse.angles.size
+  claim every index, angle in result.angles {
+    angle == if self is :angle(at, value) and at == index { value } else { traverse.angles[index] }
+  }
+
+  claim every index, distance in result.distances {
+    distance
+      == if self is :distance(at, value) and at == index {
+        value
+      } else {
+        traverse.distances[index]
+      }
+  }
+
   var angles = copy traverse.angles, distances = copy traverse.distances
   match self {
     :angle(at, value) => angles[at] = value

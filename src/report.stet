@@ -1,7 +1,7 @@
 // Decides what's done with a traverse.
 import ./adjustment { Adjustment }
 import ./blunders { Suspect, would_close }
-import ./closure { Closure, is_within_tolerance }
+import ./closure { Closure, Vector, is_within_tolerance }
 import ./traverse { Traverse }
 
 pub type Outcome = adjusted(Adjustment) | rejected(List<Suspect>)
@@ -11,6 +11,12 @@ pub fn assess(traverse: Traverse) -> Report {
   claim (result.outcome is :adjusted(_)) == is_within_tolerance(traverse)
   claim if result.outcome is :rejected(suspects) {
     every suspect in suspects { would_close(traverse, suspect.guess) }
+  }
+
+  // The traverse still starts and ends on its known points.
+  claim if result.outcome is :adjusted(adjusted) {
+    adjusted.places.first() == Vector.of(traverse.start)
+      and adjusted.places.last() == Vector.of(traverse.end)
   }
 
   // The corrections remove the very misses that are reported beside them.

@@ -2,6 +2,8 @@ import math { pi }
 import random
 import ./field
 import ./samples { textbook_loop, traverse_of }
+import ./traverse { Point, Tolerance }
+import ./units
 
 fn adjustment_of(traverse: Traverse) -> Adjustment {
   :adjusted(adjusted) = assess(traverse).outcome else panic("the traverse should close")
@@ -66,8 +68,37 @@ test "a careful survey closes, near the truth and where the plain compass rule p
     for station, place in adjustment_of(traverse).places {
       expect F64(place.east).is_near(plain[station].0, 1.5)
       expect F64(place.north).is_near(plain[station].1, 1.5)
-      expect place.minus(closure.Vector.of(truth[station])).length()
-        < F64(traverse.length()) / 10_000.0
+      expect place.minus(Vector.of(truth[station])).length() < F64(traverse.length()) / 10_000.0
     }
+  }
+}
+
+type Leg { angle: units.Angle, distance: units.Distance }
+
+test "any traverse at all is assessed, and its known points stay put" (
+  start: Point,
+  end: Point,
+  first: Leg,
+  rest: List<Leg>,
+  closing: units.Angle?,
+  tolerance: Tolerance,
+) {
+  legs = [first] + rest.first_items(20)
+  var angles = legs.map(leg => leg.angle)
+  if closing is some(angle) { angles.push(angle) }
+  distances = legs.map(leg => leg.distance)
+  traverse = Traverse {
+    start,
+    end,
+    opening: :backsight(0),
+    angles,
+    distances,
+    foresight: closing,
+    tolerance,
+  }
+
+  match assess(traverse).outcome {
+    :adjusted(adjusted) => expect adjusted.places.last() == Vector.of(end)
+    :rejected(suspects) => expect suspects.all(suspect => suspect.cost.is_finite())
   }
 }

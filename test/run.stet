@@ -16,6 +16,40 @@ fn expect_start(reply: Str, start: Str) {
   if not reply.starts_with(start) { panic("expected {start}, and got {reply}") }
 }
 
+// A straight line of the most legs, with the longest names, from a corner of the grid.
+fn longest_traverse(tolerance: Str, distance: Str, end: Str) -> Text {
+  var text = "traverse longest\ntolerance {tolerance}\nbacksight 225-00-00\nforesight 45-00-00\n"
+  text.add("known {name(0)} -99999999.999 -99999999.999\nknown {name(300)} {end} {end}\n")
+  for at in 0..300 { text.add("station {name(at)} 180-00-01 {distance}\n") }
+  text.add("station {name(300)} 180-00-00\n")
+  text
+}
+
+fn name(station: Int) -> Text { station.zero_pad(20) }
+
+fn check_largest_requests(socket: net.Socket) {
+  loosest = longest_traverse("3600 1:1", "999999.999", "-99000000")
+  expect_start(exchange(socket, loosest), "pad longest 15699\n")
+  reply = exchange(socket, loosest.pad_end(15_699, '\n'))
+  expect_start(reply, "closes longest\n")
+  if not reply.ends_with("point {name(300)} -99000000.000 -99000000.000\n") {
+    panic("it's cut off")
+  }
+
+  expect_start(exchange(socket, loosest.pad_end(65_507, '\n')), reply)
+
+  // Every distance is a suspect here, which is the most work that a request can be.
+  failure = exchange(socket, longest_traverse("3600 1:1000", "1000", "-99788300"))
+  if not failure.contains("\nsuspects 5 of 300\n") {
+    panic("expected 300 suspects, and got {failure}")
+  }
+
+  expect_start(
+    exchange(socket, longest_traverse("0.1 1:1000000", "0.001", "99999999.999")),
+    "fails",
+  )
+}
+
 fn main() {
   program = Env.get("PROGRAM") else panic("PROGRAM isn't set")
   port = settings.port("PORT") else panic("PORT isn't set")
@@ -26,6 +60,7 @@ fn main() {
 
   :ok(socket) = Udp.connect("127.0.0.1", port) else panic("there's no socket")
   expect_start(exchange(socket, "traverse empty # with no stations\n"), "refused empty\n")
+  check_largest_requests(socket)
 
   if exec.stop(server, :term, 10s) is not :exited(0) { panic("the server didn't stop cleanly") }
 }
