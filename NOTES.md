@@ -17,3 +17,21 @@
 5. If I'm told that another value would close the traverse, it would.
 6. The same request always gets the same answer, whatever else the server has been sent.
 7. Nobody can use the server to flood someone else: a reply is at most three times its request.
+
+## Other rules
+- A miss that's exactly at its limit passes.
+- Places are rounded to 0.001, and azimuths between known points to 0.1 seconds, before the miss is
+  judged.
+- Corrections are rounded as a running total, so each station's shift is the nearest to its exact
+  share, and equal legs can get corrections that differ by one step.
+- A number with too many decimals is refused, and never rounded.
+- Distances run from 0.001 to 999999.999, and coordinates to 99999999.999 either way. A tolerance runs
+  from 0.1 to 3600 seconds, and from 1:1 to 1:1000000.
+- Only the last station may repeat a name, and only the first station's.
+- Apart from the first line and the order of the stations, lines may come in any order. A second
+  tolerance, backsight, foresight or known point of the same name is refused.
+- A sight whose target could be either a known point's name or an azimuth is the point.
+- A measurement is a suspect at most once, with its likeliest slip. A slip is tried only at the value
+  nearest to what the geometry suggests, so a blunder in work that was already near its limit can be
+  missed.
+- Under overload, datagrams are lost, as they may be anywhere on the way.
