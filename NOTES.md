@@ -32,6 +32,6 @@
   tolerance, backsight, foresight or known point of the same name is refused.
 - A sight whose target could be either a known point's name or an azimuth is the point.
 - A measurement is a suspect at most once, with its likeliest slip. A slip is tried only at the value
-  nearest to what the geometry suggests, so a blunder in work that was already near its limit can be
-  missed.
+  nearest to what the geometry suggests, so in work that was already near its limit it can come out as
+  `unexplained`. If the work only passed by the rounding of its places, the blunder can be missed.
 - Under overload, datagrams are lost, as they may be anywhere on the way.

@@ -1,7 +1,8 @@
 // Looks for one wrong measurement that would explain why a traverse fails. Geometry proposes a
 // value for each measurement in turn, and the ordinary check, run on a copy, decides whether it
 // would do.
-import ./closure { Closure, Vector, is_within_tolerance }
+import ./closure { Closure, Vector, is_within_tolerance, position_limit }
+import ./leeway
 import ./slips { Slip }
 import ./traverse { Traverse }
 import ./units { Angle, Distance }
@@ -60,7 +61,9 @@ pub fn suspects(traverse: Traverse) -> List<Suspect> {
   claim every suspect in result { would_close(traverse, suspect.guess) }
 
   estimates(traverse)
-    .filter_map(estimate => best_explanation(traverse, estimate))
+    .filter_map(estimate => {
+      best_explanation(traverse, estimate) else explanation_nearby(traverse, estimate)
+    })
     .sorted_by(suspect => suspect.cost)
 }
 
@@ -71,6 +74,34 @@ fn best_explanation(traverse: Traverse, estimate: Guess) -> Suspect? {
   Slip.all
     .filter_map(slip => try_guess(traverse, try undo(traverse, slip, estimate), slip))
     .min_by(suspect => suspect.cost)
+}
+
+// An estimate is the best fit on the whole, which can fail one check where a value nearby would
+// pass them all. That happens when the rest of the work is near its limit.
+fn explanation_nearby(traverse: Traverse, estimate: Guess) -> Suspect? {
+  claim if result is some(suspect) { would_close(traverse, suspect.guess) }
+
+  for guess in alternatives(traverse, estimate) {
+    if try_guess(traverse, guess, :unexplained) is not none {
+      return best_explanation(traverse, guess)
+    }
+  }
+
+  none
+}
+
+fn alternatives(traverse: Traverse, estimate: Guess) -> List<Guess> {
+  trial = estimate.tried_on(traverse)
+  match estimate {
+    :angle(at, value) => {
+      span = leeway.of_angle(trial, at) else return []
+      span.samples().map(change => :angle(at, units.wrapped(value + change)))
+    }
+    :distance(at, value) => {
+      span = leeway.of_distance(trial, at) else return []
+      span.samples().filter_map(change => :distance(at, try Distance.of(value + change)))
+    }
+  }
 }
 
 // Of the values that the slip could have come from, the one nearest to the estimate.
@@ -93,6 +124,7 @@ fn try_guess(traverse: Traverse, guess: Guess, slip: Slip) -> Suspect? {
   claim if result is some(suspect) { would_close(traverse, suspect.guess) }
 
   trial = guess.tried_on(traverse)
+  if not closure.angles_pass(trial) { return none }
   checks = closure.check(trial)
   if not checks.closes() { return none }
   Suspect { guess, slip, cost: (misfit(trial, checks) + ordinary_misfit) * slip.rarity }
@@ -103,10 +135,6 @@ fn misfit(traverse: Traverse, checks: Closure) -> F64 {
   position = (checks.measured.miss.length() / position_limit(traverse)).powi(2)
   angles = checks.angles else return position
   position + (F64(angles.miss) / F64(closure.angle_limit(traverse))).powi(2)
-}
-
-fn position_limit(traverse: Traverse) -> F64 {
-  F64(traverse.length()) / F64(traverse.tolerance.ratio)
 }
 
 // For each measurement, the value that leaves the least misfit if all the others are right.

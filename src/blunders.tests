@@ -1,7 +1,8 @@
 import random
 import ./field
 import ./samples { changed, link, textbook_loop, traverse_of, without_foresight }
-import ./units { degree, minute }
+import ./traverse { Tolerance }
+import ./units { degree, minute, second }
 
 fn guesses_for(text: Str) -> List<Guess> {
   suspects(traverse_of(text)).map(suspect => suspect.guess)
@@ -40,6 +41,25 @@ test "nothing is blamed for what no one mistake explains" {
   expect guesses_for(changed(changed(link, "-00 300", "-00 317"), "-00 200", "-00 209")).is_empty()
 }
 
+// The best fit for D passes as measured, but not once it's balanced. The true angle passes both.
+test "a bad angle is found on a straight route that was already near its limit" {
+  road = """
+    traverse road
+    tolerance 20 1:20000
+    known A 0 0
+    known E 0.001 800.003
+    backsight 180-00-00
+    station A 180-00-07 200
+    station B 180-00-05 200
+    station C 179-59-56 200
+    station D 179-59-58 200
+    station E 179-59-54
+    foresight 0-00-00
+    """
+  expect closure.check(traverse_of(road)).closes()
+  expect guesses_for(changed(road, "179-59-58", "192-36-38")) is [:angle(3, _)]
+}
+
 test "a slip is named, with the value that it came from" {
   (part, booked, guess, slip) = each<(Str, Str, Guess, Slip)>(
     ("647.25", "674.25", :distance(0, 647_250), :swapped_digits),
@@ -75,15 +95,22 @@ fn wild_blunder(edit rng: random.Rng, traverse: Traverse) -> Guess {
   :distance(at, max(1, traverse.distances[at] + rng.between(-70_000, 70_000)))
 }
 
+fn wandering_survey(edit rng: random.Rng) -> Traverse {
+  legs = rng.between(4, 15)
+  is_loop = rng.chance(0.5)
+  has_foresight = rng.chance(0.75)
+  field.survey(edit rng, legs, is_loop, has_foresight).traverse
+}
+
 // Plants a blunder in each of many careful surveys, and returns its place among the suspects. A
 // blunder that leaves its traverse within tolerance has none, and any other has to be a suspect.
-fn ranks_of(plant: fn(edit random.Rng, Traverse) -> Guess) -> List<Int> {
+fn ranks_of(
+  survey: fn(edit random.Rng) -> Traverse,
+  plant: fn(edit random.Rng, Traverse) -> Guess,
+) -> List<Int> {
   var rng = random.new(1), ranks = List<Int>()
   for _ in 0..1000 {
-    legs = rng.between(4, 15)
-    is_loop = rng.chance(0.5)
-    has_foresight = rng.chance(0.75)
-    careful = field.survey(edit rng, legs, is_loop, has_foresight).traverse
+    careful = survey(edit rng)
     blunder = plant(edit rng, careful)
     booked = blunder.tried_on(careful)
     if not closure.check(careful).closes() or closure.check(booked).closes() { continue }
@@ -95,7 +122,7 @@ fn ranks_of(plant: fn(edit random.Rng, Traverse) -> Guess) -> List<Int> {
 }
 
 test "a wild blunder is always a suspect, and nearly always the first" {
-  ranks = ranks_of(wild_blunder)
+  ranks = ranks_of(wandering_survey, wild_blunder)
   expect ranks.size > 900 and ranks.count(rank => rank == 0) * 100 >= ranks.size * 95
 }
 
@@ -123,6 +150,38 @@ fn with_swap(edit rng: random.Rng, text: Str) -> Text {
 }
 
 test "swapped digits are always a suspect, and nearly always the first" {
-  ranks = ranks_of(swap_blunder)
+  ranks = ranks_of(wandering_survey, swap_blunder)
   expect ranks.size > 400 and ranks.count(rank => rank == 0) * 100 >= ranks.size * 95
+}
+
+fn road_survey(edit rng: random.Rng) -> Traverse {
+  legs = rng.between(4, 15)
+  has_foresight = rng.chance(0.75)
+  field.road_survey(edit rng, legs, has_foresight).traverse
+}
+
+fn bad_angle(edit rng: random.Rng, traverse: Traverse) -> Guess {
+  at = rng.below(traverse.angles.size)
+  :angle(at, units.wrapped(traverse.angles[at] + rng.between(degree, 359 * degree)))
+}
+
+test "on a nearly straight route, a bad angle is always shown, and nearly always first" {
+  ranks = ranks_of(road_survey, bad_angle)
+  expect ranks.size > 900 and ranks.count(rank => rank == 0) * 100 >= ranks.size * 95
+  expect ranks.all(rank => rank < 5)
+}
+
+// Its legs are nearly parallel, so a bad distance can't always be told from the others.
+test "on a nearly straight route, any blunder is a suspect, and nearly always shown" {
+  ranks = ranks_of(road_survey, wild_blunder)
+  expect ranks.size > 900 and ranks.count(rank => rank < 5) * 100 >= ranks.size * 95
+}
+
+fn tightened(traverse: Traverse) -> Traverse {
+  Traverse { ..traverse, tolerance: Tolerance { angle: 7 * second, ratio: 50_000 } }
+}
+
+test "a blunder is a suspect though the tolerance is close to the instrument's noise" {
+  expect ranks_of((edit rng) => tightened(wandering_survey(edit rng)), wild_blunder).size > 750
+  expect ranks_of((edit rng) => tightened(road_survey(edit rng)), wild_blunder).size > 200
 }

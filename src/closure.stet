@@ -82,6 +82,16 @@ fn squared_angle_limit(traverse: Traverse) -> Int {
 // The largest miss that the angles are allowed.
 pub fn angle_limit(traverse: Traverse) -> Int { squared_angle_limit(traverse).isqrt() }
 
+// The largest miss in position that's allowed. It's for estimates, since `check` is exact.
+pub fn position_limit(traverse: Traverse) -> F64 {
+  F64(traverse.length()) / F64(traverse.tolerance.ratio)
+}
+
+// The cheapest of the checks, since it needs no walk.
+pub fn angles_pass(traverse: Traverse) -> Bool {
+  (angle_miss(traverse) else return true).abs() <= angle_limit(traverse)
+}
+
 // Returns N for a miss of one part in N, or none if there's no miss. It's rounded down exactly, so
 // that a ratio which fails never prints as the one that was asked for.
 pub fn ratio_of(miss: Vector, length: Int) -> Int? {

@@ -9,7 +9,18 @@ pub data Survey { truth: List<Point>, traverse: Traverse }
 
 // The instrument is good to about 4 seconds and 0.003, and the tolerance is 20 seconds and 1:10000.
 pub fn survey(edit rng: random.Rng, legs: Int, is_loop: Bool, has_foresight: Bool) -> Survey {
-  truth = site(edit rng, legs, is_loop)
+  measure(edit rng, site(edit rng, legs, is_loop), has_foresight, shake: 40.0)
+}
+
+// A survey along a road, with angles good to 5 seconds. No bend lets their errors cancel, so it's
+// often near its limit in position, and the measured and the balanced miss differ most.
+pub fn road_survey(edit rng: random.Rng, legs: Int, has_foresight: Bool) -> Survey {
+  measure(edit rng, road(edit rng, legs), has_foresight, shake: 50.0)
+}
+
+// `shake` is the angles' standard deviation.
+fn measure(edit rng: random.Rng, truth: [Point], has_foresight: Bool, shake: F64) -> Survey {
+  legs = truth.size - 1
   opening: Opening = if rng.chance(0.5) {
     :backsight(rng.below(full_turn))
   } else {
@@ -22,7 +33,7 @@ pub fn survey(edit rng: random.Rng, legs: Int, is_loop: Bool, has_foresight: Boo
   for at in opening.first_turn()..legs + (if has_foresight { 1 } else { 0 }) {
     behind = if at == 0 { F64(opening.azimuth()) } else { direction(truth[at], truth[at - 1]) }
     ahead = if at == legs { F64(foresight else 0) } else { direction(truth[at], truth[at + 1]) }
-    angles.push(on_circle(ahead - behind + 40.0 * rng.normal()))
+    angles.push(on_circle(ahead - behind + shake * rng.normal()))
   }
 
   var distances = List<units.Distance>()
@@ -51,14 +62,30 @@ fn site(edit rng: random.Rng, legs: Int, is_loop: Bool) -> List<Point> {
   for leg in 0..legs {
     length = F64(rng.between(80_000, 400_000))
     heading = tau * rng.float()
-    places.push(Point {
-      east: places[leg].east + whole(length * heading.sin()),
-      north: places[leg].north + whole(length * heading.cos()),
-    })
+    places.push(ahead_of(places[leg], length, heading))
   }
 
   if is_loop { places[legs] = places[0] }
   places
+}
+
+// Each leg is within 3 degrees of the road's heading.
+fn road(edit rng: random.Rng, legs: Int) -> List<Point> {
+  heading = tau * rng.float()
+  var places: List<Point> = [Point { east: rng.between(-9_000_000, 9_000_000), north: 5_000_000 }]
+  for leg in 0..legs {
+    length = F64(rng.between(60_000, 250_000))
+    places.push(ahead_of(places[leg], length, heading + 0.1 * (rng.float() - 0.5)))
+  }
+
+  places
+}
+
+fn ahead_of(from: Point, length: F64, heading: F64) -> Point {
+  Point {
+    east: from.east + whole(length * heading.sin()),
+    north: from.north + whole(length * heading.cos()),
+  }
 }
 
 fn direction(from: Point, to: Point) -> F64 {

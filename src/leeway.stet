@@ -1,0 +1,77 @@
+// How one measurement could be changed so that a traverse which nearly closes passes all of its
+// checks at once. Each check allows a span of changes, and they have to overlap. It's only an
+// estimate, since it takes small turns for straight lines and can't foresee how places will round.
+import ./closure { Vector }
+import ./traverse { Traverse }
+import ./units
+
+// Rounding a place can move it by up to 0.71 of a step.
+const rounding = 0.71
+
+// The least and the most that could be added to the measurement.
+pub data Span { low: F64, high: F64 }
+
+// How far the end of the traverse moves for each step that's added to the measurement.
+type Drift { east: F64, north: F64 }
+
+// Returns none if no change to the distance would do.
+pub fn of_distance(traverse: Traverse, leg: Size) -> Span? {
+  if not closure.angles_pass(traverse) { return none }
+  measured = try span_by_sliding(traverse, leg, closure.no_corrections(traverse))
+  measured.overlap(try span_by_sliding(traverse, leg, closure.angle_corrections(traverse)))
+}
+
+fn span_by_sliding(traverse: Traverse, leg: Size, corrections: [Int]) -> Span? {
+  radians = units.to_radians(closure.azimuths(traverse, corrections)[leg])
+  drift = Drift { east: radians.sin(), north: radians.cos() }
+  span_within_limit(traverse, closure.position_miss(traverse, corrections), drift)
+}
+
+// Returns none if no change to the angle would do.
+pub fn of_angle(traverse: Traverse, at: Size) -> Span? {
+  measured = try span_by_turning(traverse, at, closure.no_corrections(traverse), share: 0.0)
+  miss = closure.angle_miss(traverse) else return measured
+  limit = closure.angle_limit(traverse)
+  both = try measured.overlap(Span { low: F64(-limit - miss), high: F64(limit - miss) })
+  share = 1.0 / F64(traverse.angles.size)
+  both.overlap(try span_by_turning(traverse, at, closure.angle_corrections(traverse), share))
+}
+
+// An angle swings the end around its station. Balancing then takes a `share` of the change back at
+// every angle, each of which swings the end the other way around its own station.
+fn span_by_turning(traverse: Traverse, at: Size, corrections: [Int], share: F64) -> Span? {
+  places = closure.walk(traverse, corrections)
+  reached = places[traverse.distances.size]
+  arms = places[traverse.opening.first_turn()..].map(station => reached.minus(station))
+  east = F64(arms[at].east) - share * F64(arms.sum(arm => arm.east))
+  north = F64(arms[at].north) - share * F64(arms.sum(arm => arm.north))
+  drift = Drift { east: north * units.to_radians(1), north: -east * units.to_radians(1) }
+  span_within_limit(traverse, reached.minus(Vector.of(traverse.end)), drift)
+}
+
+// The limit is a circle around the known end, and this is where the drifting miss is inside it.
+fn span_within_limit(traverse: Traverse, miss: Vector, drift: Drift) -> Span? {
+  radius = closure.position_limit(traverse) + rounding
+  speed = drift.east.hypot(drift.north)
+  if speed == 0.0 {
+    if miss.length() > radius { return none }
+    return Span { low: -F64(units.half_turn), high: F64(units.half_turn) }
+  }
+
+  along = (F64(miss.east) * drift.east + F64(miss.north) * drift.north) / speed
+  across = (F64(miss.east) * drift.north - F64(miss.north) * drift.east) / speed
+  if across.abs() > radius { return none }
+  half_chord = (radius * radius - across * across).sqrt()
+  Span { low: (-along - half_chord) / speed, high: (-along + half_chord) / speed }
+}
+
+fn Span.overlap(self, other: Span) -> Span? {
+  low = max(@low, other.low)
+  high = min(@high, other.high)
+  if low <= high { Span { low, high } } else { none }
+}
+
+// The changes that are worth trying. The middle does, unless rounding tips it over the limit.
+pub fn Span.samples(self) -> List<Int> {
+  [0.5, 0.25, 0.75].map(part => units.nearest(@low + part * (@high - @low)))
+}
