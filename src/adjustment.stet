@@ -18,6 +18,15 @@ pub fn adjust(traverse: Traverse) -> Adjustment {
   claim result.east.sum() == -closure.position_miss(traverse, result.angles).east
   claim result.north.sum() == -closure.position_miss(traverse, result.angles).north
 
+  // The compass rule: the legs up to each station take their length's part of the miss.
+  claim every station in 0..=traverse.distances.size {
+    miss = closure.position_miss(traverse, result.angles)
+    walked = traverse.distances[..station].sum()
+    length = traverse.distances.sum()
+    shares.is_nearest(result.east[..station].sum(), -miss.east, walked, length)
+      and shares.is_nearest(result.north[..station].sum(), -miss.north, walked, length)
+  }
+
   // The known points, and the known direction, stay as they are.
   claim result.places[0] == Vector.of(traverse.start)
   claim result.places[traverse.distances.size] == Vector.of(traverse.end)

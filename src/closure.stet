@@ -30,12 +30,16 @@ pub fn Closure.closes(self) -> Bool {
 }
 
 // The tolerance, for claims. Both of its limits are squared, so that no root has to be rounded.
+// The claims of the functions that it calls say what each miss is, without the code's help.
 pub spec fn is_within_tolerance(traverse: Traverse) -> Bool {
-  seconds = traverse.tolerance.angle
-  miss = angle_miss(traverse) else 0
-  miss * miss <= seconds * seconds * traverse.angles.size
+  is_small_enough(traverse, angle_miss(traverse) else 0)
     and is_near_enough(traverse, position_miss(traverse, no_corrections(traverse)))
     and is_near_enough(traverse, position_miss(traverse, angle_corrections(traverse)))
+}
+
+spec fn is_small_enough(traverse: Traverse, miss: Int) -> Bool {
+  seconds = traverse.tolerance.angle
+  miss * miss <= seconds * seconds * traverse.angles.size
 }
 
 spec fn is_near_enough(traverse: Traverse, miss: Vector) -> Bool {
@@ -51,8 +55,57 @@ pub spec fn arrives_at(traverse: Traverse, total: Int, foresight: Int) -> Bool {
     == 0
 }
 
+// A leg's azimuth in tenths of a second: the opening azimuth, every corrected angle up to the leg's
+// own station, and half a turn for each leg before it.
+spec fn azimuth_of(traverse: Traverse, corrections: [Int], leg: Int) -> Int {
+  require corrections.size == traverse.angles.size, 0 <= leg < traverse.distances.size
+
+  (given, turns) = match traverse.opening {
+    :backsight(azimuth) => (azimuth, leg + 1)
+    :bearing(azimuth) => (azimuth, leg)
+  }
+
+  turned = traverse.angles[..turns].sum() + corrections[..turns].sum()
+  (given + turned + leg * 6_480_000).floor_mod(12_960_000)
+}
+
+// How far east and north the first `legs` legs go, before any rounding to a step.
+spec fn run_of(traverse: Traverse, corrections: [Int], legs: Int) -> (F64, F64) {
+  require corrections.size == traverse.angles.size, 0 <= legs <= traverse.distances.size
+
+  if legs == 0 { return (0.0, 0.0) }
+  (east, north) = run_of(traverse, corrections, legs - 1)
+  distance = F64(traverse.distances[legs - 1])
+  radians = (F64(azimuth_of(traverse, corrections, legs - 1)) / 36_000.0).to_radians()
+  (east + distance * radians.sin(), north + distance * radians.cos())
+}
+
+// Whether `place` is where the measurements put a station, to the nearest step.
+spec fn is_place_of(traverse: Traverse, corrections: [Int], station: Int, place: Vector) -> Bool {
+  opaque
+
+  require corrections.size == traverse.angles.size, 0 <= station <= traverse.distances.size
+
+  (east, north) = run_of(traverse, corrections, station)
+  east.round().to_int() is some(whole_east)
+    and north.round().to_int() is some(whole_north)
+    and place.east == traverse.start.east + whole_east
+    and place.north == traverse.start.north + whole_north
+}
+
 pub fn check(traverse: Traverse) -> Closure {
   claim result.closes() == is_within_tolerance(traverse)
+
+  // Each check reports its own miss, and judges that one.
+  claim result.angles?.miss == angle_miss(traverse)
+  claim if result.angles is some(angles) { angles.is_ok == is_small_enough(traverse, angles.miss) }
+  claim result.measured.miss == position_miss(traverse, no_corrections(traverse))
+  claim result.measured.is_ok == is_near_enough(traverse, result.measured.miss)
+  claim (result.balanced is not none) == (result.angles?.is_ok else false)
+  claim if result.balanced is some(balanced) {
+    balanced.miss == position_miss(traverse, angle_corrections(traverse))
+      and balanced.is_ok == is_near_enough(traverse, balanced.miss)
+  }
 
   measured = check_position(traverse, no_corrections(traverse))
   miss = angle_miss(traverse) else return Closure { angles: none, measured, balanced: none }
@@ -80,7 +133,13 @@ fn squared_angle_limit(traverse: Traverse) -> Int {
 }
 
 // The largest miss that the angles are allowed.
-pub fn angle_limit(traverse: Traverse) -> Int { squared_angle_limit(traverse).isqrt() }
+pub fn angle_limit(traverse: Traverse) -> Int {
+  claim result >= 0
+    and is_small_enough(traverse, result)
+    and not is_small_enough(traverse, result + 1)
+
+  squared_angle_limit(traverse).isqrt()
+}
 
 // The largest miss in position that's allowed. It's for estimates, since `check` is exact.
 pub fn position_limit(traverse: Traverse) -> F64 {
@@ -89,6 +148,8 @@ pub fn position_limit(traverse: Traverse) -> F64 {
 
 // The cheapest of the checks, since it needs no walk.
 pub fn angles_pass(traverse: Traverse) -> Bool {
+  claim result == is_small_enough(traverse, angle_miss(traverse) else 0)
+
   (angle_miss(traverse) else return true).abs() <= angle_limit(traverse)
 }
 
@@ -115,11 +176,18 @@ pub fn angle_miss(traverse: Traverse) -> Int? {
   units.shortest_turn(traverse.opening.azimuth() + turned - foresight)
 }
 
-pub fn no_corrections(traverse: Traverse) -> List<Int> { List.filled(traverse.angles.size, 0) }
+pub fn no_corrections(traverse: Traverse) -> List<Int> {
+  claim result.size == traverse.angles.size and result.all(correction => correction == 0)
+
+  List.filled(traverse.angles.size, 0)
+}
 
 // Equal shares of what would take out the angles' miss.
 pub fn angle_corrections(traverse: Traverse) -> List<Int> {
   claim result.size == traverse.angles.size
+  claim every count in 0..=result.size {
+    shares.is_nearest(result[..count].sum(), -(angle_miss(traverse) else 0), count, result.size)
+  }
 
   miss = angle_miss(traverse) else return no_corrections(traverse)
   shares.spread(-miss, List.filled(traverse.angles.size, 1))
@@ -129,9 +197,18 @@ pub fn angle_corrections(traverse: Traverse) -> List<Int> {
 pub fn azimuths(traverse: Traverse, corrections: [Int]) -> List<Int> {
   require corrections.size == traverse.angles.size
   claim result.size == traverse.distances.size
+  claim every leg, azimuth in result { azimuth == azimuth_of(traverse, corrections, leg) }
 
   var found = List<Int>(), azimuth = traverse.opening.azimuth()
   for station in 0..traverse.distances.size {
+    invariant found.size == station
+    invariant every leg, each in found { each == azimuth_of(traverse, corrections, leg) }
+    invariant azimuth
+      == traverse.opening.azimuth()
+        + station * half_turn
+        + traverse.angles[..max(0, station - traverse.opening.first_turn())].sum()
+        + corrections[..max(0, station - traverse.opening.first_turn())].sum()
+
     at = station - traverse.opening.first_turn()
     if at >= 0 { azimuth += traverse.angles[at] + corrections[at] }
     found.push(units.wrapped(azimuth))
@@ -145,17 +222,26 @@ pub fn azimuths(traverse: Traverse, corrections: [Int]) -> List<Int> {
 pub fn walk(traverse: Traverse, corrections: [Int]) -> List<Vector> {
   require corrections.size == traverse.angles.size
   claim result.size == traverse.distances.size + 1 and result[0] == Vector.of(traverse.start)
+  claim every station, place in result { is_place_of(traverse, corrections, station, place) }
 
   start = Vector.of(traverse.start)
   var places: List<Vector> = [start], east = 0.0, north = 0.0
   for leg, azimuth in azimuths(traverse, corrections) {
+    invariant places.size == leg + 1
+      and identical((east, north), run_of(traverse, corrections, leg))
+    invariant every station, place in places { is_place_of(traverse, corrections, station, place) }
+
     radians = units.to_radians(azimuth)
     east += F64(traverse.distances[leg]) * radians.sin()
     north += F64(traverse.distances[leg]) * radians.cos()
-    places.push(Vector {
+    place = Vector {
       east: start.east + units.nearest(east),
       north: start.north + units.nearest(north),
-    })
+    }
+
+    prove identical((east, north), run_of(traverse, corrections, leg + 1))
+    prove is_place_of(traverse, corrections, leg + 1, place)
+    places.push(place)
   }
 
   places
@@ -163,6 +249,11 @@ pub fn walk(traverse: Traverse, corrections: [Int]) -> List<Vector> {
 
 pub fn position_miss(traverse: Traverse, corrections: [Int]) -> Vector {
   require corrections.size == traverse.angles.size
+
+  // It's how far the last station comes out from the known end.
+  claim walk(traverse, corrections).last() is some(reached)
+    and result.east == reached.east - traverse.end.east
+    and result.north == reached.north - traverse.end.north
 
   walk(traverse, corrections)[traverse.distances.size].minus(Vector.of(traverse.end))
 }

@@ -1,5 +1,8 @@
+import math { tau }
+import random
 import ./samples { changed, link, textbook_loop, traverse_of, without_foresight }
-import ./units { second }
+import ./traverse { Opening, max_legs }
+import ./units { Angle, Distance, second }
 
 fn check_text(text: Str) -> Closure { check(traverse_of(text)) }
 
@@ -64,5 +67,33 @@ test "a ratio is the largest that the miss meets" (east: i32, north: i16, length
   expect (ratio is none) == (square == 0)
   if ratio is some(n) {
     expect square * n * n <= i128(length) * length < square * (n + 1) * (n + 1)
+  }
+}
+
+// A proof can't say what a sine is, so this goes back from the places to the measurements. Rounding
+// the two ends of a leg can change it by 1.42 steps, along or across.
+test "the places, measured again, give back the distances and the angles" (
+  seed: u32,
+  given: Angle,
+) {
+  var rng = random.new(seed)
+  legs = rng.between(1, max_legs)
+  opening: Opening = if rng.chance(0.5) { :backsight(given) } else { :bearing(given) }
+  angles: List<Angle> = List.filled_by(legs - opening.first_turn(), _ => rng.below(full_turn))
+  distances: List<Distance> =
+    List.filled_by(legs, _ => rng.between(1, Int(10).pow(rng.between(1, 9)) - 1))
+  traverse = Traverse { ..traverse_of(link), opening, angles, distances, foresight: none }
+  places = walk(traverse, no_corrections(traverse))
+
+  var behind = Int(given)
+  for leg, distance in distances {
+    ahead = behind + (angles.get(leg - opening.first_turn()) else 0)
+    step = places[leg + 1].minus(places[leg])
+    across = F64(units.shortest_turn(step.azimuth() - ahead)) / F64(full_turn) * tau * F64(distance)
+    expect step.length().is_near(F64(distance), 1.42)
+
+    // `azimuth` rounds to a tenth of a second, which is worth more than a step on a long leg.
+    expect distance < 10 or across.abs() <= 1.5 + F64(distance) / 4_000_000.0
+    behind = ahead + half_turn
   }
 }
