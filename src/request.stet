@@ -1,4 +1,5 @@
 // Reads the text of a request. README.md gives its format.
+import ./booking { gives_point, gives_tolerance, has_one_place_for_each_name, is_station_row }
 import ./traverse { AngleTolerance, Opening, Point, Ratio, Tolerance, Traverse, max_legs }
 import ./units { Angle, Coordinate, Distance }
 
@@ -41,11 +42,25 @@ pub fn read_id(text: Str) -> Text? {
   if is_name(id) { id } else { none }
 }
 
-// Reads what follows the first line, which is `read_id`'s.
+// The words of each line after the first, which is `read_id`'s.
+pub fn rows_of(text: Str) -> List<List<Str>> {
+  lines = text.lines()
+  lines[min(1, lines.size)..].map(line => words_of(line))
+}
+
 pub fn read(text: Str) -> Request fails Problem {
+  claim if succeeds { booking.has_known_ends_only(rows_of(text), result) }
+  claim if succeeds { has_one_place_for_each_name(result.stations) }
+  claim if succeeds { booking.is_as_booked(rows_of(text), result) }
+
+  rows = rows_of(text)
   var book = FieldBook {}
-  for index, line in text.lines() {
-    if index > 0 { book.add_line(index + 1, words_of(line)) }
+  for index, words in rows {
+    invariant book.has_known_points_of(rows[..index])
+    invariant book.has_tolerance_of(rows[..index])
+    invariant book.has_stations_of(rows[..index])
+
+    book.add_line(index + 2, words)
   }
 
   book.request()
@@ -77,6 +92,34 @@ fn read_tolerance(seconds: Str, ratio: Str) -> Tolerance? {
 }
 
 fn FieldBook.add_line(edit self, line: Int, words: [Str]) {
+  claim if succeeds {
+    if words is ["known", name, _, _] {
+      not (old @known).has(name)
+        and @known.get(name) is some(point)
+        and gives_point(words, name, point)
+        and every other: Text {
+          other == name or @known.get(other) == (old @known).get(other)
+        }
+    } else {
+      identical(@known, old @known)
+    }
+  }
+
+  claim if succeeds {
+    @tolerance == old @tolerance
+      or @tolerance is some(tolerance) and gives_tolerance(words, tolerance)
+  }
+
+  claim if succeeds {
+    if is_station_row(words) {
+      @stations.last() is some(station)
+        and @stations == old @stations + [station]
+        and gives_station(words, station)
+    } else {
+      @stations == old @stations
+    }
+  }
+
   match words {
     [] => {}
     ["tolerance", seconds, ratio] => {
@@ -115,6 +158,25 @@ fn FieldBook.add_station(edit self, line: Int, words: [Str]) {
 }
 
 fn FieldBook.request(self) -> Request {
+  claim if succeeds {
+    Request { stations: names, traverse } = result
+    names.size == @stations.size
+      and (every at, name in names { name == @stations[at].name })
+      and (every at, angle in traverse.angles {
+        @stations[at + traverse.opening.first_turn()].angle == angle
+      })
+      and (every leg, distance in traverse.distances { @stations[leg].distance == distance })
+      and @tolerance == traverse.tolerance
+  }
+
+  claim if succeeds {
+    Request { stations: names, traverse } = result
+    @known.get(names[0]) == traverse.start
+      and @known.get(names[names.size - 1]) == traverse.end
+      and (every at in 1..names.size - 1 { not @known.has(names[at]) })
+      and has_one_place_for_each_name(names)
+  }
+
   tolerance = @tolerance else fail problem(none, "the tolerance is missing")
   if @stations.size < 2 { fail problem(none, "a traverse needs at least two stations") }
   first = @stations[0]
@@ -144,8 +206,25 @@ fn FieldBook.known_point(self, station: Station) -> Point {
 // Only the two ends are held still, so a known point between them would be moved, and a station
 // that's visited twice would get two places.
 fn FieldBook.check_route(self) {
+  claim if succeeds {
+    every at, station in @stations { (station.distance is none) == (at == @stations.size - 1) }
+  }
+
+  claim if succeeds {
+    every at in 1..@stations.size - 1 {
+      not @known.has(@stations[at].name)
+        and every earlier in 1..at { @stations[earlier].name != @stations[at].name }
+    }
+  }
+
   var visited = Set<Text>()
   for index, station in @stations {
+    invariant every at in 1..min(index, @stations.size - 1) {
+      not @known.has(@stations[at].name)
+        and visited.has(@stations[at].name)
+        and every earlier in 1..at { @stations[earlier].name != @stations[at].name }
+    }
+
     Station { line, name, .. } = station
     is_last = index == @stations.size - 1
     if is_last and station.distance is not none {
@@ -193,4 +272,38 @@ fn FieldBook.azimuth(self, from: Point, sight: Sight) -> Angle {
 
   units.read_angle(sight.target)
     else fail problem(sight.line, "a sight is a known point or an azimuth")
+}
+
+// What a field book holds once it has read some rows, for the proof of `read`.
+
+spec fn gives_station(row: [Str], station: Station) -> Bool {
+  row.get(1) == station.name
+    and station.angle == (if row.get(2) is some(word) { units.read_angle(word) } else { none })
+    and station.distance
+      == (if row.get(3) is some(word) { units.read_distance(word) } else { none })
+}
+
+spec fn FieldBook.has_known_points_of(self, rows: [List<Str>]) -> Bool {
+  (every name, point in @known {
+    any row in rows { gives_point(row, name, point) }
+  })
+    and every row in rows {
+      if row is ["known", name, _, _] {
+        @known.get(name) is some(point) and gives_point(row, name, point)
+      }
+    }
+}
+
+spec fn FieldBook.has_tolerance_of(self, rows: [List<Str>]) -> Bool {
+  if @tolerance is some(tolerance) {
+    any row in rows { gives_tolerance(row, tolerance) }
+  } else {
+    true
+  }
+}
+
+spec fn FieldBook.has_stations_of(self, rows: [List<Str>]) -> Bool {
+  booked = rows.filter(row => is_station_row(row))
+  booked.size == @stations.size
+    and every at, station in @stations { gives_station(booked[at], station) }
 }

@@ -88,3 +88,28 @@ test "lines in any order and number are read or refused, without a panic" (picks
   lines = "{link}\n{textbook_loop}\nstation Z".lines()
   _ = refusal_of(picks.map(pick => lines[pick % lines.size]).join("\n"))
 }
+
+// A route north from A to Z, through stations with the given names.
+fn route_through(names: [Text]) -> Text {
+  top = "traverse t\ntolerance 20 1:1000\nknown A 0 0\nknown K 5 5\nbearing A 0-00-00 1\n"
+  middle = names.map(name => "station {name} 180-00-00 1\n").join("")
+  "{top}{middle}station Z\nknown Z 0 {names.size + 1}"
+}
+
+test "a known point or a repeated name is refused wherever it comes in the route" {
+  names = List.filled_by(each(1..12), at => "S{at}")
+  expect read(route_through(names)).stations == ["A"] + names + ["Z"]
+  for at in 0..names.size {
+    for name in ["A", "K", "Z"] + names[..at] {
+      var route = copy names
+      route[at] = name
+      why = if names.has(name) {
+        "was already visited"
+      } else {
+        "is known, so end the traverse there"
+      }
+
+      expect refusal_of(route_through(route)) == "{at + 6}: {name} {why}"
+    }
+  }
+}

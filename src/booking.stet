@@ -1,0 +1,65 @@
+// What the lines of a request say, for claims. A row is the words of one line. Nothing here runs,
+// and it shares only the readers of numbers with the code that reads a request.
+import ./request { Request }
+import ./traverse { Point, Tolerance }
+import ./units
+
+pub spec fn gives_point(row: [Str], name: Str, point: Point) -> Bool {
+  row is ["known", word, east, north]
+    and word == name
+    and units.read_coordinate(east) == point.east
+    and units.read_coordinate(north) == point.north
+}
+
+// The traverse starts and ends where `known` lines put its first and last stations. No other
+// station is named in one, and none gives an end another place.
+pub spec fn has_known_ends_only(rows: [List<Str>], request: Request) -> Bool {
+  Request { stations, traverse } = request
+  last = stations.size - 1
+  (any row in rows { gives_point(row, stations[0], traverse.start) })
+    and (any row in rows { gives_point(row, stations[last], traverse.end) })
+    and every row in rows {
+      every at, name in stations {
+        if row is ["known", word, _, _] and word == name {
+          (at == 0 or at == last)
+            and gives_point(row, name, if at == 0 { traverse.start } else { traverse.end })
+        }
+      }
+    }
+}
+
+// Only the ends may share a name.
+pub spec fn has_one_place_for_each_name(stations: [Text]) -> Bool {
+  every b in 0..stations.size {
+    every a in 0..b {
+      stations[a] != stations[b] or (a == 0 and b == stations.size - 1)
+    }
+  }
+}
+
+pub spec fn is_station_row(row: [Str]) -> Bool {
+  row.size > 0 and (row[0] == "station" or row[0] == "bearing")
+}
+
+// The names, the measurements and the tolerance are the ones in the rows, in the order given.
+pub spec fn is_as_booked(rows: [List<Str>], request: Request) -> Bool {
+  Request { stations, traverse } = request
+  booked = rows.filter(row => is_station_row(row))
+  first_turn = traverse.opening.first_turn()
+  booked.size == stations.size
+    and (every at, name in stations { booked[at].get(1) == name })
+    and (every at, angle in traverse.angles {
+      booked[at + first_turn].get(2) is some(word) and units.read_angle(word) == angle
+    })
+    and (every leg, distance in traverse.distances {
+      booked[leg].get(3) is some(word) and units.read_distance(word) == distance
+    })
+    and any row in rows { gives_tolerance(row, traverse.tolerance) }
+}
+
+pub spec fn gives_tolerance(row: [Str], tolerance: Tolerance) -> Bool {
+  row is ["tolerance", seconds, ratio]
+    and units.read_seconds(seconds) == tolerance.angle
+    and ratio.strip_prefix("1:") is some(digits)
+    and digits.parse_digits(10) == tolerance.ratio
+}
