@@ -15,13 +15,14 @@ pub type Coordinate = Int where -99_999_999_999 <= it <= 99_999_999_999
 type Thousandths = Decimal(3)
 type Tenths = Decimal(1)
 
-// Decimal's reader would also take a slip of the finger such as "12e1" for a number.
-fn is_plain_number(word: Str) -> Bool {
+// Decimal's reader would also take a slip of the finger such as "12e1" or "1.2000" for a number.
+fn is_plain_number(word: Str, decimals: Int) -> Bool {
   word.trim_prefix("-").bytes.all(c => c.is_digit() or c == '.')
+    and (word.cut('.').1 else "").size <= decimals
 }
 
 fn read_length(word: Str) -> Int? {
-  if is_plain_number(word) { (try Thousandths.read(word)).units } else { none }
+  if is_plain_number(word, decimals: 3) { (try Thousandths.read(word)).units } else { none }
 }
 
 pub fn read_distance(word: Str) -> Distance? { Distance.of(try read_length(word)) }
@@ -30,7 +31,7 @@ pub fn read_coordinate(word: Str) -> Coordinate? { Coordinate.of(try read_length
 
 // Reads a number of seconds, such as "7.5", as an angle.
 pub fn read_seconds(word: Str) -> Angle? {
-  if word.starts_with("-") or not is_plain_number(word) { return none }
+  if word.starts_with("-") or not is_plain_number(word, decimals: 1) { return none }
   Angle.of((try Tenths.read(word)).units)
 }
 

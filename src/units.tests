@@ -9,7 +9,8 @@ expect angle_text(degree + minute + second) == "1-01-01.0"
 expect length_text(-1) == "-0.001"
 
 test "a distance is refused, and never rounded or guessed at" {
-  word = each("", ".", "0", "-1", "+1", "1.0001", "12e1", "1,5", "1.2.3", "1000000", "NaN")
+  word =
+    each("", ".", "0", "-1", "+1", "1.0001", "1.2000", "12e1", "1,5", "1.2.3", "1000000", "NaN")
   expect read_distance(word) is none
 }
 
@@ -26,6 +27,7 @@ test "an angle is refused unless it's whole and in range" {
     "-1-00-00",
     "90-+1-00",
     "90-00-00.05",
+    "90-00-00.50",
     "99999999999999999999-00-00",
   )
   expect read_angle(word) is none
