@@ -40,7 +40,8 @@ pub fn read_seconds(word: Str) -> Angle? {
 pub fn read_angle(word: Str) -> Angle? {
   [degrees, minutes, seconds] = word.split('-').list()[..] else return none
   if minutes.size != 2 or seconds.cut('.').0.size != 2 { return none }
-  angle_of(try degrees.parse_digits(10), try minutes.parse_digits(10), try read_seconds(seconds))
+  tenths = try read_seconds(seconds.trim_prefix("0"))
+  angle_of(try degrees.parse_digits(10), try minutes.parse_digits(10), tenths)
 }
 
 fn angle_of(degrees: Int, minutes: Int, tenths: Int) -> Angle? {
@@ -83,4 +84,38 @@ pub fn from_radians(radians: F64) -> Int { nearest(radians.to_degrees() * F64(de
 
 pub fn nearest(value: F64) -> Int {
   value.round().to_int() else panic("a traverse's lengths and angles are far inside an Int")
+}
+
+// A value that's copied from a reply into a request is read as the very number that was written.
+pub proof fn distances_read_back(distance: Distance) {
+  claim read_distance(length_text(distance)) == distance
+}
+
+pub proof fn coordinates_read_back(coordinate: Coordinate) {
+  claim read_coordinate(length_text(coordinate)) == coordinate
+}
+
+pub proof fn seconds_read_back(angle: Angle) { claim read_seconds(seconds_text(angle)) == angle }
+
+pub proof fn angles_read_back(angle: Angle) {
+  claim read_angle(angle_text(angle)) == angle
+
+  degrees = signed_decimal(angle / degree)
+  minutes = zero_padded(angle % degree / minute, 2)
+  seconds = seconds_text(angle % minute).pad_start(4, '0')
+  prove not degrees.has('-') and degrees.parse_digits(10) == angle / degree by {
+    decimal_back(angle / degree)
+  }
+
+  prove not minutes.has('-')
+    and minutes.size == 2
+    and minutes.parse_digits(10) == angle % degree / minute
+  prove not seconds.has('-') and seconds.cut('.').0.size == 2
+  prove seconds.trim_prefix("0") == seconds_text(angle % minute)
+  seconds_read_back(angle % minute)
+  prove angle_text(angle) == degrees + ['-'] + (minutes + ['-'] + seconds)
+  cut_join(degrees, '-', minutes + ['-'] + seconds)
+  cut_join(minutes, '-', seconds)
+  parts_three(angle_text(angle), '-')
+  prove angle_text(angle).parts('-') == [degrees, minutes, seconds]
 }
