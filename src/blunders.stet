@@ -56,9 +56,51 @@ pub spec fn would_close(traverse: Traverse, guess: Guess) -> Bool {
   guess.is_in(traverse) and is_within_tolerance(guess.tried_on(traverse))
 }
 
+// Whether the slip, made in booking the guess's value, could give the one that was booked.
+pub spec fn is_explained(traverse: Traverse, guess: Guess, slip: Slip) -> Bool {
+  guess.is_in(traverse) and match guess {
+    :angle(at, value) => slip.explains_angle(value, traverse.angles[at])
+    :distance(at, value) => slip.explains_distance(value, traverse.distances[at])
+  }
+}
+
+// Numbers the measurements in the order that they're tried, which is the angles first.
+spec fn Guess.measurement(self, traverse: Traverse) -> Int {
+  match self {
+    :angle(at, _) => at
+    :distance(at, _) => traverse.angles.size + at
+  }
+}
+
+pub spec fn is_ranked(traverse: Traverse, found: [Suspect]) -> Bool {
+  every b in 0..found.size {
+    every a in 0..b {
+      found[a].guess.measurement(traverse) != found[b].guess.measurement(traverse)
+        and not (found[b].cost < found[a].cost)
+    }
+  }
+}
+
+spec fn is_in_order(traverse: Traverse, guesses: [Guess]) -> Bool {
+  every b in 0..guesses.size {
+    every a in 0..b {
+      guesses[a].measurement(traverse) < guesses[b].measurement(traverse)
+    }
+  }
+}
+
+// Whether the suspect is a true account of how the estimate's measurement could be the blunder.
+spec fn Suspect.answers(self, traverse: Traverse, estimate: Guess) -> Bool {
+  @guess.measurement(traverse) == estimate.measurement(traverse)
+    and would_close(traverse, @guess)
+    and is_explained(traverse, @guess, @slip)
+}
+
 // Returns the measurements that could each be the only blunder, likeliest first.
 pub fn suspects(traverse: Traverse) -> List<Suspect> {
   claim every suspect in result { would_close(traverse, suspect.guess) }
+  claim every suspect in result { is_explained(traverse, suspect.guess, suspect.slip) }
+  claim is_ranked(traverse, result)
 
   estimates(traverse)
     .filter_map(estimate => {
@@ -69,7 +111,7 @@ pub fn suspects(traverse: Traverse) -> List<Suspect> {
 
 // The likeliest way in which the estimate's measurement could be the blunder.
 fn best_explanation(traverse: Traverse, estimate: Guess) -> Suspect? {
-  claim if result is some(suspect) { would_close(traverse, suspect.guess) }
+  claim if result is some(suspect) { suspect.answers(traverse, estimate) }
 
   Slip.all
     .filter_map(slip => try_guess(traverse, try undo(traverse, slip, estimate), slip))
@@ -79,7 +121,7 @@ fn best_explanation(traverse: Traverse, estimate: Guess) -> Suspect? {
 // An estimate is the best fit on the whole, which can fail one check where a value nearby would
 // pass them all. That happens when the rest of the work is near its limit.
 fn explanation_nearby(traverse: Traverse, estimate: Guess) -> Suspect? {
-  claim if result is some(suspect) { would_close(traverse, suspect.guess) }
+  claim if result is some(suspect) { suspect.answers(traverse, estimate) }
 
   for guess in alternatives(traverse, estimate) {
     if try_guess(traverse, guess, :unexplained) is not none {
@@ -91,6 +133,10 @@ fn explanation_nearby(traverse: Traverse, estimate: Guess) -> Suspect? {
 }
 
 fn alternatives(traverse: Traverse, estimate: Guess) -> List<Guess> {
+  claim every guess in result {
+    guess.measurement(traverse) == estimate.measurement(traverse)
+  }
+
   trial = estimate.tried_on(traverse)
   match estimate {
     :angle(at, value) => {
@@ -106,6 +152,12 @@ fn alternatives(traverse: Traverse, estimate: Guess) -> List<Guess> {
 
 // Of the values that the slip could have come from, the one nearest to the estimate.
 fn undo(traverse: Traverse, slip: Slip, estimate: Guess) -> Guess? {
+  require estimate.is_in(traverse)
+  claim if result is some(guess) {
+    guess.measurement(traverse) == estimate.measurement(traverse)
+      and is_explained(traverse, guess, slip)
+  }
+
   if slip is :unexplained { return estimate }
   match estimate {
     :angle(at, best) => {
@@ -121,7 +173,8 @@ fn undo(traverse: Traverse, slip: Slip, estimate: Guess) -> Guess? {
 
 // Returns none unless the guess would close the traverse.
 fn try_guess(traverse: Traverse, guess: Guess, slip: Slip) -> Suspect? {
-  claim if result is some(suspect) { would_close(traverse, suspect.guess) }
+  claim (result is not none) == would_close(traverse, guess)
+  claim if result is some(suspect) { suspect.guess == guess and suspect.slip == slip }
 
   trial = guess.tried_on(traverse)
   if not closure.angles_pass(trial) { return none }
@@ -139,6 +192,8 @@ fn misfit(traverse: Traverse, checks: Closure) -> F64 {
 
 // For each measurement, the value that leaves the least misfit if all the others are right.
 fn estimates(traverse: Traverse) -> List<Guess> {
+  claim is_in_order(traverse, result)
+
   as_booked = closure.no_corrections(traverse)
   places = closure.walk(traverse, as_booked)
   reached = places[traverse.distances.size]
@@ -146,6 +201,9 @@ fn estimates(traverse: Traverse) -> List<Guess> {
 
   var guesses = List<Guess>()
   for at, angle in traverse.angles {
+    invariant is_in_order(traverse, guesses)
+    invariant every guess in guesses { guess.measurement(traverse) < at }
+
     station = places[at + traverse.opening.first_turn()]
     turn = best_turn(traverse, reached.minus(station), end.minus(station))
     guesses.push(:angle(at, units.wrapped(angle + turn)))
@@ -154,6 +212,9 @@ fn estimates(traverse: Traverse) -> List<Guess> {
   // A wrong distance slides the rest of the traverse along its leg.
   miss = reached.minus(end)
   for leg, azimuth in closure.azimuths(traverse, as_booked) {
+    invariant is_in_order(traverse, guesses)
+    invariant every guess in guesses { guess.measurement(traverse) < traverse.angles.size + leg }
+
     radians = units.to_radians(azimuth)
     excess = units.nearest(F64(miss.east) * radians.sin() + F64(miss.north) * radians.cos())
     if Distance.of(traverse.distances[leg] - excess) is some(value) {

@@ -1,6 +1,6 @@
 // Decides what's done with a traverse.
 import ./adjustment { Adjustment }
-import ./blunders { Suspect, would_close }
+import ./blunders { Suspect, is_explained, is_ranked, would_close }
 import ./closure { Closure, Vector, is_within_tolerance }
 import ./traverse { Traverse }
 
@@ -11,6 +11,15 @@ pub fn assess(traverse: Traverse) -> Report {
   claim (result.outcome is :adjusted(_)) == is_within_tolerance(traverse)
   claim if result.outcome is :rejected(suspects) {
     every suspect in suspects { would_close(traverse, suspect.guess) }
+  }
+
+  // The checks are of the traverse as it was booked, whatever is suspected.
+  claim result.checks == closure.check(traverse)
+
+  // Each suspect is another measurement, the likeliest comes first, and a slip that's named is one.
+  claim if result.outcome is :rejected(suspects) {
+    is_ranked(traverse, suspects)
+      and every suspect in suspects { is_explained(traverse, suspect.guess, suspect.slip) }
   }
 
   // The traverse still starts and ends on its known points.

@@ -14,17 +14,66 @@ pub table Slip   | word: Str        | rarity: F64 {
 const distance_digits = 9
 const angle_digits = 8
 
+// Whether this slip, made in booking the distance `actual`, could give `booked`.
+pub spec fn Slip.explains_distance(self, actual: Distance, booked: Distance) -> Bool {
+  @explains_digits(actual, booked)
+}
+
+pub spec fn Slip.explains_angle(self, actual: Angle, booked: Angle) -> Bool {
+  if self is :wrong_way { return (actual + booked) % units.full_turn == 0 }
+  @explains_digits(written_digits(actual), written_digits(booked))
+}
+
+// The digits of D-MM-SS.S, as one number.
+spec fn written_digits(tenths: Int) -> Int {
+  (tenths / 36_000 * 100 + tenths / 600 % 60) * 1000 + tenths % 600
+}
+
+spec fn Slip.explains_digits(self, actual: Int, booked: Int) -> Bool {
+  match self {
+    :swapped_digits => actual != booked
+      and any place in 0..8 { is_swapped_at(actual, booked, place) }
+    :wrong_digit => actual != booked and any place in 0..9 { is_same_but_at(actual, booked, place) }
+    :wrong_way => false
+    :unexplained => true
+  }
+}
+
+spec fn is_same_but_at(a: Int, b: Int, place: Int) -> Bool {
+  opaque
+
+  unit = pow10(place)
+  a % unit == b % unit and a / unit / 10 == b / unit / 10
+}
+
+spec fn is_swapped_at(a: Int, b: Int, place: Int) -> Bool {
+  opaque
+
+  unit = pow10(place)
+  a % unit == b % unit
+    and a / unit % 10 == b / unit / 10 % 10
+    and a / unit / 10 % 10 == b / unit % 10
+    and a / unit / 100 == b / unit / 100
+}
+
 pub fn Slip.true_distances(self, booked: Distance) -> List<Distance> {
+  claim every actual in result { @explains_distance(actual, booked) }
+
   @true_numbers(booked, distance_digits).filter_map(number => Distance.of(number))
 }
 
 pub fn Slip.true_angles(self, booked: Angle) -> List<Angle> {
+  claim every actual in result { @explains_angle(actual, booked) }
+
   if self is :wrong_way { return [units.wrapped(-booked)] }
   @true_numbers(units.angle_as_digits(booked), angle_digits)
     .filter_map(number => units.angle_from_digits(number))
 }
 
 fn Slip.true_numbers(self, booked: Int, digits: Int) -> List<Int> {
+  require booked >= 0, 1 <= digits <= 9
+  claim every number in result { number >= 0 and @explains_digits(number, booked) }
+
   numbers = match self {
     :swapped_digits => List.filled_by(digits - 1, place => swapped(booked, place))
     :wrong_digit => List.filled_by(digits * 10, n => with_digit(booked, n / 10, n % 10))
@@ -38,11 +87,17 @@ fn Slip.true_numbers(self, booked: Int, digits: Int) -> List<Int> {
 fn digit_at(number: Int, place: Int) -> Int { number / Int(10).pow(place) % 10 }
 
 fn with_digit(number: Int, place: Int, digit: Int) -> Int {
+  require number >= 0, 0 <= place < 9, 0 <= digit <= 9
+  claim result >= 0 and is_same_but_at(result, number, place) by { cases place }
+
   number + (digit - digit_at(number, place)) * Int(10).pow(place)
 }
 
 // Swaps a digit with the one before it.
 fn swapped(number: Int, place: Int) -> Int {
+  require number >= 0, 0 <= place < 8
+  claim result >= 0 and is_swapped_at(result, number, place) by { cases place }
+
   halfway = with_digit(number, place, digit_at(number, place + 1))
   with_digit(halfway, place + 1, digit_at(number, place))
 }
