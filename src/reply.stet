@@ -6,6 +6,7 @@ import ./report { Report }
 import ./request { Problem, Request }
 import ./traverse { Traverse }
 import ./units { angle_text, length_text, seconds_text }
+import ./wording
 
 const max_suspects_shown = 5
 
@@ -17,6 +18,8 @@ pub fn refusal(id: Str, problem: Problem) -> Text {
 pub fn plea_for_padding(id: Str, request_size: Int) -> Text { "pad {id} {request_size}\n" }
 
 pub fn verdict(id: Str, request: Request, report: Report) -> Text {
+  claim result == wording.verdict(id, request, report)
+
   checks = closure_lines(request.traverse, report.checks)
   match report.outcome {
     :adjusted(adjusted) => "closes {id}\n{checks}{adjustment_lines(request, adjusted)}"
@@ -25,6 +28,8 @@ pub fn verdict(id: Str, request: Request, report: Report) -> Text {
 }
 
 fn closure_lines(traverse: Traverse, checks: Closure) -> Text {
+  claim result == wording.check_lines(traverse, checks)
+
   var text = "length {length_text(traverse.length())}\n"
   if checks.angles is some(angles) {
     limit = seconds_text(closure.angle_limit(traverse))
@@ -42,21 +47,31 @@ fn closure_lines(traverse: Traverse, checks: Closure) -> Text {
 }
 
 fn adjustment_lines(request: Request, adjusted: Adjustment) -> Text {
+  claim result == wording.adjustment_lines(request, adjusted)
+
   names = request.stations
   var text = ""
   if request.traverse.foresight is not none {
     for at, correction in adjusted.angles {
+      invariant text == wording.turn_lines(request, adjusted.angles[..at])
+
       station = at + request.traverse.opening.first_turn()
       text.add("turn {names[station]} {signed(seconds_text(correction))}\n")
     }
   }
 
+  spec turns = text
   for leg, east in adjusted.east {
+    invariant text == turns + wording.leg_lines(request, adjusted.east[..leg], adjusted.north)
+
     correction = Vector { east, north: adjusted.north[leg] }
     text.add("leg {names[leg]} {names[leg + 1]} {offset_text(correction)}\n")
   }
 
+  spec corrections = text
   for station, place in adjusted.places {
+    invariant text == corrections + wording.point_lines(request, adjusted.places[..station])
+
     text.add("point {names[station]} {length_text(place.east)} {length_text(place.north)}\n")
   }
 
@@ -64,9 +79,14 @@ fn adjustment_lines(request: Request, adjusted: Adjustment) -> Text {
 }
 
 fn suspect_lines(request: Request, checks: Closure, suspects: [Suspect]) -> Text {
+  claim result == wording.suspect_lines(request, checks, suspects)
+
   shown = suspects.first_items(max_suspects_shown)
   var text = "suspects {shown.size} of {suspects.size}\n"
-  for suspect in shown {
+  spec heading = text
+  for rank, suspect in shown {
+    invariant text == heading + wording.guess_lines(request, shown[..rank])
+
     text.add("{guess_text(request, suspect.guess)} {suspect.slip.word}\n")
   }
 
@@ -76,6 +96,8 @@ fn suspect_lines(request: Request, checks: Closure, suspects: [Suspect]) -> Text
 
 // The booked value comes straight from the request, which the search can't change.
 fn guess_text(request: Request, guess: Guess) -> Text {
+  claim result == wording.guess(request, guess)
+
   Request { stations: names, traverse } = request
   match guess {
     :angle(at, value) => {
@@ -96,6 +118,8 @@ fn worth_retaking(checks: Closure) -> Str {
 }
 
 fn position_text(traverse: Traverse, position: PositionCheck) -> Text {
+  claim result == wording.position(traverse, position)
+
   PositionCheck { miss, is_ok } = position
   distance = length_text(units.nearest(miss.length()))
   ratio = if closure.ratio_of(miss, traverse.length()) is some(n) { "1:{n}" } else { "exact" }
@@ -103,6 +127,8 @@ fn position_text(traverse: Traverse, position: PositionCheck) -> Text {
 }
 
 fn offset_text(offset: Vector) -> Text {
+  claim result == wording.offset(offset.east, offset.north)
+
   "{signed(length_text(offset.east))} {signed(length_text(offset.north))}"
 }
 

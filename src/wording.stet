@@ -1,0 +1,189 @@
+// The text of a reply as README.md gives it, for claims. Nothing here runs, and it calls nothing in
+// reply.stet, so that a slip there can't change both.
+import ./adjustment { Adjustment }
+import ./blunders { Guess, Suspect }
+import ./closure { Closure, PositionCheck, Vector }
+import ./report { Report }
+import ./request { Request }
+import ./slips { Slip }
+import ./traverse { Traverse }
+import ./units
+
+spec fn length(thousandths: Int) -> [u8] { fixed_point_text(thousandths, 3) }
+
+spec fn seconds(tenths: Int) -> [u8] { fixed_point_text(tenths, 1) }
+
+pub spec fn with_sign(steps: Int, decimals: Int) -> [u8] {
+  if steps < 0 {
+    fixed_point_text(steps, decimals)
+  } else {
+    "+" + fixed_point_text(steps, decimals)
+  }
+}
+
+pub spec fn angle(tenths: Int) -> [u8] {
+  signed_decimal(tenths / 36_000)
+    + "-"
+    + zero_padded(tenths % 36_000 / 600, 2)
+    + "-"
+    + seconds(tenths % 600).pad_start(4, '0')
+}
+
+pub spec fn offset(east: Int, north: Int) -> [u8] { with_sign(east, 3) + " " + with_sign(north, 3) }
+
+spec fn mark(is_ok: Bool) -> [u8] {
+  if is_ok { "ok" } else { "over" }
+}
+
+pub spec fn position(traverse: Traverse, check: PositionCheck) -> [u8] {
+  ratio = if closure.ratio_of(check.miss, traverse.length()) is some(n) {
+    "1:" + signed_decimal(n)
+  } else {
+    "exact"
+  }
+
+  offset(check.miss.east, check.miss.north)
+    + " miss "
+    + length(units.nearest(check.miss.length()))
+    + " ratio "
+    + ratio
+    + " "
+    + mark(check.is_ok)
+}
+
+pub spec fn check_lines(traverse: Traverse, checks: Closure) -> [u8] {
+  angles = if checks.angles is some(check) {
+    with_sign(check.miss, 1)
+      + " limit "
+      + seconds(closure.angle_limit(traverse))
+      + " "
+      + mark(check.is_ok)
+  } else {
+    "unchecked"
+  }
+
+  balanced = if checks.balanced is some(check) {
+    "balanced " + position(traverse, check) + "\n"
+  } else {
+    ""
+  }
+
+  "length "
+    + length(traverse.distances.sum())
+    + "\n"
+    + "angles "
+    + angles
+    + "\n"
+    + "measured "
+    + position(traverse, checks.measured)
+    + "\n"
+    + balanced
+}
+
+spec fn name(request: Request, station: Int) -> [u8] { request.stations.get(station) else "" }
+
+// After a bearing, the first angle is the second station's.
+spec fn angle_name(request: Request, at: Int) -> [u8] {
+  name(request, if request.traverse.opening is :bearing(_) { at + 1 } else { at })
+}
+
+spec fn leg_name(request: Request, leg: Int) -> [u8] {
+  name(request, leg) + " " + name(request, leg + 1)
+}
+
+pub spec fn turn_lines(request: Request, corrections: [Int]) -> [u8] {
+  correction = corrections.last() else return ""
+  at = corrections.size - 1
+  turn_lines(request, corrections[..at])
+    + "turn "
+    + angle_name(request, at)
+    + " "
+    + with_sign(correction, 1)
+    + "\n"
+}
+
+pub spec fn leg_lines(request: Request, east: [Int], north: [Int]) -> [u8] {
+  if east.size == 0 or north.size < east.size { return "" }
+  leg = east.size - 1
+  leg_lines(request, east[..leg], north)
+    + "leg "
+    + leg_name(request, leg)
+    + " "
+    + offset(east[leg], north[leg])
+    + "\n"
+}
+
+pub spec fn point_lines(request: Request, places: [Vector]) -> [u8] {
+  place = places.last() else return ""
+  station = places.size - 1
+  point_lines(request, places[..station])
+    + "point "
+    + name(request, station)
+    + " "
+    + length(place.east)
+    + " "
+    + length(place.north)
+    + "\n"
+}
+
+pub spec fn adjustment_lines(request: Request, adjusted: Adjustment) -> [u8] {
+  turns = if request.traverse.foresight is none { "" } else { turn_lines(request, adjusted.angles) }
+  turns + leg_lines(request, adjusted.east, adjusted.north) + point_lines(request, adjusted.places)
+}
+
+// The names and the booked value are the request's own.
+pub spec fn guess(request: Request, guessed: Guess) -> [u8] {
+  match guessed {
+    :angle(at, fits) => {
+      booked = request.traverse.angles.get(at) else return ""
+      "angle " + angle_name(request, at) + " booked " + angle(booked) + " fits " + angle(fits)
+    }
+    :distance(leg, fits) => {
+      booked = request.traverse.distances.get(leg) else return ""
+      "distance " + leg_name(request, leg) + " booked " + length(booked) + " fits " + length(fits)
+    }
+  }
+}
+
+spec fn slip_word(slip: Slip) -> [u8] {
+  match slip {
+    :wrong_way => "wrong-way"
+    :swapped_digits => "swapped-digits"
+    :wrong_digit => "wrong-digit"
+    :unexplained => "unexplained"
+  }
+}
+
+pub spec fn guess_lines(request: Request, shown: [Suspect]) -> [u8] {
+  suspect = shown.last() else return ""
+  guess_lines(request, shown[..shown.size - 1])
+    + guess(request, suspect.guess)
+    + " "
+    + slip_word(suspect.slip)
+    + "\n"
+}
+
+pub spec fn suspect_lines(request: Request, checks: Closure, suspects: [Suspect]) -> [u8] {
+  if suspects.size == 0 {
+    angles = checks.angles else return "suspects 0 of 0\nretake everything\n"
+    return "suspects 0 of 0\nretake " + (if angles.is_ok { "distances" } else { "angles" }) + "\n"
+  }
+
+  shown = min(suspects.size, 5)
+  "suspects "
+    + signed_decimal(shown)
+    + " of "
+    + signed_decimal(suspects.size)
+    + "\n"
+    + guess_lines(request, suspects[..shown])
+}
+
+// A traverse that fails gets no corrections and no coordinates.
+pub spec fn verdict(id: [u8], request: Request, report: Report) -> [u8] {
+  checks = check_lines(request.traverse, report.checks)
+  match report.outcome {
+    :adjusted(adjusted) => "closes " + id + "\n" + checks + adjustment_lines(request, adjusted)
+    :rejected(suspects) =>
+      "fails " + id + "\n" + checks + suspect_lines(request, report.checks, suspects)
+  }
+}
