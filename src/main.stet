@@ -14,6 +14,11 @@ import ./protocol
 // Beyond this, datagrams wait in the socket's buffer, and are lost once that's full.
 const max_requests_at_once = 64
 
+// Nothing goes out but replies.
+claim never uses Udp.reply except [handle_datagram]
+claim never uses Udp.write
+claim never uses Udp.send
+
 data Datagram { sender: net.Peer, bytes: List<u8> }
 
 fn next_datagram(socket: net.Socket) -> tasks.Next<Datagram> {
@@ -29,6 +34,11 @@ fn next_datagram(socket: net.Socket) -> tasks.Next<Datagram> {
 fn handle_datagram(socket: net.Socket, datagram: Datagram) {
   claim before Udp.reply(_, _, sent) { sent.size <= 3 * datagram.bytes.size }
   claim Udp.reply.calls.size <= 1
+
+  // The sender gets the answer to its own request, and nobody else gets anything.
+  claim before Udp.reply(_, peer, sent) {
+    peer == datagram.sender and protocol.answer(datagram.bytes) is some(text) and sent == text
+  }
 
   answer = cores.compute(() => protocol.answer(datagram.bytes)) else return
   reply = answer else return

@@ -2,6 +2,7 @@
 import ./reply
 import ./report
 import ./request
+import ./wording
 
 // The most that UDP carries over IPv4.
 pub const max_datagram_size = 65_507
@@ -14,6 +15,18 @@ const max_growth = 3
 // servers can't be tricked into answering each other forever.
 pub fn answer(datagram: [u8]) -> Text? uses nothing {
   claim if result is some(sent) { sent.size <= 3 * datagram.size }
+  claim (result is none) == (request.read_id(datagram.utf8_lossy()) is none)
+
+  // A request gets its whole answer if that's allowed, and else the size at which it would be.
+  claim if request.read_id(datagram.utf8_lossy()) is some(id) {
+    whole = full_answer(id, datagram.utf8_lossy())
+    result is some(sent)
+      and if whole.size <= 3 * datagram.size {
+        sent == whole
+      } else {
+        sent == "pad " + id + " " + signed_decimal((whole.size + 2) / 3) + "\n"
+      }
+  }
 
   text = datagram.utf8_lossy()
   id = try request.read_id(text)
@@ -30,6 +43,12 @@ pub fn answer(datagram: [u8]) -> Text? uses nothing {
 }
 
 fn full_answer(id: Str, text: Str) -> Text {
+  claim if request.read(text) returns asked {
+    result == wording.verdict(id, asked, report.assess(asked.traverse))
+  }
+
+  claim if request.read(text) fails _ { result.starts_with("refused {id}\n") }
+
   asked = request.read(text) catch problem { return reply.refusal(id, problem) }
   reply.verdict(id, asked, report.assess(asked.traverse))
 }

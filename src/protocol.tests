@@ -98,3 +98,8 @@ test "a request that's too small for its answer gets it once it's padded" {
 test "any bytes after the first line get a reply, and a reply gets none" (rest: List<u8>) {
   expect answer(concat(["traverse a\n", rest])) is some(text) and answer(text) is none
 }
+
+test "the shortest request with an id of any size has room for its reply" {
+  request = "traverse " + "x".repeat(each(1..=20))
+  expect answer(request) is some(text) and text.size <= 3 * request.size
+}

@@ -22,6 +22,9 @@ pub fn assess(traverse: Traverse) -> Report {
       and every suspect in suspects { is_explained(traverse, suspect.guess, suspect.slip) }
   }
 
+  // So all that `adjust` claims is true of the report.
+  claim if result.outcome is :adjusted(adjusted) { adjusted == adjustment.adjust(traverse) }
+
   // The traverse still starts and ends on its known points.
   claim if result.outcome is :adjusted(adjusted) {
     adjusted.places.first() == Vector.of(traverse.start)
