@@ -89,6 +89,20 @@ test "a reply says when more suspects fit than it shows" {
     and text.count("\ndistance ") == 5
 }
 
+test "of more suspects than are shown, the likeliest comes first" {
+  top = "traverse t\ntolerance 20 1:10000\nknown A 0 0\nknown Z 0 823\nbearing A 0-00-00 100\n"
+  middle = List.filled_by(7, i => "station S{i} 180-00-00 100\n").join("")
+  (from, to) = each(("S0", "S1"), ("S5", "S6"))
+  expect answer(changed("{top}{middle}station Z", "{from} 180-00-00 100", "{from} 180-00-00 132"))
+      is some(text)
+    and text.contains("\nsuspects 5 of 8\ndistance {from} {to} booked 132.000 fits 123.000 swapped")
+}
+
+test "the measured and the balanced miss each have their own line" {
+  expect answer(changed(link, "Z 90-00-00", "Z 90-00-20")) is some(text)
+    and text.contains("\nmeasured +0.000 +0.000 miss 0.000 ratio exact ok\nbalanced -0.010 +0.024 ")
+}
+
 test "a request that's too small for its answer gets it once it's padded" {
   expect answer("traverse a") == "pad a 12\n"
   expect answer("traverse a ") == "pad a 12\n"

@@ -1,0 +1,189 @@
+// Checks the rules as a surveyor could, from the text of a request and its reply alone. The numbers
+// are written and read here, without the server's help.
+import random
+import ./field
+import ./protocol
+import ./traverse { Traverse }
+
+type Row = List<Text>
+
+fn decimal_text(steps: Int) -> Text { (F64(steps) / 1000.0).to_fixed(3) }
+
+fn dms(tenths: Int) -> Text {
+  seconds = tenths / 10
+  "{seconds / 3600}-{(seconds / 60 % 60).zero_pad(2)}-{(seconds % 60).zero_pad(2)}.{tenths % 10}"
+}
+
+// A number as a count of its last digit.
+fn steps(word: Str) -> Int {
+  word.replace(".", "").to_int() else panic("{word} isn't a number")
+}
+
+// A request's `station` and `bearing` lines are in `route`, and its other lines in `head`.
+type Book { head: List<Row>, route: List<Row> }
+
+fn book_of(traverse: Traverse) -> Book {
+  Traverse { start, end, opening, angles, distances, foresight, tolerance } = traverse
+  var route: List<Row> = List.filled_by(distances.size + 1, at => ["station", "S{at}"])
+  var head: List<Row> = [
+    ["traverse", "job"],
+    ["tolerance", "{tolerance.angle / 10}", "1:{tolerance.ratio}"],
+    ["known", "S0", decimal_text(start.east), decimal_text(start.north)],
+  ]
+
+  if start == end {
+    route[distances.size][1] = "S0"
+  } else {
+    head.push(["known", "S{distances.size}", decimal_text(end.east), decimal_text(end.north)])
+  }
+
+  match opening {
+    :backsight(azimuth) => head.push(["backsight", dms(azimuth)])
+    :bearing(azimuth) => route[0] = ["bearing", "S0", dms(azimuth)]
+  }
+
+  if foresight is some(azimuth) { head.push(["foresight", dms(azimuth)]) }
+  for at, angle in angles { route[at + opening.first_turn()].push(dms(angle)) }
+  for leg, distance in distances { route[leg].push(decimal_text(distance)) }
+  Book { head, route }
+}
+
+fn any_book(edit rng: random.Rng) -> Book {
+  legs = rng.between(3, 12)
+  has_foresight = rng.chance(0.75)
+  shape = rng.below(3)
+  if shape == 0 {
+    return book_of(field.road_survey(edit rng, legs, has_foresight).traverse)
+  }
+
+  book_of(field.survey(edit rng, legs, is_loop: shape == 1, has_foresight).traverse)
+}
+
+fn Book.reply(self) -> List<Row> {
+  text = (@head + @route).map(row => row.join(" ")).join("\n").pad_end(1000, '\n')
+  reply = protocol.answer(text) else panic("that's a request")
+  reply.lines().map(line => line.split(' ').map(word => "{word}"))
+}
+
+fn lines_of(rows: [Row], keyword: Str) -> List<Row> { rows.filter(row => row[0] == keyword) }
+
+fn expect_sound_adjustment(book: Book, reply: [Row]) {
+  names = book.route.map(row => row[1])
+  expect not reply.any(row => row.has("over"))
+
+  turns = lines_of(reply, "turn")
+  if lines_of(book.head, "foresight").is_empty() {
+    expect turns.is_empty()
+  } else {
+    expect turns.map(row => row[1]) == lines_of(book.route, "station").map(row => row[1])
+    expect turns.sum(row => steps(row[2])) == -steps(lines_of(reply, "angles")[0][1])
+  }
+
+  legs = lines_of(reply, "leg")
+  removed = lines_of(reply, if turns.is_empty() { "measured" } else { "balanced" })[0]
+  expect legs.map(row => row[1]) == names[..names.size - 1]
+    and legs.map(row => row[2]) == names[1..]
+  expect legs.sum(row => steps(row[3])) == -steps(removed[1])
+  expect legs.sum(row => steps(row[4])) == -steps(removed[2])
+
+  points = lines_of(reply, "point")
+  expect points.map(row => row[1]) == names
+  for known in lines_of(book.head, "known") {
+    expect points.all(point => point[1] != known[1] or point[2..] == known[2..])
+  }
+
+  // With its correction taken out again, a leg is as long as it was booked.
+  for at, leg in legs {
+    east = steps(points[at + 1][2]) - steps(points[at][2]) - steps(leg[3])
+    north = steps(points[at + 1][3]) - steps(points[at][3]) - steps(leg[4])
+    expect F64(east).hypot(F64(north)).is_near(F64(steps(book.route[at][3])), 1.42)
+  }
+}
+
+fn digits_of(word: Str) -> List<u8> { word.pad_start(12, '0').bytes.filter(c => c.is_digit()) }
+
+fn tenths_of(angle: Str) -> Int {
+  parts = angle.split('-').map(part => steps(part))
+  parts[0] * 36_000 + parts[1] * 600 + parts[2]
+}
+
+fn is_slip(slip: Str, booked: Str, fits: Str) -> Bool {
+  (a, b) = (digits_of(booked), digits_of(fits))
+  apart = List.filled_by(a.size, at => at).filter(at => a[at] != b[at])
+  match slip {
+    "wrong-digit" => apart.size == 1
+    "swapped-digits" => apart[..] is [i, j] and j == i + 1 and a[i] == b[j] and a[j] == b[i]
+    "wrong-way" => tenths_of(booked) + tenths_of(fits) == 360 * 36_000
+    else => slip == "unexplained" and not apart.is_empty()
+  }
+}
+
+fn expect_sound_suspects(book: Book, reply: [Row]) {
+  expect reply.any(row => row.has("over"))
+  expect not reply.any(row => row[0] is "turn" | "leg" | "point")
+
+  suspects = reply.filter(row => row[0] is "angle" | "distance")
+  count = lines_of(reply, "suspects")[0]
+  expect suspects.size == steps(count[1]) and suspects.size == min(5, steps(count[3]))
+
+  for suspect in suspects {
+    ["booked", booked, "fits", fits, slip] = suspect.last_items(5) else panic("it's malformed")
+    expect is_slip(slip, booked, fits)
+
+    // The value is found by its name, and in a loop the first station's name comes twice.
+    column = if suspect[0] == "angle" { 2 } else { 3 }
+    at = book.route.find_where(row => row[1] == suspect[1] and row.get(column) == booked)
+      else panic("{suspect} wasn't booked")
+    expect column == 2 or suspect[2] == book.route[at + 1][1]
+
+    var retaken = copy book
+    retaken.route[at][column] = fits
+    expect retaken.reply()[0] == ["closes", "job"]
+  }
+}
+
+// Returns whether it closed.
+fn expect_sound_reply(book: Book) -> Bool {
+  reply = book.reply()
+  if reply[0] == ["closes", "job"] {
+    expect_sound_adjustment(book, reply)
+    return true
+  }
+
+  expect reply[0] == ["fails", "job"]
+  expect_sound_suspects(book, reply)
+  false
+}
+
+// Misbooks one angle or distance, by anything from a step to the whole of it.
+fn Book.spoil(edit self, edit rng: random.Rng) {
+  edit row = @route[rng.between(1, @route.size - 2)]
+  size = Int(10).pow(rng.between(0, 7))
+  error = rng.between(-9, 9) * size
+  if rng.chance(0.5) {
+    tenths = tenths_of(row[2])
+    row[2] = dms((if rng.chance(0.1) { -tenths } else { tenths + error }).floor_mod(360 * 36_000))
+  } else {
+    row[3] = decimal_text(max(1, steps(row[3]) + error))
+  }
+}
+
+test "a reply keeps every rule, as its reader can check them" (seed: u32) {
+  var rng = random.new(seed), book = any_book(edit rng)
+  for _ in 0..3 {
+    _ = expect_sound_reply(book)
+    book.spoil(edit rng)
+  }
+}
+
+test "careful work nearly always closes, and spoiled work mostly fails" {
+  var rng = random.new(1), careful = 0, spoiled = 0
+  for _ in 0..200 {
+    var book = any_book(edit rng)
+    if expect_sound_reply(book) { careful += 1 }
+    book.spoil(edit rng)
+    if expect_sound_reply(book) { spoiled += 1 }
+  }
+
+  expect careful > 190 and spoiled < 100
+}
