@@ -9,24 +9,20 @@ import ./slips { Slip }
 import ./traverse { Traverse }
 import ./units
 
+spec fn line(words: [[u8]]) -> [u8] { words.join(" ") + "\n" }
+
 spec fn length(thousandths: Int) -> [u8] { fixed_point_text(thousandths, 3) }
 
 spec fn seconds(tenths: Int) -> [u8] { fixed_point_text(tenths, 1) }
 
-pub spec fn with_sign(steps: Int, decimals: Int) -> [u8] {
-  if steps < 0 {
-    fixed_point_text(steps, decimals)
-  } else {
-    "+" + fixed_point_text(steps, decimals)
-  }
+spec fn with_sign(steps: Int, decimals: Int) -> [u8] {
+  (if steps < 0 { "" } else { "+" }) + fixed_point_text(steps, decimals)
 }
 
-pub spec fn angle(tenths: Int) -> [u8] {
-  signed_decimal(tenths / 36_000)
-    + "-"
-    + zero_padded(tenths % 36_000 / 600, 2)
-    + "-"
-    + seconds(tenths % 600).pad_start(4, '0')
+spec fn angle(tenths: Int) -> [u8] {
+  degrees = signed_decimal(tenths / 36_000)
+  minutes = zero_padded(tenths % 36_000 / 600, 2)
+  degrees + "-" + minutes + "-" + seconds(tenths % 600).pad_start(4, '0')
 }
 
 pub spec fn offset(east: Int, north: Int) -> [u8] { with_sign(east, 3) + " " + with_sign(north, 3) }
@@ -36,48 +32,35 @@ spec fn mark(is_ok: Bool) -> [u8] {
 }
 
 pub spec fn position(traverse: Traverse, check: PositionCheck) -> [u8] {
-  ratio = if closure.ratio_of(check.miss, traverse.length()) is some(n) {
+  opaque
+
+  PositionCheck { miss, is_ok } = check
+  distance = length(units.nearest(miss.length()))
+  ratio = if closure.ratio_of(miss, traverse.length()) is some(n) {
     "1:" + signed_decimal(n)
   } else {
     "exact"
   }
 
-  offset(check.miss.east, check.miss.north)
-    + " miss "
-    + length(units.nearest(check.miss.length()))
-    + " ratio "
-    + ratio
-    + " "
-    + mark(check.is_ok)
+  offset(miss.east, miss.north) + " miss " + distance + " ratio " + ratio + " " + mark(is_ok)
+}
+
+spec fn angles_line(traverse: Traverse, checks: Closure) -> [u8] {
+  angles = checks.angles else return "angles unchecked\n"
+  limit = seconds(closure.angle_limit(traverse))
+  "angles " + with_sign(angles.miss, 1) + " limit " + limit + " " + mark(angles.is_ok) + "\n"
+}
+
+spec fn balanced_line(traverse: Traverse, checks: Closure) -> [u8] {
+  balanced = checks.balanced else return ""
+  "balanced " + position(traverse, balanced) + "\n"
 }
 
 pub spec fn check_lines(traverse: Traverse, checks: Closure) -> [u8] {
-  angles = if checks.angles is some(check) {
-    with_sign(check.miss, 1)
-      + " limit "
-      + seconds(closure.angle_limit(traverse))
-      + " "
-      + mark(check.is_ok)
-  } else {
-    "unchecked"
-  }
-
-  balanced = if checks.balanced is some(check) {
-    "balanced " + position(traverse, check) + "\n"
-  } else {
-    ""
-  }
-
-  "length "
-    + length(traverse.distances.sum())
-    + "\n"
-    + "angles "
-    + angles
-    + "\n"
-    + "measured "
-    + position(traverse, checks.measured)
-    + "\n"
-    + balanced
+  line(["length", length(traverse.distances.sum())])
+    + angles_line(traverse, checks)
+    + line(["measured", position(traverse, checks.measured)])
+    + balanced_line(traverse, checks)
 }
 
 spec fn name(request: Request, station: Int) -> [u8] { request.stations.get(station) else "" }
@@ -95,35 +78,21 @@ pub spec fn turn_lines(request: Request, corrections: [Int]) -> [u8] {
   correction = corrections.last() else return ""
   at = corrections.size - 1
   turn_lines(request, corrections[..at])
-    + "turn "
-    + angle_name(request, at)
-    + " "
-    + with_sign(correction, 1)
-    + "\n"
+    + line(["turn", angle_name(request, at), with_sign(correction, 1)])
 }
 
 pub spec fn leg_lines(request: Request, east: [Int], north: [Int]) -> [u8] {
   if east.size == 0 or north.size < east.size { return "" }
   leg = east.size - 1
   leg_lines(request, east[..leg], north)
-    + "leg "
-    + leg_name(request, leg)
-    + " "
-    + offset(east[leg], north[leg])
-    + "\n"
+    + line(["leg", leg_name(request, leg), offset(east[leg], north[leg])])
 }
 
 pub spec fn point_lines(request: Request, places: [Vector]) -> [u8] {
   place = places.last() else return ""
   station = places.size - 1
   point_lines(request, places[..station])
-    + "point "
-    + name(request, station)
-    + " "
-    + length(place.east)
-    + " "
-    + length(place.north)
-    + "\n"
+    + line(["point", name(request, station), length(place.east), length(place.north)])
 }
 
 pub spec fn adjustment_lines(request: Request, adjusted: Adjustment) -> [u8] {
@@ -157,10 +126,7 @@ spec fn slip_word(slip: Slip) -> [u8] {
 pub spec fn guess_lines(request: Request, shown: [Suspect]) -> [u8] {
   suspect = shown.last() else return ""
   guess_lines(request, shown[..shown.size - 1])
-    + guess(request, suspect.guess)
-    + " "
-    + slip_word(suspect.slip)
-    + "\n"
+    + line([guess(request, suspect.guess), slip_word(suspect.slip)])
 }
 
 pub spec fn suspect_lines(request: Request, checks: Closure, suspects: [Suspect]) -> [u8] {
@@ -170,11 +136,7 @@ pub spec fn suspect_lines(request: Request, checks: Closure, suspects: [Suspect]
   }
 
   shown = min(suspects.size, 5)
-  "suspects "
-    + signed_decimal(shown)
-    + " of "
-    + signed_decimal(suspects.size)
-    + "\n"
+  line(["suspects", signed_decimal(shown), "of", signed_decimal(suspects.size)])
     + guess_lines(request, suspects[..shown])
 }
 
@@ -182,8 +144,8 @@ pub spec fn suspect_lines(request: Request, checks: Closure, suspects: [Suspect]
 pub spec fn verdict(id: [u8], request: Request, report: Report) -> [u8] {
   checks = check_lines(request.traverse, report.checks)
   match report.outcome {
-    :adjusted(adjusted) => "closes " + id + "\n" + checks + adjustment_lines(request, adjusted)
+    :adjusted(adjusted) => line(["closes", id]) + checks + adjustment_lines(request, adjusted)
     :rejected(suspects) =>
-      "fails " + id + "\n" + checks + suspect_lines(request, report.checks, suspects)
+      line(["fails", id]) + checks + suspect_lines(request, report.checks, suspects)
   }
 }
