@@ -2,7 +2,7 @@
 // and it shares only the readers of numbers with the code that reads a request.
 import ./request { Request }
 import ./traverse { Point, Tolerance }
-import ./units
+import ./units { Angle, Distance }
 
 pub spec fn gives_point(row: [Str], name: Str, point: Point) -> Bool {
   row is ["known", word, east, north]
@@ -41,6 +41,17 @@ pub spec fn is_station_row(row: [Str]) -> Bool {
   row.size > 0 and (row[0] == "station" or row[0] == "bearing")
 }
 
+// A proof's words can be of any size, so these rule out one that's too long for code to hold.
+pub spec fn angle_of(row: [Str]) -> Angle? {
+  word = row.get(2) else return none
+  if word.size <= Size.max_items() { units.read_angle(word) } else { none }
+}
+
+pub spec fn distance_of(row: [Str]) -> Distance? {
+  word = row.get(3) else return none
+  if word.size <= Size.max_items() { units.read_distance(word) } else { none }
+}
+
 // The names, the measurements and the tolerance are the ones in the rows, in the order given.
 pub spec fn is_as_booked(rows: [List<Str>], request: Request) -> Bool {
   Request { stations, traverse } = request
@@ -48,12 +59,8 @@ pub spec fn is_as_booked(rows: [List<Str>], request: Request) -> Bool {
   first_turn = traverse.opening.first_turn()
   booked.size == stations.size
     and (every at, name in stations { booked[at].get(1) == name })
-    and (every at, angle in traverse.angles {
-      booked[at + first_turn].get(2) is some(word) and units.read_angle(word) == angle
-    })
-    and (every leg, distance in traverse.distances {
-      booked[leg].get(3) is some(word) and units.read_distance(word) == distance
-    })
+    and (every at, angle in traverse.angles { angle_of(booked[at + first_turn]) == angle })
+    and (every leg, distance in traverse.distances { distance_of(booked[leg]) == distance })
     and any row in rows { gives_tolerance(row, traverse.tolerance) }
 }
 

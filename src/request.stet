@@ -13,6 +13,7 @@ pub data Problem { line: Int?, reason: Text }
 
 // A `station` or `bearing` line.
 type Station { line: Int, name: Text, angle: Angle?, distance: Distance?, is_bearing: Bool }
+  where distance is none or angle is not none
 
 // A `backsight` or `foresight` line, whose target is a known point's name or an azimuth.
 type Sight { line: Int, target: Text }
@@ -185,6 +186,10 @@ fn FieldBook.request(self) -> Request {
   end = @known_point(last)
   @check_route()
   opening = @opening(first, start)
+
+  // Only the last station can lack a measurement, so leaving those out moves none of the others.
+  proof keeps_places(@stations[opening.first_turn()..], station => station.angle)
+  proof keeps_places(@stations, station => station.distance)
   traverse = Traverse {
     start,
     end,
@@ -278,9 +283,8 @@ fn FieldBook.azimuth(self, from: Point, sight: Sight) -> Angle {
 
 spec fn gives_station(row: [Str], station: Station) -> Bool {
   row.get(1) == station.name
-    and station.angle == (if row.get(2) is some(word) { units.read_angle(word) } else { none })
-    and station.distance
-      == (if row.get(3) is some(word) { units.read_distance(word) } else { none })
+    and station.angle == booking.angle_of(row)
+    and station.distance == booking.distance_of(row)
 }
 
 spec fn FieldBook.has_known_points_of(self, rows: [List<Str>]) -> Bool {
@@ -306,4 +310,11 @@ spec fn FieldBook.has_stations_of(self, rows: [List<Str>]) -> Bool {
   booked = rows.filter(row => is_station_row(row))
   booked.size == @stations.size
     and every at, station in @stations { gives_station(booked[at], station) }
+}
+
+proof fn keeps_places<T: Exact, U: Exact>(items: [T], pick: fn(T) -> U?) {
+  require every at in 0..items.size - 1 { pick(items[at]) is not none }
+  claim items.filter_map(pick).size >= items.size - 1
+  claim items.filter_map(pick).size == items.size or pick(items[items.size - 1]) is none
+  claim every at, value in items.filter_map(pick) { identical(pick(items[at]), some(value)) }
 }
