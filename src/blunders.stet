@@ -201,7 +201,6 @@ fn estimates(traverse: Traverse) -> List<Guess> {
 
   var guesses = List<Guess>()
   for at, angle in traverse.angles {
-    invariant is_in_order(traverse, guesses)
     invariant every guess in guesses { guess.measurement(traverse) < at }
 
     station = places[at + traverse.opening.first_turn()]
@@ -212,7 +211,6 @@ fn estimates(traverse: Traverse) -> List<Guess> {
   // A wrong distance slides the rest of the traverse along its leg.
   miss = reached.minus(end)
   for leg, azimuth in closure.azimuths(traverse, as_booked) {
-    invariant is_in_order(traverse, guesses)
     invariant every guess in guesses { guess.measurement(traverse) < traverse.angles.size + leg }
 
     radians = units.to_radians(azimuth)

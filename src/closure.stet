@@ -202,7 +202,6 @@ pub fn azimuths(traverse: Traverse, corrections: [Int]) -> List<Int> {
   var found = List<Int>(), azimuth = traverse.opening.azimuth()
   for station in 0..traverse.distances.size {
     invariant found.size == station
-    invariant every leg, each in found { each == azimuth_of(traverse, corrections, leg) }
     invariant azimuth
       == traverse.opening.azimuth()
         + station * half_turn

@@ -96,7 +96,7 @@ fn with_digit(number: Int, place: Int, digit: Int) -> Int {
 // Swaps a digit with the one before it.
 fn swapped(number: Int, place: Int) -> Int {
   require number >= 0, 0 <= place < 8
-  claim result >= 0 and is_swapped_at(result, number, place) by { cases place }
+  claim result >= 0 and is_swapped_at(result, number, place)
 
   halfway = with_digit(number, place, digit_at(number, place + 1))
   with_digit(halfway, place + 1, digit_at(number, place))
