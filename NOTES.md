@@ -7,6 +7,9 @@
   textbook would just pass fail here.
 - **May a traverse pass through a known point on its way?** It's refused, and has to be sent as two
   traverses. Adjusting it as one would move that point.
+- **Should a loop with a backsight and no foresight be refused?** Nothing checks its first angle, so
+  a blunder there turns the whole loop around its start, and it still closes. It's accepted, and the
+  reply says `angles unchecked`.
 
 ## Rules that must always hold
 1. The rounded corrections add up exactly to the error that they remove.
@@ -24,7 +27,7 @@
   judged.
 - Corrections are rounded as a running total, so each station's shift is the nearest to its exact
   share, and equal legs can get corrections that differ by one step.
-- A number with too many decimals is refused, and never rounded.
+- A number with too many decimals is refused, and never rounded, even if the extra ones are zeros.
 - Distances run from 0.001 to 999999.999, and coordinates to 99999999.999 either way. A tolerance runs
   from 0.1 to 3600 seconds, and from 1:1 to 1:1000000.
 - Only the last station may repeat a name, and only the first station's.

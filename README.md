@@ -99,21 +99,42 @@ Known points and given azimuths are trusted. If your second measurement agrees w
 how you typed those.
 
 ## What's proved, and what's tested
-Proved, of the numbers that a reply is written from:
-- The rounded corrections add up exactly to the misses reported with them, and the corrected angles
-  arrive exactly at the foresight.
-- The adjusted traverse starts and ends exactly on its known points. Each station moves by just the
+Proved, for every request that's answered:
+- **The request.** The stations' names, the angles, the distances and the tolerance are the ones on
+  its lines. The traverse starts and ends where its `known` lines say, no other station is a known
+  point, and only the two ends can share a name.
+- **The misses.** Each leg's azimuth is the sum of the angles before it. Each station is placed by
+  adding up distance × sine and distance × cosine, in floating point, and rounding once.
+- **The verdict.** A traverse is adjusted if, and only if, those misses are within its tolerance. Each
+  `ok` or `over` is true of the miss beside it.
+- **The corrections.** They add up exactly to the misses reported with them, and the corrected angles
+  arrive exactly at the foresight. Up to each station, their total is its share to the nearest step.
+- **The coordinates.** They start and end exactly on the known points. Each station moves by just the
   corrections of the legs before it.
-- A traverse is adjusted if, and only if, its misses are within its tolerance.
-- With the value that `fits` in place of that one measurement, the traverse would be within its
-  tolerance.
+- **The suspects.** With the value that `fits` in place of that one measurement, the traverse would
+  be within its tolerance. A slip that's named would turn that value into the booked one. No
+  measurement is listed twice, and the five that are shown have the best scores, in order.
+- **The reply's text.** A `closes` or `fails` reply has just the lines above, with those very numbers,
+  and the request's own names and booked values. One that fails has no coordinates. An angle, a
+  distance or a coordinate that's copied into a request is read as the same number.
+- **Sending.** The sender gets that reply, or `pad` if it would be over three times the request. At
+  most one datagram goes out for each that comes in, and to nobody else.
 
 The compiler also checks that an answer depends on nothing but its request, and can't change the
-measurements. That a reply is at most three times its request is checked on every call.
+measurements. That a `pad` reply is itself at most three times its request is checked on every call.
 
-Only tested:
-- The trigonometry that places the stations, and so the size of the miss in position, and that each
-  correction is the compass rule's share. They're compared with a plain version on simulated surveys.
-- Reading requests, which includes refusing a known point in mid-traverse, and writing replies.
-- Finding and ranking the suspects. In simulated surveys of 4 to 15 legs with one blunder, it's always
-  found, and comes first over 95% of the time.
+The proofs don't say that a request is accepted or answered at all, or that any suspect is found. So
+these are only tested:
+- Splitting a request into words, what number a word stands for, reading the backsight, bearing and
+  foresight, which requests are refused and why, and that none causes a panic.
+- That the sines and cosines put the stations where they really are. They're compared with a plain
+  version on simulated surveys, and the places are measured again to get the request's values back.
+- The `miss D ratio 1:N` that's printed after a miss. The verdict doesn't use it.
+- Finding and scoring the suspects. These tests have surveys of 4 to 15 legs that closed until one
+  blunder was made, and in each of them it's found:
+  - On routes that wander, it comes first at least 95% of the time.
+  - On nearly straight routes, an angle that's out by a degree or more is always shown, and comes
+    first at least 95% of the time. A bad distance there is hard to tell from the other legs, and now
+    and then isn't among the five.
+  - With a tolerance close to the instrument's noise, it's still found. But in longer runs of that
+    kind, about 1 in 13,000 wasn't, each in work that had passed by less than 0.001.

@@ -38,7 +38,7 @@ fn check_largest_requests(socket: net.Socket) {
 
   expect_start(exchange(socket, loosest.pad_end(65_507, '\n')), reply)
 
-  // Every distance is a suspect here, which is the most work that a request can be.
+  // Every distance is a suspect here, so each is tried in full.
   failure = exchange(socket, longest_traverse("3600 1:1000", "1000", "-99788300"))
   if not failure.contains("\nsuspects 5 of 300\n") {
     panic("expected 300 suspects, and got {failure}")
