@@ -9,6 +9,11 @@ test "a refusal names its line" {
     """)
 }
 
+test "a request can begin with a blank line, a comment or a byte order mark" {
+  top = each("\n", "# Tuesday, north field\r\n", "\u{feff}")
+  expect answer(top + link) == answer(link)
+}
+
 test "a traverse that closes" {
   expect_answer(changed(link, "1400 2200", "1400.006 2199.988"), """
     closes link
