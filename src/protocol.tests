@@ -1,3 +1,4 @@
+import random
 import ./samples { changed, link, textbook_loop, without_foresight }
 
 fn expect_answer(text: Str, lines: Str) { expect answer(text) == "{lines}\n" }
@@ -12,6 +13,31 @@ test "a refusal names its line" {
 test "a request can begin with a blank line, a comment or a byte order mark" {
   top = each("\n", "# Tuesday, north field\r\n", "\u{feff}")
   expect answer(top + link) == answer(link)
+}
+
+// Returns the same lines of words, with any spacing, comments, blank lines and line endings.
+fn laid_out(edit rng: random.Rng, text: Str) -> Text {
+  gaps = [" ", "\t", "  \t "]
+  endings = ["\n", "\r\n", " \n", "#\n", " # traverse café\r\n"]
+  var page: Text = if rng.chance(0.2) { "\u{feff}" } else { "" }
+  for line in text.lines() {
+    while rng.chance(0.3) { page.add(endings[rng.below(endings.size)]) }
+    for word in line.words() { page.add(gaps[rng.below(gaps.size)] + word) }
+    page.add(endings[rng.below(endings.size)])
+  }
+
+  page
+}
+
+test "how a request is laid out changes only the line that a refusal names" (seed: u32) {
+  var rng = random.new(seed)
+  for text in [link, textbook_loop, changed(link, "270-00", "207-00")] {
+    expect answer(laid_out(edit rng, text)) == answer(text)
+  }
+
+  page = laid_out(edit rng, changed(link, "270-00-00", "270-61-00"))
+  at = page.lines().find_where(line => line.contains("270-61-00")) else panic("it's still there")
+  expect_answer(page, "refused link\nline {at + 1}: an angle is 0-00-00 to 359-59-59.9")
 }
 
 test "a traverse that closes" {
