@@ -31,8 +31,9 @@
 - Distances run from 0.001 to 999999.999, and coordinates to 99999999.999 either way. A tolerance runs
   from 0.1 to 3600 seconds, and from 1:1 to 1:1000000.
 - Only the last station may repeat a name, and only the first station's.
-- Apart from the first line and the order of the stations, lines may come in any order. A second
+- Apart from the `traverse` line and the order of the stations, lines may come in any order. A second
   tolerance, backsight, foresight or known point of the same name is refused.
+- A line ends with LF or CR LF, and a byte order mark at the start is ignored.
 - A sight whose target could be either a known point's name or an azimuth is the point.
 - A measurement is a suspect at most once, with its likeliest slip. A slip is tried only at the value
   nearest to what the geometry suggests, so in work that was already near its limit it can come out as

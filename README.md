@@ -46,7 +46,7 @@ This is examples/loop.txt:
 
 | Line | Meaning |
 |-|-|
-| `traverse ID` | Comes first. The reply repeats the id. A datagram without this line gets no reply. |
+| `traverse ID` | Comes before any other words. The reply repeats the id. A datagram without this line, or with a bad id, gets no reply. |
 | `tolerance SECONDS 1:N` | The angles may miss by SECONDS × √(their number), and the position by 1 part in N of the length. |
 | `known NAME EAST NORTH` | A known point. The first and last stations must be known, and may be the same. |
 | `backsight TARGET` | What the first angle is turned from: a known point, or an azimuth. |

@@ -37,16 +37,22 @@ fn is_name(word: Str) -> Bool {
 // The words of a line, up to its comment.
 fn words_of(line: Str) -> List<Str> { line.cut('#').0.words().list() }
 
+// The heading is the first line that has any words.
+fn find_heading(lines: [Str]) -> Int? { lines.find_where(line => not words_of(line).is_empty()) }
+
 // Returns the id that the client gave its request, or none if the text isn't a request.
 pub fn read_id(text: Str) -> Text? {
-  ["traverse", id] = words_of(text.cut('\n').0)[..] else return none
+  lines = text.lines()
+  ["traverse", id] = words_of(lines[try find_heading(lines)])[..] else return none
   if is_name(id) { id } else { none }
 }
 
-// The words of each line after the first, which is `read_id`'s.
+// The words of each line. The heading is `read_id`'s, so its row is left empty.
 pub fn rows_of(text: Str) -> List<List<Str>> {
   lines = text.lines()
-  lines[min(1, lines.size)..].map(line => words_of(line))
+  var rows = lines.map(line => words_of(line))
+  if find_heading(lines) is some(heading) { rows[heading].clear() }
+  rows
 }
 
 pub fn read(text: Str) -> Request fails Problem {
@@ -61,7 +67,7 @@ pub fn read(text: Str) -> Request fails Problem {
     invariant book.has_tolerance_of(rows[..index])
     invariant book.has_stations_of(rows[..index])
 
-    book.add_line(index + 2, words)
+    book.add_line(index + 1, words)
   }
 
   book.request()
