@@ -60,6 +60,24 @@ test "a bad angle is found on a straight route that was already near its limit" 
   expect guesses_for(changed(road, "179-59-58", "192-36-38")) is [:angle(3, _)]
 }
 
+// Each was paced, and closed until its leg north was misbooked. In the first, the best fit for that
+// leg is less than nothing. In the second, the best fit shortens the traverse, and so its limit.
+test "a bad distance is found in rough work, though its best fit won't do" {
+  (ratio, end, actual, booked) = each((100, "900 -1", "3", "30"), (10, "999.4 90", "100", "700"))
+  paced = """
+    traverse paced
+    tolerance 3600 1:{ratio}
+    known A 0 0
+    known Z {end}
+    bearing A 90-00-00 900
+    station B 90-00-00 {actual}
+    station Z
+    """
+  expect closure.check(traverse_of(paced)).closes()
+  expect guesses_for(changed(paced, "{actual}\nstation Z", "{booked}\nstation Z"))
+    .any(guess => guess is :distance(1, _))
+}
+
 test "a slip is named, with the value that it came from" {
   (part, booked, guess, slip) = each<(Str, Str, Guess, Slip)>(
     ("647.25", "674.25", :distance(0, 647_250), :swapped_digits),
