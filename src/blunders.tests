@@ -1,8 +1,9 @@
+import math { tau }
 import random
 import ./field
 import ./samples { changed, link, textbook_loop, traverse_of, without_foresight }
-import ./traverse { Tolerance }
-import ./units { degree, minute, second }
+import ./traverse { Opening, Point, Tolerance }
+import ./units { degree, full_turn, minute, second }
 
 fn guesses_for(text: Str) -> List<Guess> {
   suspects(traverse_of(text)).map(suspect => suspect.guess)
@@ -202,4 +203,55 @@ fn tightened(traverse: Traverse) -> Traverse {
 test "a blunder is a suspect though the tolerance is close to the instrument's noise" {
   expect ranks_of((edit rng) => tightened(wandering_survey(edit rng)), wild_blunder).size > 750
   expect ranks_of((edit rng) => tightened(road_survey(edit rng)), wild_blunder).size > 200
+}
+
+// A number from 1 to `most`, which is as likely to have few digits as many.
+fn of_any_size(edit rng: random.Rng, most: Int) -> Int { units.nearest(F64(most).pow(rng.float())) }
+
+// A traverse of any scale and tolerance, whose measured misses are anywhere within their limits.
+fn any_traverse(edit rng: random.Rng) -> Traverse {
+  legs = rng.between(1, 8)
+  longest = of_any_size(edit rng, 999_999_999)
+  given = rng.below(full_turn)
+  opening: Opening = if rng.chance(0.5) { :backsight(given) } else { :bearing(given) }
+  foresight: Angle? = if rng.chance(0.75) { 0 } else { none }
+  turns = legs - opening.first_turn() + (if foresight is none { 0 } else { 1 })
+  angles: List<Angle> = List.filled_by(turns, _ => rng.below(full_turn))
+  distances: List<Distance> = List.filled_by(legs, _ => of_any_size(edit rng, longest))
+  tolerance = Tolerance {
+    angle: of_any_size(edit rng, degree),
+    ratio: of_any_size(edit rng, 1_000_000),
+  }
+
+  start = Point { east: 0, north: 0 }
+  draft = Traverse { start, end: start, opening, angles, distances, foresight, tolerance }
+
+  reached = closure.position_miss(draft, closure.no_corrections(draft))
+  (gap, heading) = (position_limit(draft) * rng.float().sqrt(), tau * rng.float())
+  end = Point {
+    east: reached.east + units.nearest(gap * heading.sin()),
+    north: reached.north + units.nearest(gap * heading.cos()),
+  }
+
+  limit = closure.angle_limit(draft)
+  arrival = closure.angle_miss(draft).map(miss => units.wrapped(miss + rng.between(-limit, limit)))
+  Traverse { ..draft, end, foresight: arrival }
+}
+
+test "a bad distance is a suspect at any scale and tolerance, unless the work only just closed" (
+  seed: u32,
+) {
+  var rng = random.new(seed)
+  for _ in 0..20 {
+    careful = any_traverse(edit rng)
+    checks = closure.check(careful)
+    worst = max(checks.measured.miss.length(), (checks.balanced else checks.measured).miss.length())
+    if not checks.closes() or worst > position_limit(careful) - 3.0 { continue }
+
+    blunder: Guess =
+      :distance(rng.below(careful.distances.size), of_any_size(edit rng, 999_999_999))
+    booked = blunder.tried_on(careful)
+    expect closure.check(booked).closes()
+      or suspects(booked).any(suspect => suspect.guess.is_for_same_measurement(blunder))
+  }
 }
