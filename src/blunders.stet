@@ -193,6 +193,7 @@ fn misfit(traverse: Traverse, checks: Closure) -> F64 {
 // For each measurement, the value that leaves the least misfit if all the others are right.
 fn estimates(traverse: Traverse) -> List<Guess> {
   claim is_in_order(traverse, result)
+  claim result.size == traverse.angles.size + traverse.distances.size
 
   as_booked = closure.no_corrections(traverse)
   places = closure.walk(traverse, as_booked)
@@ -215,9 +216,9 @@ fn estimates(traverse: Traverse) -> List<Guess> {
 
     radians = units.to_radians(azimuth)
     excess = units.nearest(F64(miss.east) * radians.sin() + F64(miss.north) * radians.cos())
-    if Distance.of(traverse.distances[leg] - excess) is some(value) {
-      guesses.push(:distance(leg, value))
-    }
+
+    // The best fit for a short leg can be less than nothing, though a real distance would pass.
+    guesses.push(:distance(leg, (traverse.distances[leg] - excess).clamp(1, units.max_distance)))
   }
 
   guesses

@@ -11,19 +11,23 @@ const rounding = 0.71
 // The least and the most that could be added to the measurement.
 pub data Span { low: F64, high: F64 }
 
-// How far the end of the traverse moves for each step that's added to the measurement.
-type Drift { east: F64, north: F64 }
+// How far the end of the traverse moves, and how much its limit grows, for each step that's added
+// to the measurement.
+type Drift { east: F64, north: F64, growth: F64 = 0.0 }
 
 // Returns none if no change to the distance would do.
 pub fn of_distance(traverse: Traverse, leg: Size) -> Span? {
   if not closure.angles_pass(traverse) { return none }
-  measured = try span_by_sliding(traverse, leg, closure.no_corrections(traverse))
-  measured.overlap(try span_by_sliding(traverse, leg, closure.angle_corrections(traverse)))
+  distance = traverse.distances[leg]
+  in_range = Span { low: F64(1 - distance), high: F64(units.max_distance - distance) }
+  both = try in_range.overlap(try span_by_sliding(traverse, leg, closure.no_corrections(traverse)))
+  both.overlap(try span_by_sliding(traverse, leg, closure.angle_corrections(traverse)))
 }
 
 fn span_by_sliding(traverse: Traverse, leg: Size, corrections: [Int]) -> Span? {
   radians = units.to_radians(closure.azimuths(traverse, corrections)[leg])
-  drift = Drift { east: radians.sin(), north: radians.cos() }
+  growth = 1.0 / F64(traverse.tolerance.ratio)
+  drift = Drift { east: radians.sin(), north: radians.cos(), growth }
   span_within_limit(traverse, closure.position_miss(traverse, corrections), drift)
 }
 
@@ -60,9 +64,27 @@ fn span_within_limit(traverse: Traverse, miss: Vector, drift: Drift) -> Span? {
 
   along = (F64(miss.east) * drift.east + F64(miss.north) * drift.north) / speed
   across = (F64(miss.east) * drift.north - F64(miss.north) * drift.east) / speed
-  if across.abs() > radius { return none }
-  half_chord = (radius * radius - across * across).sqrt()
-  Span { low: (-along - half_chord) / speed, high: (-along + half_chord) / speed }
+  slope = drift.growth / speed
+  inside = try chord(across, radius - slope * along, slope)
+  Span { low: (inside.low - along) / speed, high: (inside.high - along) / speed }
+}
+
+// The values of y for which hypot(across, y) <= radius + slope * y.
+fn chord(across: F64, radius: F64, slope: F64) -> Span? {
+  if radius <= 0.0 { return none }
+
+  // At 1:1 the limit grows as fast as the miss can, so it's never outrun.
+  narrowing = 1.0 - slope * slope
+  if narrowing < 1e-9 {
+    return Span { low: (across * across - radius * radius) / (2.0 * radius), high: F64.infinity() }
+  }
+
+  square = radius * radius - narrowing * across * across
+  if square < 0.0 { return none }
+  Span {
+    low: (slope * radius - square.sqrt()) / narrowing,
+    high: (slope * radius + square.sqrt()) / narrowing,
+  }
 }
 
 fn Span.overlap(self, other: Span) -> Span? {

@@ -6,10 +6,11 @@ pub const minute = 60 * second
 pub const degree = 60 * minute
 pub const half_turn = 180 * degree
 pub const full_turn = 360 * degree
+pub const max_distance = 999_999_999
 
 // Angles turn clockwise. An azimuth is the angle from north.
 pub type Angle = Int where 0 <= it < full_turn
-pub type Distance = Int where 1 <= it <= 999_999_999
+pub type Distance = Int where 1 <= it <= max_distance
 pub type Coordinate = Int where -99_999_999_999 <= it <= 99_999_999_999
 
 type Thousandths = Decimal(3)
