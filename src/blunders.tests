@@ -61,6 +61,22 @@ test "a bad angle is found on a straight route that was already near its limit" 
   expect guesses_for(changed(road, "179-59-58", "192-36-38")) is [:angle(3, _)]
 }
 
+test "a blunder is found in work that passed by less than a step" {
+  triangle = """
+    traverse triangle
+    tolerance 7 1:50000
+    known A 0 0
+    backsight 328-30-16.5
+    station A 114-04-44 169.825
+    station B 62-10-28.4 99.639
+    station C 82-16-26.9 151.559
+    station A 257-25-08.1
+    foresight 304-27-02.8
+    """
+  expect closure.check(traverse_of(triangle)).closes()
+  expect guesses_for(changed(triangle, "62-10-28.4", "113-28-03.6")) is [:angle(1, _)]
+}
+
 // Each was paced, and closed until its leg north was misbooked. In the first, the best fit for that
 // leg is less than nothing. In the second, the best fit shortens the traverse, and so its limit.
 test "a bad distance is found in rough work, though its best fit won't do" {
