@@ -221,6 +221,21 @@ test "a blunder is a suspect though the tolerance is close to the instrument's n
   expect ranks_of((edit rng) => tightened(road_survey(edit rng)), wild_blunder).size > 200
 }
 
+// The same survey, with the strictest ratio that its position passes.
+fn at_its_limit(traverse: Traverse) -> Traverse {
+  checks = closure.check(traverse)
+  worst = [checks.measured, checks.balanced else checks.measured]
+    .filter_map(position => closure.ratio_of(position.miss, traverse.length()))
+    .min()
+  ratio = min(worst else 1_000_000, 1_000_000)
+  Traverse { ..traverse, tolerance: Tolerance { ..traverse.tolerance, ratio } }
+}
+
+test "a blunder is a suspect though the work had no room at all" {
+  expect ranks_of((edit rng) => at_its_limit(wandering_survey(edit rng)), wild_blunder).size > 900
+  expect ranks_of((edit rng) => at_its_limit(road_survey(edit rng)), wild_blunder).size > 900
+}
+
 // A number from 1 to `most`, which is as likely to have few digits as many.
 fn of_any_size(edit rng: random.Rng, most: Int) -> Int { units.nearest(F64(most).pow(rng.float())) }
 
