@@ -4,11 +4,15 @@
 import ./closure { Closure, Vector, is_within_tolerance, position_limit }
 import ./leeway
 import ./slips { Slip }
-import ./traverse { Traverse }
+import ./traverse { Traverse, max_legs }
 import ./units { Angle, Distance }
 
 // About the misfit that careful work leaves anyway. A closer fit than this is mostly luck.
 const ordinary_misfit = 0.1
+
+// Each value that's tried walks every leg. This many legs are walked in search of one measurement's
+// value, so a short traverse gets a close search, and costs no more for each leg than a long one.
+const search_effort = 3 * max_legs
 
 // Another value for one of a traverse's angles or distances.
 pub type Guess = angle(at: Size, value: Angle) | distance(at: Size, value: Distance)
@@ -138,14 +142,15 @@ fn alternatives(traverse: Traverse, estimate: Guess) -> List<Guess> {
   }
 
   trial = estimate.tried_on(traverse)
+  trials = search_effort / traverse.distances.size
   match estimate {
     :angle(at, value) => {
       span = leeway.of_angle(trial, at) else return []
-      span.samples().map(change => :angle(at, units.wrapped(value + change)))
+      span.samples(trials).map(change => :angle(at, units.wrapped(value + change)))
     }
     :distance(at, value) => {
       span = leeway.of_distance(trial, at) else return []
-      span.samples().filter_map(change => :distance(at, try Distance.of(value + change)))
+      span.samples(trials).filter_map(change => :distance(at, try Distance.of(value + change)))
     }
   }
 }

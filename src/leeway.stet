@@ -5,8 +5,9 @@ import ./closure { Vector }
 import ./traverse { Traverse }
 import ./units
 
-// Rounding a place can move it by up to 0.71 of a step.
-const rounding = 0.71
+// Rounding a place can move it by up to 0.71 of a step, and the end is rounded both before and
+// after the change.
+const rounding = 1.42
 
 // The least and the most that could be added to the measurement.
 pub data Span { low: F64, high: F64 }
@@ -93,7 +94,11 @@ fn Span.overlap(self, other: Span) -> Span? {
   if low <= high { Span { low, high } } else { none }
 }
 
-// The changes that are worth trying. The middle does, unless rounding tips it over the limit.
-pub fn Span.samples(self) -> List<Int> {
-  [0.5, 0.25, 0.75].map(part => units.nearest(@low + part * (@high - @low)))
+// Up to `most` changes, spread evenly, with the middle first. That one does unless rounding tips it
+// over the limit, and then any other might.
+pub fn Span.samples(self, most: Int) -> List<Int> {
+  step = (@high - @low) / F64(most + 1)
+  var changes = List.filled_by(most, at => units.nearest(@low + F64(at + 1) * step))
+  changes.dedup()
+  changes.sorted_by(change => (F64(change) - (@low + @high) / 2.0).abs())
 }
