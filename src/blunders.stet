@@ -182,9 +182,7 @@ fn try_guess(traverse: Traverse, guess: Guess, slip: Slip) -> Suspect? {
   claim if result is some(suspect) { suspect.guess == guess and suspect.slip == slip }
 
   trial = guess.tried_on(traverse)
-  if not closure.angles_pass(trial) { return none }
-  checks = closure.check(trial)
-  if not checks.closes() { return none }
+  checks = try closure.check_if_closes(trial)
   Suspect { guess, slip, cost: (misfit(trial, checks) + ordinary_misfit) * slip.rarity }
 }
 

@@ -117,6 +117,20 @@ pub fn check(traverse: Traverse) -> Closure {
   }
 }
 
+// The same checks if they all pass, and else none. It stops at the first that fails, since most of
+// a search's trials do.
+pub fn check_if_closes(traverse: Traverse) -> Closure? {
+  claim result == if is_within_tolerance(traverse) { check(traverse) } else { none }
+
+  if not angles_pass(traverse) { return none }
+  measured = check_position(traverse, no_corrections(traverse))
+  if not measured.is_ok { return none }
+  miss = angle_miss(traverse) else return Closure { angles: none, measured, balanced: none }
+  balanced = check_position(traverse, angle_corrections(traverse))
+  if not balanced.is_ok { return none }
+  Closure { angles: AngleCheck { miss, is_ok: true }, measured, balanced }
+}
+
 fn check_position(traverse: Traverse, corrections: [Int]) -> PositionCheck {
   require corrections.size == traverse.angles.size
 
