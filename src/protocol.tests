@@ -112,6 +112,24 @@ test "when no one mistake explains the miss, the reply says where to start" {
   expect_ending(without_foresight(two_distances), "suspects 0 of 0\nretake everything")
 }
 
+// Its distances are exact, and each angle is 9 seconds too large.
+test "the angles are to be retaken if balancing them takes out the miss" {
+  expect_ending(
+    """
+      traverse drift
+      tolerance 20 1:200000
+      known A 0 0
+      known Z 400 400
+      backsight 180-00-00
+      station A 180-00-09 400
+      station B 270-00-09 400
+      station Z 180-00-09
+      foresight 90-00-00
+      """,
+    "balanced +0.000 +0.000 miss 0.000 ratio exact ok\nsuspects 0 of 0\nretake angles",
+  )
+}
+
 test "a reply says when more suspects fit than it shows" {
   top = "traverse t\ntolerance 20 1:10000\nknown A 0 0\nknown Z 0 795.5\nbearing A 0-00-00 100\n"
   middle = List.filled_by(7, i => "station S{i} 180-00-00 100\n").join("")
