@@ -129,10 +129,17 @@ pub spec fn guess_lines(request: Request, shown: [Suspect]) -> [u8] {
     + line([guess(request, suspect.guess), slip_word(suspect.slip)])
 }
 
+// The distances are blamed only if the angles add up, and the position fails whether or not
+// they're balanced.
+spec fn blames_distances(checks: Closure) -> Bool {
+  checks.angles?.is_ok == true and not checks.measured.is_ok and checks.balanced?.is_ok == false
+}
+
 pub spec fn suspect_lines(request: Request, checks: Closure, suspects: [Suspect]) -> [u8] {
   if suspects.size == 0 {
-    angles = checks.angles else return "suspects 0 of 0\nretake everything\n"
-    return "suspects 0 of 0\nretake " + (if angles.is_ok { "distances" } else { "angles" }) + "\n"
+    if checks.angles is none { return "suspects 0 of 0\nretake everything\n" }
+    blamed = if blames_distances(checks) { "distances" } else { "angles" }
+    return "suspects 0 of 0\nretake " + blamed + "\n"
   }
 
   shown = min(suspects.size, 5)
