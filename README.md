@@ -93,7 +93,7 @@ how far out it would be. It's a guess, so measure again, and don't book it.
 | `suspects SHOWN of FOUND` | The likeliest five at most, in order. Parallel legs often fit equally well. |
 | `angle NAME booked A fits B SLIP` | SLIP is `swapped-digits`, `wrong-digit`, `wrong-way` (turned anticlockwise) or `unexplained`. |
 | `distance FROM TO booked A fits B SLIP` | The same, for a distance. |
-| `retake angles`, `distances` or `everything` | No one mistake was found that explains the miss, so start with these. |
+| `retake angles`, `distances` or `everything` | No one mistake was found that explains the miss, so start with these. It's `distances` if the angles add up and the position is `over` both as measured and as balanced. Two bad angles that cancel look the same, so take the angles next. |
 
 Known points and given azimuths are trusted. If your second measurement agrees with the first, check
 how you typed those.

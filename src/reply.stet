@@ -111,10 +111,15 @@ fn guess_text(request: Request, guess: Guess) -> Text {
   }
 }
 
-// Where to start when no one mistake explains the miss.
+// Where to start when no one mistake explains the miss. If the position passes with the angles
+// either as booked or as balanced, then the distances will do as they are.
 fn worth_retaking(checks: Closure) -> Str {
   angles = checks.angles else return "everything"
-  if angles.is_ok { "distances" } else { "angles" }
+  if not angles.is_ok or checks.measured.is_ok or (checks.balanced?.is_ok else true) {
+    return "angles"
+  }
+
+  "distances"
 }
 
 fn position_text(traverse: Traverse, position: PositionCheck) -> Text {
