@@ -100,9 +100,10 @@ how you typed those.
 
 ## What's proved, and what's tested
 Proved, for every request that's answered:
-- **The request.** The stations' names, the angles, the distances and the tolerance are the ones on
-  its lines. The traverse starts and ends where its `known` lines say, no other station is a known
-  point, and only the two ends can share a name.
+- **The request.** The stations' names, the angles, the distances, the bearing and the tolerance are
+  the ones on its lines. The traverse starts and ends where its `known` lines say, no other station is
+  a known point, and only the two ends can share a name. A backsight is taken from the first station
+  and a foresight from the last, each to the target on its line, and a foresight is never ignored.
 - **The misses.** Each leg's azimuth is the sum of the angles before it. Each station is placed by
   adding up distance × sine and distance × cosine, in floating point, and rounding once.
 - **The verdict.** A traverse is adjusted if, and only if, those misses are within its tolerance. Each
@@ -125,8 +126,8 @@ measurements. That a `pad` reply is itself at most three times its request is ch
 
 The proofs don't say that a request is accepted or answered at all, or that any suspect is found. So
 these are only tested:
-- Splitting a request into words, what number a word stands for, reading the backsight, bearing and
-  foresight, which requests are refused and why, and that none causes a panic.
+- Splitting a request into words, what number a word stands for, the azimuth from one known point to
+  another, which requests are refused and why, and that none causes a panic.
 - That the sines and cosines put the stations where they really are. They're compared with a plain
   version on simulated surveys, and the places are measured again to get the request's values back.
 - The `miss D ratio 1:N` that's printed after a miss. The verdict doesn't use it.

@@ -1,7 +1,7 @@
 // What the lines of a request say, for claims. A row is the words of one line. Nothing here runs,
-// and it shares only the readers of numbers with the code that reads a request.
+// and it shares only the readers of numbers, and `azimuth_to`, with the code that reads a request.
 import ./request { Request }
-import ./traverse { Point, Tolerance }
+import ./traverse { Point, Tolerance, Traverse }
 import ./units { Angle, Distance }
 
 pub spec fn gives_point(row: [Str], name: Str, point: Point) -> Bool {
@@ -69,4 +69,39 @@ pub spec fn gives_tolerance(row: [Str], tolerance: Tolerance) -> Bool {
     and units.read_seconds(seconds) == tolerance.angle
     and ratio.strip_prefix("1:") is some(digits)
     and digits.parse_digits(10) == tolerance.ratio
+}
+
+// The directions that the angles start from and arrive at are the ones in the rows. A backsight is
+// taken from the first station, and a foresight from the last.
+pub spec fn has_sights_as_booked(rows: [List<Str>], traverse: Traverse) -> Bool {
+  first = rows.filter(row => is_station_row(row)).first() else return false
+  opens = match traverse.opening {
+    :bearing(azimuth) => first.get(0) == "bearing" and angle_of(first) == azimuth
+    :backsight(azimuth) =>
+      first.get(0) != "bearing" and gives_sight(rows, "backsight", traverse.start, azimuth)
+  }
+
+  opens and match traverse.foresight {
+    some(azimuth) => gives_sight(rows, "foresight", traverse.end, azimuth)
+    none => every row in rows { row is not ["foresight", _] }
+  }
+}
+
+pub spec fn gives_sight(rows: [List<Str>], keyword: Str, from: Point, azimuth: Angle) -> Bool {
+  opaque
+
+  any row in rows {
+    row is [word, target] and word == keyword and is_toward(rows, target, from, azimuth)
+  }
+}
+
+// A target is a known point if any has its name, and else an azimuth.
+spec fn is_toward(rows: [List<Str>], target: Str, from: Point, azimuth: Angle) -> Bool {
+  if any row in rows { row is ["known", name, _, _] and name == target } {
+    any point: Point {
+      (any row in rows { gives_point(row, target, point) }) and from.azimuth_to(point) == azimuth
+    }
+  } else {
+    units.read_angle(target) == azimuth
+  }
 }

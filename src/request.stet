@@ -59,6 +59,7 @@ pub fn read(text: Str) -> Request fails Problem {
   claim if succeeds { booking.has_known_ends_only(rows_of(text), result) }
   claim if succeeds { has_one_place_for_each_name(result.stations) }
   claim if succeeds { booking.is_as_booked(rows_of(text), result) }
+  claim if succeeds { booking.has_sights_as_booked(rows_of(text), result.traverse) }
 
   rows = rows_of(text)
   var book = FieldBook {}
@@ -66,10 +67,14 @@ pub fn read(text: Str) -> Request fails Problem {
     invariant book.has_known_points_of(rows[..index])
     invariant book.has_tolerance_of(rows[..index])
     invariant book.has_stations_of(rows[..index])
+    invariant is_sight_of(rows[..index], "backsight", book.backsight)
+    invariant is_sight_of(rows[..index], "foresight", book.foresight)
 
     book.add_line(index + 1, words)
   }
 
+  proof sights_are_booked(rows, book, "backsight", book.backsight)
+  proof sights_are_booked(rows, book, "foresight", book.foresight)
   book.request()
 }
 
@@ -127,6 +132,16 @@ fn FieldBook.add_line(edit self, line: Int, words: [Str]) {
     }
   }
 
+  claim if succeeds {
+    @backsight
+      == (if words is ["backsight", target] { Sight { line, target } } else { old @backsight })
+  }
+
+  claim if succeeds {
+    @foresight
+      == (if words is ["foresight", target] { Sight { line, target } } else { old @foresight })
+  }
+
   match words {
     [] => {}
     ["tolerance", seconds, ratio] => {
@@ -182,6 +197,20 @@ fn FieldBook.request(self) -> Request {
       and @known.get(names[names.size - 1]) == traverse.end
       and (every at in 1..names.size - 1 { not @known.has(names[at]) })
       and has_one_place_for_each_name(names)
+  }
+
+  claim if succeeds {
+    traverse = result.traverse
+    opens = match traverse.opening {
+      :bearing(azimuth) => @stations[0].is_bearing and @stations[0].angle == azimuth
+      :backsight(azimuth) =>
+        not @stations[0].is_bearing and @sights(@backsight, traverse.start, azimuth)
+    }
+
+    opens and match traverse.foresight {
+      some(azimuth) => @sights(@foresight, traverse.end, azimuth)
+      none => @foresight is none
+    }
   }
 
   tolerance = @tolerance else fail problem(none, "the tolerance is missing")
@@ -288,7 +317,8 @@ fn FieldBook.azimuth(self, from: Point, sight: Sight) -> Angle {
 // What a field book holds once it has read some rows, for the proof of `read`.
 
 spec fn gives_station(row: [Str], station: Station) -> Bool {
-  row.get(1) == station.name
+  station.is_bearing == (row.get(0) == "bearing")
+    and row.get(1) == station.name
     and station.angle == booking.angle_of(row)
     and station.distance == booking.distance_of(row)
 }
@@ -316,6 +346,34 @@ spec fn FieldBook.has_stations_of(self, rows: [List<Str>]) -> Bool {
   booked = rows.filter(row => is_station_row(row))
   booked.size == @stations.size
     and every at, station in @stations { gives_station(booked[at], station) }
+}
+
+spec fn is_sight_of(rows: [List<Str>], keyword: Str, sight: Sight?) -> Bool {
+  if sight is some(Sight { target, .. }) {
+    any row in rows {
+      row is [word, written] and word == keyword and written == target
+    }
+  } else {
+    every row in rows { not (row is [word, _] and word == keyword) }
+  }
+}
+
+spec fn FieldBook.sights(self, sight: Sight?, from: Point, azimuth: Angle) -> Bool {
+  target = sight?.target else return false
+  if @known.get(target) is some(point) {
+    from.azimuth_to(point) == azimuth
+  } else {
+    units.read_angle(target) == azimuth
+  }
+}
+
+proof fn sights_are_booked(rows: [List<Str>], book: FieldBook, keyword: Str, sight: Sight?) {
+  require book.has_known_points_of(rows), is_sight_of(rows, keyword, sight)
+  claim every from: Point {
+    every azimuth: Angle {
+      if book.sights(sight, from, azimuth) { booking.gives_sight(rows, keyword, from, azimuth) }
+    }
+  }
 }
 
 proof fn keeps_places<T: Exact, U: Exact>(items: [T], pick: fn(T) -> U?) {
