@@ -85,10 +85,10 @@ pub spec fn is_ranked(traverse: Traverse, found: [Suspect]) -> Bool {
   }
 }
 
-spec fn is_in_order(traverse: Traverse, guesses: [Guess]) -> Bool {
-  every b in 0..guesses.size {
+spec fn is_in_order(traverse: Traverse, found: [Suspect]) -> Bool {
+  every b in 0..found.size {
     every a in 0..b {
-      guesses[a].measurement(traverse) < guesses[b].measurement(traverse)
+      found[a].guess.measurement(traverse) < found[b].guess.measurement(traverse)
     }
   }
 }
@@ -106,11 +106,17 @@ pub fn suspects(traverse: Traverse) -> List<Suspect> {
   claim every suspect in result { is_explained(traverse, suspect.guess, suspect.slip) }
   claim is_ranked(traverse, result)
 
-  estimates(traverse)
-    .filter_map(estimate => {
-      best_explanation(traverse, estimate) else explanation_nearby(traverse, estimate)
-    })
-    .sorted_by(suspect => suspect.cost)
+  var found = List<Suspect>()
+  for at, estimate in estimates(traverse) {
+    // These spare the prover a search that it only sometimes finishes.
+    invariant every suspect in found { suspect.guess.measurement(traverse) < at }
+    invariant is_in_order(traverse, found)
+
+    explanation = best_explanation(traverse, estimate) else explanation_nearby(traverse, estimate)
+    if explanation is some(suspect) { found.push(suspect) }
+  }
+
+  found.sorted_by(suspect => suspect.cost)
 }
 
 // The likeliest way in which the estimate's measurement could be the blunder.
@@ -195,8 +201,8 @@ fn misfit(traverse: Traverse, checks: Closure) -> F64 {
 
 // For each measurement, the value that leaves the least misfit if all the others are right.
 fn estimates(traverse: Traverse) -> List<Guess> {
-  claim is_in_order(traverse, result)
   claim result.size == traverse.angles.size + traverse.distances.size
+  claim every at, guess in result { guess.measurement(traverse) == at }
 
   as_booked = closure.no_corrections(traverse)
   places = closure.walk(traverse, as_booked)
@@ -205,8 +211,6 @@ fn estimates(traverse: Traverse) -> List<Guess> {
 
   var guesses = List<Guess>()
   for at, angle in traverse.angles {
-    invariant every guess in guesses { guess.measurement(traverse) < at }
-
     station = places[at + traverse.opening.first_turn()]
     turn = best_turn(traverse, reached.minus(station), end.minus(station))
     guesses.push(:angle(at, units.wrapped(angle + turn)))
@@ -215,8 +219,6 @@ fn estimates(traverse: Traverse) -> List<Guess> {
   // A wrong distance slides the rest of the traverse along its leg.
   miss = reached.minus(end)
   for leg, azimuth in closure.azimuths(traverse, as_booked) {
-    invariant every guess in guesses { guess.measurement(traverse) < traverse.angles.size + leg }
-
     radians = units.to_radians(azimuth)
     excess = units.nearest(F64(miss.east) * radians.sin() + F64(miss.north) * radians.cos())
 
