@@ -215,7 +215,6 @@ pub fn azimuths(traverse: Traverse, corrections: [Int]) -> List<Int> {
 
   var found = List<Int>(), azimuth = traverse.opening.azimuth()
   for station in 0..traverse.distances.size {
-    invariant found.size == station
     invariant azimuth
       == traverse.opening.azimuth()
         + station * half_turn

@@ -67,8 +67,10 @@ pub fn read(text: Str) -> Request fails Problem {
     invariant book.has_known_points_of(rows[..index])
     invariant book.has_tolerance_of(rows[..index])
     invariant book.has_stations_of(rows[..index])
+
+    // Each sight comes from a row, and is missing only if no row gives one.
     invariant is_sight_of(rows[..index], "backsight", book.backsight)
-    invariant is_sight_of(rows[..index], "foresight", book.foresight)
+      and is_sight_of(rows[..index], "foresight", book.foresight)
 
     book.add_line(index + 1, words)
   }
