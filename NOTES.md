@@ -4,12 +4,26 @@
 - **Is the miss in position judged before or after the angles are balanced?** Textbooks judge it
   after. But balancing is an adjustment, and SPEC.md says that no adjustment may make a traverse look
   acceptable. So it has to be within the tolerance both before and after, and a few traverses that a
-  textbook would just pass fail here.
+  textbook would just pass fail here. On simulated straight routes that's 0.3% of careful work at 20
+  seconds and 1:10000, and 20% with a compass at 1 degree and 1:100. The reply then usually names a
+  suspect, though nobody blundered.
 - **May a traverse pass through a known point on its way?** It's refused, and has to be sent as two
   traverses. Adjusting it as one would move that point.
 - **Should a loop with a backsight and no foresight be refused?** Nothing checks its first angle, so
   a blunder there turns the whole loop around its start, and it still closes. It's accepted, and the
-  reply says `angles unchecked`.
+  reply says `angles unchecked`. Take the closing angle out of examples/loop.txt and book 26 for the
+  first angle's 62 degrees, and it closes at 1:75211 with C 126 out of place. Refusing such loops would
+  also turn away every sound one that has no closing angle.
+- **Should the miss be judged before it's rounded?** It's rounded to 0.001, like the known points, so
+  one that's over its limit by up to 0.0007 can pass. That matters only if the limit is a few
+  thousandths, as when lengths are in kilometres.
+- **Should a reply show more than five suspects?** On a nearly straight route a bad distance fits
+  almost any leg, and now and then the right one is counted but not shown. Showing them all would
+  make such a reply up to hundreds of lines long.
+- **Will anyone hostile be able to reach the server?** The search grows with the square of the legs, so
+  a 300-leg failure can take 40 ms, where 10 legs take under 1. On four cores, 100 of those a second,
+  about 1 MB, keep everyone else waiting for as long as they last. Senders can be forged, so a quota
+  for each wouldn't stop that. A firewall would, and fewer legs would make it dearer.
 
 ## Rules that must always hold
 1. The rounded corrections add up exactly to the error that they remove.
@@ -36,6 +50,7 @@
 - A line ends with LF or CR LF, and a byte order mark at the start is ignored.
 - A sight whose target could be either a known point's name or an azimuth is the point.
 - A measurement is a suspect at most once, with its likeliest slip. A slip is tried only at the value
-  nearest to what the geometry suggests, so in work that was already near its limit it can come out as
-  `unexplained`. If the work only passed by the rounding of its places, the blunder can be missed.
+  nearest to what the geometry suggests, and counts for less the worse it fits. So in work that was
+  already near its limit it can come out as `unexplained`. If the work only passed by the rounding of
+  its places or of its angles' corrections, the blunder can be missed.
 - Under overload, datagrams are lost, as they may be anywhere on the way.

@@ -98,6 +98,9 @@ how far out it would be. It's a guess, so measure again, and don't book it.
 Known points and given azimuths are trusted. If your second measurement agrees with the first, check
 how you typed those.
 
+**Give a loop its closing angle.** Without one, nothing checks the first angle. A blunder there turns
+the whole loop around its start, and it still `closes`, with the wrong coordinates.
+
 ## What's proved, and what's tested
 Proved, for every request that's answered:
 - **The request.** The stations' names, the angles, the distances, the bearing and the tolerance are
@@ -117,7 +120,8 @@ Proved, for every request that's answered:
   measurement is listed twice, and the five that are shown have the best scores, in order.
 - **The reply's text.** A `closes` or `fails` reply has just the lines above, with those very numbers,
   and the request's own names and booked values. One that fails has no coordinates. An angle, a
-  distance or a coordinate that's copied into a request is read as the same number.
+  distance or a coordinate that's copied into a request is read as the same number, unless it's a
+  coordinate beyond 99999999.999 either way.
 - **Sending.** The sender gets that reply, or `pad` if it would be over three times the request. At
   most one datagram goes out for each that comes in, and to nobody else.
 
@@ -137,5 +141,8 @@ these are only tested:
   - On nearly straight routes, an angle that's out by a degree or more is always shown, and comes
     first at least 95% of the time. A bad distance there is hard to tell from the other legs, and now
     and then isn't among the five.
-  - With a tolerance close to the instrument's noise, it's still found. But in longer runs of that
-    kind, about 1 in 13,000 wasn't, each in work that had passed by less than 0.001.
+  - It's still found with a tolerance close to the instrument's noise, and with the strictest ratio
+    that the survey passes. In longer runs of that last kind 1 in 60,000 wasn't, and with 50 to 300
+    legs, 1 in 250.
+- That a bad distance is a suspect at any scale and tolerance, in traverses of up to 8 legs that had
+  closed with 0.003 to spare.
