@@ -143,6 +143,6 @@ these are only tested:
     and then isn't among the five.
   - It's still found with a tolerance close to the instrument's noise, and with the strictest ratio
     that the survey passes. In longer runs of that last kind 1 in 60,000 wasn't, and with 50 to 300
-    legs, 1 in 250.
+    legs, 1 in 250. Those runs couldn't see a miss in a reply with more than five suspects.
 - That a bad distance is a suspect at any scale and tolerance, in traverses of up to 8 legs that had
   closed with 0.003 to spare.
