@@ -1,5 +1,5 @@
 import random
-import ./samples { changed, link, textbook_loop, without_foresight }
+import ./samples { changed, example_loop, link, textbook_loop, without_foresight }
 
 fn expect_answer(text: Str, lines: Str) { expect answer(text) == "{lines}\n" }
 
@@ -75,6 +75,26 @@ test "a traverse with no closing angle" {
     point C 1100.000 2200.000
     point Z 1400.000 2200.000
     """)
+}
+
+fn example_loop_ending(lines: Str) -> Text {
+  changed(example_loop, "station A 203-53-44\nforesight MAST", lines)
+}
+
+test "a loop with a backsight and no foresight is refused, sound or not, by any name" {
+  text = example_loop_ending(each("station A", "station A2\nknown A2 1000.000 2000.000"))
+  expect_answer(changed(text, "62-14-09", each("62-14-09", "26-14-09")), """
+    refused job-17
+    line 10: a loop needs a closing angle and a foresight
+    """)
+}
+
+test "a loop that opens with a bearing needs no foresight" {
+  text = changed(example_loop_ending("station A"), "backsight MAST\nstation A", "bearing A")
+  expect answer(text) is some(whole)
+    and whole.starts_with("closes job-17\n")
+    and whole.contains("\nangles unchecked\nmeasured +0.006 +0.004 miss 0.007 ratio 1:79431 ok\n")
+    and whole.contains("\npoint C 1201.628 1969.549\n")
 }
 
 test "after a bearing, the first correction is the second station's" {

@@ -16,6 +16,9 @@ pub const textbook_loop = """
   foresight 126-55-17
   """
 
+// The loop in README.md, which opens and closes on a sight of a mast.
+pub const example_loop: Str = embed "../examples/loop.txt"
+
 // A faultless traverse between two known points, which runs east, north and east.
 pub const link = """
   traverse link
