@@ -37,6 +37,15 @@ pub spec fn has_one_place_for_each_name(stations: [Text]) -> Bool {
   }
 }
 
+// Whether a blunder in the first angle would show. It swings all the rest around the start, and so
+// moves the closing direction, and the end unless that's in the same place. A bearing is trusted.
+pub spec fn has_check_on_first_angle(traverse: Traverse) -> Bool {
+  traverse.opening is :bearing(_)
+    or traverse.foresight is not none
+    or traverse.end.east != traverse.start.east
+    or traverse.end.north != traverse.start.north
+}
+
 pub spec fn is_station_row(row: [Str]) -> Bool {
   row.size > 0 and (row[0] == "station" or row[0] == "bearing")
 }

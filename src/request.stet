@@ -60,6 +60,7 @@ pub fn read(text: Str) -> Request fails Problem {
   claim if succeeds { has_one_place_for_each_name(result.stations) }
   claim if succeeds { booking.is_as_booked(rows_of(text), result) }
   claim if succeeds { booking.has_sights_as_booked(rows_of(text), result.traverse) }
+  claim if succeeds { booking.has_check_on_first_angle(result.traverse) }
 
   rows = rows_of(text)
   var book = FieldBook {}

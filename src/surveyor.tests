@@ -187,3 +187,17 @@ test "careful work nearly always closes, and spoiled work mostly fails" {
 
   expect careful > 190 and spoiled < 100
 }
+
+test "no traverse closes with an angle that's far out, wherever that angle is" {
+  var rng = random.new(1)
+  for _ in 0..200 {
+    careful = any_book(edit rng)
+    for at, row in careful.route {
+      ["station", _, angle, ..] = row[..] else continue
+      var booked = copy careful
+      error = rng.between(10 * 36_000, 350 * 36_000)
+      booked.route[at][2] = dms((tenths_of(angle) + error) % (360 * 36_000))
+      expect booked.reply()[0] != ["closes", "job"]
+    }
+  }
+}
