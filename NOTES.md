@@ -9,11 +9,6 @@
   suspect, though nobody blundered.
 - **May a traverse pass through a known point on its way?** It's refused, and has to be sent as two
   traverses. Adjusting it as one would move that point.
-- **Should a loop with a backsight and no foresight be refused?** Nothing checks its first angle, so
-  a blunder there turns the whole loop around its start, and it still closes. It's accepted, and the
-  reply says `angles unchecked`. Take the closing angle out of examples/loop.txt and book 26 for the
-  first angle's 62 degrees, and it closes at 1:75211 with C 126 out of place. Refusing such loops would
-  also turn away every sound one that has no closing angle.
 - **Should the miss be judged before it's rounded?** It's rounded to 0.001, like the known points, so
   one that's over its limit by up to 0.0007 can pass. That matters only if the limit is a few
   thousandths, as when lengths are in kilometres.
@@ -34,6 +29,7 @@
 5. If I'm told that another value would close the traverse, it would.
 6. The same request always gets the same answer, whatever else the server has been sent.
 7. Nobody can use the server to flood someone else: a reply is at most three times its request.
+8. A loop never closes on a first angle that nothing checked.
 
 ## Other rules
 - A miss that's exactly at its limit passes.
@@ -44,6 +40,7 @@
 - A number with too many decimals is refused, and never rounded, even if the extra ones are zeros.
 - Distances run from 0.001 to 999999.999, and coordinates to 99999999.999 either way. A tolerance runs
   from 0.1 to 3600 seconds, and from 1:1 to 1:1000000.
+- A loop is refused for want of a foresight only if nothing else is wrong with the request.
 - Only the last station may repeat a name, and only the first station's.
 - Apart from the `traverse` line and the order of the stations, lines may come in any order. A second
   tolerance, backsight, foresight or known point of the same name is refused.

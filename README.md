@@ -98,8 +98,11 @@ how far out it would be. It's a guess, so measure again, and don't book it.
 Known points and given azimuths are trusted. If your second measurement agrees with the first, check
 how you typed those.
 
-**Give a loop its closing angle.** Without one, nothing checks the first angle. A blunder there turns
-the whole loop around its start, and it still `closes`, with the wrong coordinates.
+**A loop needs its closing angle.** A blunder in the first angle turns the whole loop around its start,
+and it still ends there. So a traverse that has a backsight and no foresight is refused if its first
+and last stations have the same coordinates, whatever their names. One that opens with `bearing`, or
+ends anywhere else, needs no foresight. But ends that lie close together check the first angle only
+weakly, so take the closing angle then too.
 
 ## What's proved, and what's tested
 Proved, for every request that's answered:
@@ -107,6 +110,7 @@ Proved, for every request that's answered:
   the ones on its lines. The traverse starts and ends where its `known` lines say, no other station is
   a known point, and only the two ends can share a name. A backsight is taken from the first station
   and a foresight from the last, each to the target on its line, and a foresight is never ignored.
+  A loop with a backsight and no foresight is never accepted.
 - **The misses.** Each leg's azimuth is the sum of the angles before it. Each station is placed by
   adding up distance × sine and distance × cosine, in floating point, and rounding once.
 - **The verdict.** A traverse is adjusted if, and only if, those misses are within its tolerance. Each

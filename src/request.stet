@@ -216,6 +216,8 @@ fn FieldBook.request(self) -> Request {
     }
   }
 
+  claim if succeeds { booking.has_check_on_first_angle(result.traverse) }
+
   tolerance = @tolerance else fail problem(none, "the tolerance is missing")
   if @stations.size < 2 { fail problem(none, "a traverse needs at least two stations") }
   first = @stations[0]
@@ -224,6 +226,12 @@ fn FieldBook.request(self) -> Request {
   end = @known_point(last)
   @check_route()
   opening = @opening(first, start)
+  foresight = @closing_azimuth(last, end)
+
+  // A bad first angle turns a loop around its start, and only a closing angle can show that.
+  if start == end and opening is :backsight(_) and foresight is none {
+    fail problem(last.line, "a loop needs a closing angle and a foresight")
+  }
 
   // Only the last station can lack a measurement, so leaving those out moves none of the others.
   proof keeps_places(@stations[opening.first_turn()..], station => station.angle)
@@ -234,7 +242,7 @@ fn FieldBook.request(self) -> Request {
     opening,
     angles: @stations[opening.first_turn()..].filter_map(station => station.angle),
     distances: @stations.filter_map(station => station.distance),
-    foresight: @closing_azimuth(last, end),
+    foresight,
     tolerance,
   }
 

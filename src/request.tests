@@ -30,6 +30,29 @@ test "the closing angle can be left out" {
   expect traverse.angles.size == 3 and traverse.foresight is none
 }
 
+test "a foresight is needed only after a backsight, and only if the ends are in the same place" {
+  (end, is_loop) = each(("1000 2000", true), ("1000.001 2000", false), ("1000 1999.999", false))
+  sighted = changed(link, "1400 2200", end)
+  given = changed(sighted, "backsight MAST\nstation A", "bearing A")
+  for text in [sighted, given, without_foresight(given)] { expect refusal_of(text) == "read" }
+  expect refusal_of(without_foresight(sighted))
+    == if is_loop { "10: a loop needs a closing angle and a foresight" } else { "read" }
+}
+
+test "a loop with no foresight is refused for any other fault first" {
+  (part, replacement, expected) = each(
+    ("tolerance 20 1:10000", "", "0: the tolerance is missing"),
+    ("backsight MAST", "", "7: the first angle needs a backsight"),
+    ("backsight MAST", "backsight Z", "6: Z is where the instrument stands"),
+    ("station C", "station B", "9: B was already visited"),
+    ("station Z", "station Z 90-00-00", "10: the last angle needs a foresight"),
+    ("station Z", "station Z\nforesight MAST", "10: the foresight needs an angle here"),
+    ("station Z", "station Z\nforesight", "11: the keyword is unknown"),
+  )
+  unchecked = without_foresight(changed(link, "1400 2200", "1000 2000"))
+  expect refusal_of(changed(unchecked, part, replacement)).starts_with(expected)
+}
+
 test "a sight on a known point is its azimuth from the station" {
   (place, degrees) = each(("1001 2001", 45), ("1001 1999", 135), ("1000 0", 180), ("-5 2000", 270))
   expect traverse_of(changed(link, "1000 3000", place)).opening == :backsight(degrees * degree)

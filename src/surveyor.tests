@@ -142,9 +142,22 @@ fn expect_sound_suspects(book: Book, reply: [Row]) {
   }
 }
 
+fn Book.is_unchecked_loop(self) -> Bool {
+  @route[0][1] == @route[@route.size - 1][1]
+    and @route[0][0] == "station"
+    and lines_of(@head, "foresight").is_empty()
+}
+
 // Returns whether it closed.
 fn expect_sound_reply(book: Book) -> Bool {
   reply = book.reply()
+  if book.is_unchecked_loop() {
+    line = book.head.size + book.route.size
+    expect reply.map(row => row.join(" "))
+      == ["refused job", "line {line}: a loop needs a closing angle and a foresight"]
+    return false
+  }
+
   if reply[0] == ["closes", "job"] {
     expect_sound_adjustment(book, reply)
     return true
@@ -180,6 +193,7 @@ test "careful work nearly always closes, and spoiled work mostly fails" {
   var rng = random.new(1), careful = 0, spoiled = 0
   for _ in 0..200 {
     var book = any_book(edit rng)
+    while book.is_unchecked_loop() { book = any_book(edit rng) }
     if expect_sound_reply(book) { careful += 1 }
     book.spoil(edit rng)
     if expect_sound_reply(book) { spoiled += 1 }
