@@ -1,5 +1,5 @@
 import random
-import ./samples { changed, example_loop, link, textbook_loop, without_foresight }
+import ./samples { changed, drift, example_loop, link, textbook_loop, without_foresight }
 
 fn expect_answer(text: Str, lines: Str) { expect answer(text) == "{lines}\n" }
 
@@ -99,6 +99,81 @@ test "a loop that opens with a bearing needs no foresight" {
 
 test "after a bearing, the first correction is the second station's" {
   expect answer(textbook_loop) is some(text) and text.contains(" ok\nturn B -2.2\nturn C -2.2\n")
+}
+
+test "the example loop's measured miss isn't judged, since a balanced one follows" {
+  expect_answer(example_loop, """
+    closes job-17
+    length 572.790
+    angles +12.0 limit 44.7 ok
+    measured +0.006 +0.004 miss 0.007 ratio 1:79431
+    balanced +0.005 -0.001 miss 0.005 ratio 1:112333 ok
+    turn A -2.4
+    turn B -2.4
+    turn C -2.4
+    turn D -2.4
+    turn A -2.4
+    leg A B -0.001 +0.000
+    leg B C -0.001 +0.000
+    leg C D -0.002 +0.001
+    leg D A -0.001 +0.000
+    point A 1000.000 2000.000
+    point B 1131.293 2069.120
+    point C 1201.631 1969.554
+    point D 1052.397 1881.735
+    point A 1000.000 2000.000
+    """)
+}
+
+test "a traverse closes if balancing its angles takes out the miss" {
+  expect_answer(drift, """
+    closes t
+    length 400.000
+    angles +45.0 limit 67.0 ok
+    measured +0.044 +0.000 miss 0.044 ratio 1:9090
+    balanced +0.000 +0.000 miss 0.000 ratio exact ok
+    turn A -9.0
+    turn B -9.0
+    turn C -9.0
+    turn D -9.0
+    turn E -9.0
+    leg A B +0.000 +0.000
+    leg B C +0.000 +0.000
+    leg C D +0.000 +0.000
+    leg D E +0.000 +0.000
+    point A 0.000 0.000
+    point B 0.000 100.000
+    point C 0.000 200.000
+    point D 0.000 300.000
+    point E 0.000 400.000
+    """)
+}
+
+// Expects these checks, and then the suspects.
+fn expect_failure(text: Str, checks: Str) {
+  expect answer(text) is some(whole)
+    and whole.starts_with("fails t\nlength 400.000\n{checks}\nsuspects ")
+}
+
+test "a traverse fails if it misses only once its angles are balanced" {
+  text = changed(drift.replace("180-00-09", "180-00-00"), "E 180-00-00", "E 180-00-45")
+  expect_failure(text, """
+    angles +45.0 limit 67.0 ok
+    measured +0.000 +0.000 miss 0.000 ratio exact
+    balanced -0.044 +0.000 miss 0.044 ratio 1:9090 over
+    """)
+  expect answer(text) is some(whole) and whole.contains("\nangle E booked 180-00-45.0 fits ")
+}
+
+test "the position is judged as measured if the angles are over, or unchecked" {
+  expect_failure(drift.replace("180-00-09", "180-00-14"), """
+    angles +70.0 limit 67.0 over
+    measured +0.068 +0.000 miss 0.068 ratio 1:5882 over
+    """)
+  expect_failure(changed(drift, "E 180-00-09\nforesight 0-00-00", "E"), """
+    angles unchecked
+    measured +0.044 +0.000 miss 0.044 ratio 1:9090 over
+    """)
 }
 
 test "a traverse that fails" {

@@ -34,6 +34,21 @@ pub const link = """
   foresight 0-00-00
   """
 
+// A straight route north, whose distances are exact and whose angles are each 9 seconds too large.
+pub const drift = """
+  traverse t
+  tolerance 30 1:20000
+  known A 0 0
+  known E 0 400
+  backsight 180-00-00
+  station A 180-00-09 100
+  station B 180-00-09 100
+  station C 180-00-09 100
+  station D 180-00-09 100
+  station E 180-00-09
+  foresight 0-00-00
+  """
+
 // Returns the text with one part of it changed.
 pub fn changed(text: Str, part: Str, replacement: Str) -> Text {
   if text.count(part) != 1 { panic("the sample should have {part} exactly once") }
