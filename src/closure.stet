@@ -29,11 +29,11 @@ pub fn Closure.closes(self) -> Bool {
   (@angles?.is_ok else true) and @measured.is_ok and (@balanced?.is_ok else true)
 }
 
-// The tolerance, for claims. Both of its limits are squared, so that no root has to be rounded.
-// The claims of the functions that it calls say what each miss is, without the code's help.
+// The tolerance, for claims. The angles are judged as booked, and the position once they're
+// balanced, which changes nothing if there's no foresight. Both limits are squared, so that no root
+// has to be rounded. The claims of the functions that it calls say what each miss is.
 pub spec fn is_within_tolerance(traverse: Traverse) -> Bool {
   is_small_enough(traverse, angle_miss(traverse) else 0)
-    and is_near_enough(traverse, position_miss(traverse, no_corrections(traverse)))
     and is_near_enough(traverse, position_miss(traverse, angle_corrections(traverse)))
 }
 

@@ -10,8 +10,9 @@ fn adjustment_of(traverse: Traverse) -> Adjustment {
   adjusted
 }
 
-// The compass rule as a textbook gives it, in floats and degrees, with nothing rounded.
-fn plain_compass_rule(traverse: Traverse) -> List<(F64, F64)> {
+// The places with the angles balanced, as a textbook finds them: in floats and degrees, with
+// nothing rounded.
+fn plain_places(traverse: Traverse) -> List<(F64, F64)> {
   angles = traverse.angles.map(angle => F64(angle) / 36_000.0)
   lengths = traverse.distances.map(distance => F64(distance))
   (given, skipped) = match traverse.opening {
@@ -32,6 +33,12 @@ fn plain_compass_rule(traverse: Traverse) -> List<(F64, F64)> {
     places.push((places[leg].0 + length * azimuth.sin(), places[leg].1 + length * azimuth.cos()))
   }
 
+  places
+}
+
+fn plain_compass_rule(traverse: Traverse) -> List<(F64, F64)> {
+  places = plain_places(traverse)
+  lengths = traverse.distances.map(distance => F64(distance))
   (east, north) = places[lengths.size]
   List.filled_by(places.size, station => {
     part = lengths[..station].sum() / lengths.sum()
@@ -70,6 +77,21 @@ test "a careful survey closes, near the truth and where the plain compass rule p
       expect F64(place.north).is_near(plain[station].1, 1.5)
       expect place.minus(Vector.of(truth[station])).length() < F64(traverse.length()) / 10_000.0
     }
+  }
+}
+
+// The limit is set two steps either side of the plain miss, which is more than rounding moves it.
+test "a survey is adjusted if its position passes by hand, and only then" (seed: u32) {
+  var rng = random.new(seed)
+  (legs, has_foresight) = (rng.between(2, 15), rng.chance(0.75))
+  traverse = field.road_survey(edit rng, legs, has_foresight).traverse
+  (east, north) = plain_places(traverse)[legs]
+  miss = (east - F64(traverse.end.east)).hypot(north - F64(traverse.end.north))
+  for (limit, passes) in [(miss + 2.0, true), (miss - 2.0, false)] {
+    if limit < 4.0 { continue }
+    ratio = units.nearest(F64(traverse.length()) / limit)
+    judged = Traverse { ..traverse, tolerance: Tolerance { angle: units.minute, ratio } }
+    expect (assess(judged).outcome is :adjusted(_)) == passes
   }
 }
 
