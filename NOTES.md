@@ -1,12 +1,6 @@
 # Notes
 
 ## Open questions
-- **Is the miss in position judged before or after the angles are balanced?** Textbooks judge it
-  after. But balancing is an adjustment, and SPEC.md says that no adjustment may make a traverse look
-  acceptable. So it has to be within the tolerance both before and after, and a few traverses that a
-  textbook would just pass fail here. On simulated straight routes that's 0.3% of careful work at 20
-  seconds and 1:10000, and 20% with a compass at 1 degree and 1:100. The reply then usually names a
-  suspect, though nobody blundered.
 - **May a traverse pass through a known point on its way?** It's refused, and has to be sent as two
   traverses. Adjusting it as one would move that point.
 - **Should the miss be judged before it's rounded?** It's rounded to 0.001, like the known points, so
@@ -23,10 +17,13 @@
 ## Rules that must always hold
 1. The rounded corrections add up exactly to the error that they remove.
 2. A known point never moves.
-3. A traverse outside my tolerance is never adjusted, and one inside it always is.
+3. A traverse is adjusted if, and only if, it's within my tolerance. The angles are judged as booked,
+   and if they're `over` they're never balanced. If they're `ok`, the position is judged after
+   balancing, and only then. With no foresight it's judged as measured. So a reply that closes never
+   says `over`.
 4. A suspected blunder is only reported. My measurement is quoted as I booked it, and I get no
    coordinates that rest on a guess.
-5. If I'm told that another value would close the traverse, it would.
+5. If I'm told that another value would close the traverse, it would, by that same rule.
 6. The same request always gets the same answer, whatever else the server has been sent.
 7. Nobody can use the server to flood someone else: a reply is at most three times its request.
 8. A loop never closes on a first angle that nothing checked.

@@ -21,7 +21,7 @@ The first closes. The second gets:
     fails job-17
     length 536.790
     angles +12.0 limit 44.7 ok
-    measured +31.033 +18.261 miss 36.007 ratio 1:14 over
+    measured +31.033 +18.261 miss 36.007 ratio 1:14
     balanced +31.032 +18.258 miss 36.005 ratio 1:14 over
     suspects 1 of 1
     distance C D booked 137.155 fits 173.155 swapped-digits
@@ -67,13 +67,15 @@ up to 300 legs. Blank lines are ignored, and `#` starts a comment.
 | `refused ID` | Why the request can't be read, with its line. |
 | `pad ID SIZE` | Nothing. A reply is never over three times its request, so that a forged sender can't be flooded. Add blank lines until the request is SIZE bytes, and send it again. It's seldom needed. |
 
-**The checks.** A miss is what was worked out less what's known. Each check ends in `ok` or `over`.
+**The checks.** A miss is what was worked out less what's known. The angles are judged as booked. If
+they're `ok`, the position is judged after balancing them, and otherwise as measured. A line that's
+judged ends in `ok` or `over`, and a traverse closes if none is `over`.
 
 | Line | Meaning |
 |-|-|
 | `length L` | The sum of the distances. |
 | `angles MISS limit LIMIT` | In seconds. With no foresight it's `angles unchecked`. |
-| `measured EAST NORTH miss D ratio 1:N` | The miss in position, with the angles as booked. With no miss, the ratio is `exact`. |
+| `measured EAST NORTH miss D ratio 1:N` | The miss in position, with the angles as booked. With no miss, the ratio is `exact`. It ends at its ratio if `balanced` follows. |
 | `balanced …` | The same, once the angles' miss is spread. It's there only if the angles are `ok`. |
 
 **The adjustment.** Angles share their miss equally, and legs share theirs by length (the compass
@@ -93,7 +95,7 @@ how far out it would be. It's a guess, so measure again, and don't book it.
 | `suspects SHOWN of FOUND` | The likeliest five at most, in order. Parallel legs often fit equally well. |
 | `angle NAME booked A fits B SLIP` | SLIP is `swapped-digits`, `wrong-digit`, `wrong-way` (turned anticlockwise) or `unexplained`. |
 | `distance FROM TO booked A fits B SLIP` | The same, for a distance. |
-| `retake angles`, `distances` or `everything` | No one mistake was found that explains the miss, so start with these. It's `distances` if the angles add up and the position is `over` both as measured and as balanced. Two bad angles that cancel look the same, so take the angles next. |
+| `retake angles`, `distances` or `everything` | No one mistake was found that explains the miss, so start with these. It's `distances` if the angles add up and the position misses by too much both as measured and as balanced. Two bad angles that cancel look the same, so take the angles next. |
 
 Known points and given azimuths are trusted. If your second measurement agrees with the first, check
 how you typed those.
@@ -113,8 +115,9 @@ Proved, for every request that's answered:
   A loop with a backsight and no foresight is never accepted.
 - **The misses.** Each leg's azimuth is the sum of the angles before it. Each station is placed by
   adding up distance × sine and distance × cosine, in floating point, and rounding once.
-- **The verdict.** A traverse is adjusted if, and only if, those misses are within its tolerance. Each
-  `ok` or `over` is true of the miss beside it.
+- **The verdict.** A traverse is adjusted if, and only if, its angles as booked and its position
+  after balancing are within its tolerance. With no foresight, it's the position as measured. Angles
+  that are `over` are never balanced. Each `ok` or `over` is true of the miss beside it.
 - **The corrections.** They add up exactly to the misses reported with them, and the corrected angles
   arrive exactly at the foresight. Up to each station, their total is its share to the nearest step.
 - **The coordinates.** They start and end exactly on the known points. Each station moves by just the
@@ -146,7 +149,8 @@ these are only tested:
     first at least 95% of the time. A bad distance there is hard to tell from the other legs, and now
     and then isn't among the five.
   - It's still found with a tolerance close to the instrument's noise, and with the strictest ratio
-    that the survey passes. In longer runs of that last kind 1 in 60,000 wasn't, and with 50 to 300
-    legs, 1 in 250. Those runs couldn't see a miss in a reply with more than five suspects.
+    that the survey passes. In longer runs of that last kind 2 in 240,000 weren't, and with 50 to
+    300 legs, 11 in 4,000. Another 8 and 25 were missed in replies with more than five suspects.
 - That a bad distance is a suspect at any scale and tolerance, in traverses of up to 8 legs that had
-  closed with 0.003 to spare.
+  closed with 0.003 to spare. So is an angle that's out by a degree or more, given a further 1 part
+  in 2,000,000 of the length to spare.

@@ -1,7 +1,7 @@
 // Looks for one wrong measurement that would explain why a traverse fails. Geometry proposes a
 // value for each measurement in turn, and the ordinary check, run on a copy, decides whether it
 // would do.
-import ./closure { Closure, Vector, is_within_tolerance, position_limit }
+import ./closure { Vector, is_within_tolerance, position_limit }
 import ./leeway
 import ./slips { Slip }
 import ./traverse { Traverse, max_legs }
@@ -129,7 +129,7 @@ fn best_explanation(traverse: Traverse, estimate: Guess) -> Suspect? {
 }
 
 // An estimate is the best fit on the whole, which can fail one check where a value nearby would
-// pass them all. That happens when the rest of the work is near its limit.
+// pass both. That happens when the rest of the work is near its limit.
 fn explanation_nearby(traverse: Traverse, estimate: Guess) -> Suspect? {
   claim if result is some(suspect) { suspect.answers(traverse, estimate) }
 
@@ -188,15 +188,15 @@ fn try_guess(traverse: Traverse, guess: Guess, slip: Slip) -> Suspect? {
   claim if result is some(suspect) { suspect.guess == guess and suspect.slip == slip }
 
   trial = guess.tried_on(traverse)
-  checks = try closure.check_if_closes(trial)
-  Suspect { guess, slip, cost: (misfit(trial, checks) + ordinary_misfit) * slip.rarity }
+  miss = try closure.miss_if_closes(trial)
+  Suspect { guess, slip, cost: (misfit(trial, miss) + ordinary_misfit) * slip.rarity }
 }
 
 // The sum of the squares of the angles' miss and the position's, each as a part of its limit.
-fn misfit(traverse: Traverse, checks: Closure) -> F64 {
-  position = (checks.measured.miss.length() / position_limit(traverse)).powi(2)
-  angles = checks.angles else return position
-  position + (F64(angles.miss) / F64(closure.angle_limit(traverse))).powi(2)
+fn misfit(traverse: Traverse, miss: Vector) -> F64 {
+  position = (miss.length() / position_limit(traverse)).powi(2)
+  angle_miss = closure.angle_miss(traverse) else return position
+  position + (F64(angle_miss) / F64(closure.angle_limit(traverse))).powi(2)
 }
 
 // For each measurement, the value that leaves the least misfit if all the others are right.
@@ -204,21 +204,24 @@ fn estimates(traverse: Traverse) -> List<Guess> {
   claim result.size == traverse.angles.size + traverse.distances.size
   claim every at, guess in result { guess.measurement(traverse) == at }
 
-  as_booked = closure.no_corrections(traverse)
-  places = closure.walk(traverse, as_booked)
+  corrections = closure.angle_corrections(traverse)
+  places = closure.walk(traverse, corrections)
   reached = places[traverse.distances.size]
   end = Vector.of(traverse.end)
 
   var guesses = List<Guess>()
   for at, angle in traverse.angles {
+    // A wrong angle swings the rest of the traverse around its station. The closing angle says how
+    // far, and without one the position does.
     station = places[at + traverse.opening.first_turn()]
-    turn = best_turn(traverse, reached.minus(station), end.minus(station))
+    turn = turn_by_closing_angle(traverse, at)
+      else end.minus(station).azimuth() - reached.minus(station).azimuth()
     guesses.push(:angle(at, units.wrapped(angle + turn)))
   }
 
   // A wrong distance slides the rest of the traverse along its leg.
   miss = reached.minus(end)
-  for leg, azimuth in closure.azimuths(traverse, as_booked) {
+  for leg, azimuth in closure.azimuths(traverse, corrections) {
     radians = units.to_radians(azimuth)
     excess = units.nearest(F64(miss.east) * radians.sin() + F64(miss.north) * radians.cos())
 
@@ -229,15 +232,10 @@ fn estimates(traverse: Traverse) -> List<Guess> {
   guesses
 }
 
-// A wrong angle swings the rest of the traverse around its station. `reached` and `wanted` are
-// where the end came out and where it should be, as seen from that station. The position and the
-// closing angle each say how far to swing it back, and this weighs the two by how closely each can
-// tell.
-fn best_turn(traverse: Traverse, reached: Vector, wanted: Vector) -> Int {
-  by_position = units.shortest_turn(wanted.azimuth() - reached.azimuth())
-  by_angles = -(closure.angle_miss(traverse) else return by_position)
-  position_weight = reached.length() * wanted.length() / position_limit(traverse).powi(2)
-  angles_weight = 1.0 / units.to_radians(closure.angle_limit(traverse)).powi(2)
-  gap = F64(units.shortest_turn(by_position - by_angles))
-  by_angles + units.nearest(gap * position_weight / (position_weight + angles_weight))
+// Takes the angles' whole miss out of one of them, and then lets the position have its say. Returns
+// none if there's no foresight.
+fn turn_by_closing_angle(traverse: Traverse, at: Size) -> Int? {
+  miss = try closure.angle_miss(traverse)
+  trial = Guess.angle(at, units.wrapped(traverse.angles[at] - miss)).tried_on(traverse)
+  leeway.best_turn(trial, at) - miss
 }

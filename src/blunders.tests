@@ -1,7 +1,7 @@
 import math { tau }
 import random
 import ./field
-import ./samples { changed, link, textbook_loop, traverse_of, without_foresight }
+import ./samples { changed, drift, link, textbook_loop, traverse_of, without_foresight }
 import ./traverse { Opening, Point, Tolerance }
 import ./units { degree, full_turn, minute, second }
 
@@ -42,7 +42,15 @@ test "nothing is blamed for what no one mistake explains" {
   expect guesses_for(changed(changed(link, "-00 300", "-00 317"), "-00 200", "-00 209")).is_empty()
 }
 
-// The best fit for D passes as measured, but not once it's balanced. The true angle passes both.
+// No one value could make it pass as measured too, since each of its angles is a little out.
+test "a blunder is found in work that closed only once it was balanced" {
+  strict = changed(drift, "1:20000", "1:200000")
+  expect guesses_for(changed(strict, "B 180-00-09", "B 108-00-09"))
+    == [:angle(1, 180 * degree + 9 * second)]
+  expect guesses_for(changed(strict, "D 180-00-09 100", "D 180-00-09 10"))[0]
+    == :distance(3, 100_000)
+}
+
 test "a bad angle is found on a straight route that was already near its limit" {
   road = """
     traverse road
@@ -223,11 +231,8 @@ test "a blunder is a suspect though the tolerance is close to the instrument's n
 
 // The same survey, with the strictest ratio that its position passes.
 fn at_its_limit(traverse: Traverse) -> Traverse {
-  checks = closure.check(traverse)
-  worst = [checks.measured, checks.balanced else checks.measured]
-    .filter_map(position => closure.ratio_of(position.miss, traverse.length()))
-    .min()
-  ratio = min(worst else 1_000_000, 1_000_000)
+  reached = closure.ratio_of(closure.check(traverse).position().miss, traverse.length())
+  ratio = min(reached else 1_000_000, 1_000_000)
   Traverse { ..traverse, tolerance: Tolerance { ..traverse.tolerance, ratio } }
 }
 
@@ -239,7 +244,7 @@ test "a blunder is a suspect though the work had no room at all" {
 // A number from 1 to `most`, which is as likely to have few digits as many.
 fn of_any_size(edit rng: random.Rng, most: Int) -> Int { units.nearest(F64(most).pow(rng.float())) }
 
-// A traverse of any scale and tolerance, whose measured misses are anywhere within their limits.
+// A traverse of any scale and tolerance, whose misses are anywhere within their limits.
 fn any_traverse(edit rng: random.Rng) -> Traverse {
   legs = rng.between(1, 8)
   longest = of_any_size(edit rng, 999_999_999)
@@ -257,16 +262,18 @@ fn any_traverse(edit rng: random.Rng) -> Traverse {
   start = Point { east: 0, north: 0 }
   draft = Traverse { start, end: start, opening, angles, distances, foresight, tolerance }
 
-  reached = closure.position_miss(draft, closure.no_corrections(draft))
+  limit = closure.angle_limit(draft)
+  arrival = closure.angle_miss(draft).map(miss => units.wrapped(miss + rng.between(-limit, limit)))
+  sighted = Traverse { ..draft, foresight: arrival }
+
+  reached = closure.position_miss(sighted, closure.angle_corrections(sighted))
   (gap, heading) = (position_limit(draft) * rng.float().sqrt(), tau * rng.float())
   end = Point {
     east: reached.east + units.nearest(gap * heading.sin()),
     north: reached.north + units.nearest(gap * heading.cos()),
   }
 
-  limit = closure.angle_limit(draft)
-  arrival = closure.angle_miss(draft).map(miss => units.wrapped(miss + rng.between(-limit, limit)))
-  Traverse { ..draft, end, foresight: arrival }
+  Traverse { ..sighted, end }
 }
 
 test "a bad distance is a suspect at any scale and tolerance, unless the work only just closed" (
@@ -276,11 +283,30 @@ test "a bad distance is a suspect at any scale and tolerance, unless the work on
   for _ in 0..20 {
     careful = any_traverse(edit rng)
     checks = closure.check(careful)
-    worst = max(checks.measured.miss.length(), (checks.balanced else checks.measured).miss.length())
-    if not checks.closes() or worst > position_limit(careful) - 3.0 { continue }
+    room = position_limit(careful) - checks.position().miss.length()
+    if not checks.closes() or room < 3.0 { continue }
 
     blunder: Guess =
       :distance(rng.below(careful.distances.size), of_any_size(edit rng, 999_999_999))
+    booked = blunder.tried_on(careful)
+    expect closure.check(booked).closes()
+      or suspects(booked).any(suspect => suspect.guess.is_for_same_measurement(blunder))
+  }
+}
+
+// Rounding the angles' corrections can swing the end by up to a tenth of a second.
+test "a bad angle is a suspect at any scale and tolerance, unless the work only just closed" (
+  seed: u32,
+) {
+  var rng = random.new(seed)
+  for _ in 0..20 {
+    careful = any_traverse(edit rng)
+    checks = closure.check(careful)
+    room = position_limit(careful) - checks.position().miss.length()
+    rounding = 3.0 + F64(careful.length()) * units.to_radians(1)
+    if not checks.closes() or room < rounding or careful.angles.is_empty() { continue }
+
+    blunder = bad_angle(edit rng, careful)
     booked = blunder.tried_on(careful)
     expect closure.check(booked).closes()
       or suspects(booked).any(suspect => suspect.guess.is_for_same_measurement(blunder))

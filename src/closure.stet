@@ -22,12 +22,13 @@ pub data PositionCheck { miss: Vector, is_ok: Bool }
 
 // `angles` is none if there's no foresight to check them against. `measured` uses the angles as
 // they were booked, and `balanced` with their miss spread among them, which is done only if it's
-// allowed.
+// allowed. Then `measured.is_ok` has no part in the verdict, and only guides what to retake.
 pub data Closure { angles: AngleCheck?, measured: PositionCheck, balanced: PositionCheck? }
 
-pub fn Closure.closes(self) -> Bool {
-  (@angles?.is_ok else true) and @measured.is_ok and (@balanced?.is_ok else true)
-}
+// The one position that's judged.
+pub fn Closure.position(self) -> PositionCheck { @balanced else @measured }
+
+pub fn Closure.closes(self) -> Bool { (@angles?.is_ok else true) and @position().is_ok }
 
 // The tolerance, for claims. The angles are judged as booked, and the position once they're
 // balanced, which changes nothing if there's no foresight. Both limits are squared, so that no root
@@ -117,18 +118,15 @@ pub fn check(traverse: Traverse) -> Closure {
   }
 }
 
-// The same checks if they all pass, and else none. It stops at the first that fails, since most of
-// a search's trials do.
-pub fn check_if_closes(traverse: Traverse) -> Closure? {
-  claim result == if is_within_tolerance(traverse) { check(traverse) } else { none }
+// The miss that's judged if the traverse closes, and else none. A search makes many trials, so this
+// walks the legs once at most.
+pub fn miss_if_closes(traverse: Traverse) -> Vector? {
+  claim (result is not none) == is_within_tolerance(traverse)
+  claim if result is some(miss) { miss == position_miss(traverse, angle_corrections(traverse)) }
 
   if not angles_pass(traverse) { return none }
-  measured = check_position(traverse, no_corrections(traverse))
-  if not measured.is_ok { return none }
-  miss = angle_miss(traverse) else return Closure { angles: none, measured, balanced: none }
-  balanced = check_position(traverse, angle_corrections(traverse))
-  if not balanced.is_ok { return none }
-  Closure { angles: AngleCheck { miss, is_ok: true }, measured, balanced }
+  position = check_position(traverse, angle_corrections(traverse))
+  if position.is_ok { position.miss } else { none }
 }
 
 fn check_position(traverse: Traverse, corrections: [Int]) -> PositionCheck {

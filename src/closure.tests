@@ -48,10 +48,10 @@ test "angles that fail aren't balanced" {
   expect checks.balanced is none and not checks.closes()
 }
 
-test "balancing the angles can't rescue a position that misses as measured" {
+test "balancing the angles rescues a position that misses as measured" {
   checks = check_text(link.replace("90-00-00", "90-00-09").replace("1:10000", "1:20000"))
   expect checks.angles?.is_ok == true and checks.balanced?.is_ok == true
-  expect not checks.measured.is_ok and not checks.closes()
+  expect not checks.measured.is_ok and checks.closes()
 }
 
 test "a position that misses once the angles are balanced fails too" {

@@ -1,5 +1,5 @@
-// How one measurement could be changed so that a traverse which nearly closes passes all of its
-// checks at once. Each check allows a span of changes, and they have to overlap. It's only an
+// How one measurement could be changed so that a traverse which nearly closes passes in both angle
+// and position. Each check allows a span of changes, and they have to overlap. It's only an
 // estimate, since it takes small turns for straight lines and can't foresee how places will round.
 import ./closure { Vector }
 import ./traverse { Traverse }
@@ -21,37 +21,44 @@ pub fn of_distance(traverse: Traverse, leg: Size) -> Span? {
   if not closure.angles_pass(traverse) { return none }
   distance = traverse.distances[leg]
   in_range = Span { low: F64(1 - distance), high: F64(units.max_distance - distance) }
-  both = try in_range.overlap(try span_by_sliding(traverse, leg, closure.no_corrections(traverse)))
-  both.overlap(try span_by_sliding(traverse, leg, closure.angle_corrections(traverse)))
-}
-
-fn span_by_sliding(traverse: Traverse, leg: Size, corrections: [Int]) -> Span? {
+  corrections = closure.angle_corrections(traverse)
   radians = units.to_radians(closure.azimuths(traverse, corrections)[leg])
   growth = 1.0 / F64(traverse.tolerance.ratio)
   drift = Drift { east: radians.sin(), north: radians.cos(), growth }
-  span_within_limit(traverse, closure.position_miss(traverse, corrections), drift)
+  miss = closure.position_miss(traverse, corrections)
+  in_range.overlap(try span_within_limit(traverse, miss, drift))
 }
 
 // Returns none if no change to the angle would do.
 pub fn of_angle(traverse: Traverse, at: Size) -> Span? {
-  measured = try span_by_turning(traverse, at, closure.no_corrections(traverse), share: 0.0)
-  miss = closure.angle_miss(traverse) else return measured
+  (miss, drift) = swing(traverse, at)
+  by_position = try span_within_limit(traverse, miss, drift)
+  angle_miss = closure.angle_miss(traverse) else return by_position
   limit = closure.angle_limit(traverse)
-  both = try measured.overlap(Span { low: F64(-limit - miss), high: F64(limit - miss) })
-  share = 1.0 / F64(traverse.angles.size)
-  both.overlap(try span_by_turning(traverse, at, closure.angle_corrections(traverse), share))
+  by_position.overlap(Span { low: F64(-limit - angle_miss), high: F64(limit - angle_miss) })
 }
 
-// An angle swings the end around its station. Balancing then takes a `share` of the change back at
-// every angle, each of which swings the end the other way around its own station.
-fn span_by_turning(traverse: Traverse, at: Size, corrections: [Int], share: F64) -> Span? {
-  places = closure.walk(traverse, corrections)
+// If the angles add up exactly, a small turn of one can still lessen the miss in position. This is
+// the turn that leaves the least sum of the two misses' squares, each as a part of its limit.
+pub fn best_turn(traverse: Traverse, at: Size) -> Int {
+  (miss, drift) = swing(traverse, at)
+  pull = -(F64(miss.east) * drift.east + F64(miss.north) * drift.north)
+  restraint = closure.position_limit(traverse) / F64(closure.angle_limit(traverse))
+  units.nearest(pull / (drift.east.powi(2) + drift.north.powi(2) + restraint.powi(2)))
+}
+
+// The miss in position, and how it drifts with one angle. That swings the end around its station.
+// Balancing then takes a share of the change back at every angle, each of which swings the end the
+// other way around its own station.
+fn swing(traverse: Traverse, at: Size) -> (Vector, Drift) {
+  places = closure.walk(traverse, closure.angle_corrections(traverse))
   reached = places[traverse.distances.size]
   arms = places[traverse.opening.first_turn()..].map(station => reached.minus(station))
+  share = if traverse.foresight is none { 0.0 } else { 1.0 / F64(traverse.angles.size) }
   east = F64(arms[at].east) - share * F64(arms.sum(arm => arm.east))
   north = F64(arms[at].north) - share * F64(arms.sum(arm => arm.north))
   drift = Drift { east: north * units.to_radians(1), north: -east * units.to_radians(1) }
-  span_within_limit(traverse, reached.minus(Vector.of(traverse.end)), drift)
+  (reached.minus(Vector.of(traverse.end)), drift)
 }
 
 // The limit is a circle around the known end, and this is where the drifting miss is inside it.

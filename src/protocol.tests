@@ -45,7 +45,7 @@ test "a traverse that closes" {
     closes link
     length 600.000
     angles +0.0 limit 40.0 ok
-    measured -0.006 +0.012 miss 0.013 ratio 1:44721 ok
+    measured -0.006 +0.012 miss 0.013 ratio 1:44721
     balanced -0.006 +0.012 miss 0.013 ratio 1:44721 ok
     turn A +0.0
     turn B +0.0
@@ -208,7 +208,7 @@ test "when no one mistake explains the miss, the reply says where to start" {
 }
 
 // Its distances are exact, and each angle is 9 seconds too large.
-test "the angles are to be retaken if balancing them takes out the miss" {
+test "nothing is to be retaken if balancing the angles takes out the miss" {
   expect_ending(
     """
       traverse drift
@@ -221,7 +221,7 @@ test "the angles are to be retaken if balancing them takes out the miss" {
       station Z 180-00-09
       foresight 90-00-00
       """,
-    "balanced +0.000 +0.000 miss 0.000 ratio exact ok\nsuspects 0 of 0\nretake angles",
+    "point A 0.000 0.000\npoint B 0.000 400.000\npoint Z 400.000 400.000",
   )
 }
 
@@ -244,7 +244,7 @@ test "of more suspects than are shown, the likeliest comes first" {
 
 test "the measured and the balanced miss each have their own line" {
   expect answer(changed(link, "Z 90-00-00", "Z 90-00-20")) is some(text)
-    and text.contains("\nmeasured +0.000 +0.000 miss 0.000 ratio exact ok\nbalanced -0.010 +0.024 ")
+    and text.contains("\nmeasured +0.000 +0.000 miss 0.000 ratio exact\nbalanced -0.010 +0.024 ")
 }
 
 test "a request that's too small for its answer gets it once it's padded" {

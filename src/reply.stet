@@ -1,7 +1,7 @@
 // Writes the text of a reply. README.md gives its format.
 import ./adjustment { Adjustment }
 import ./blunders { Guess, Suspect }
-import ./closure { Closure, PositionCheck, Vector }
+import ./closure { Closure, Vector }
 import ./report { Report }
 import ./request { Problem, Request }
 import ./traverse { Traverse }
@@ -38,11 +38,12 @@ fn closure_lines(traverse: Traverse, checks: Closure) -> Text {
     text.add("angles unchecked\n")
   }
 
-  text.add("measured {position_text(traverse, checks.measured)}\n")
+  text.add("measured {miss_text(traverse, checks.measured.miss)}")
   if checks.balanced is some(balanced) {
-    text.add("balanced {position_text(traverse, balanced)}\n")
+    text.add("\nbalanced {miss_text(traverse, balanced.miss)}")
   }
 
+  text.add(" {mark(checks.position().is_ok)}\n")
   text
 }
 
@@ -122,13 +123,12 @@ fn worth_retaking(checks: Closure) -> Str {
   "distances"
 }
 
-fn position_text(traverse: Traverse, position: PositionCheck) -> Text {
-  claim result == wording.position(traverse, position)
+fn miss_text(traverse: Traverse, miss: Vector) -> Text {
+  claim result == wording.position(traverse, miss)
 
-  PositionCheck { miss, is_ok } = position
   distance = length_text(units.nearest(miss.length()))
   ratio = if closure.ratio_of(miss, traverse.length()) is some(n) { "1:{n}" } else { "exact" }
-  "{offset_text(miss)} miss {distance} ratio {ratio} {mark(is_ok)}"
+  "{offset_text(miss)} miss {distance} ratio {ratio}"
 }
 
 fn offset_text(offset: Vector) -> Text {

@@ -2,7 +2,7 @@
 // reply.stet, so that a slip there can't change both.
 import ./adjustment { Adjustment }
 import ./blunders { Guess, Suspect }
-import ./closure { Closure, PositionCheck, Vector }
+import ./closure { Closure, Vector }
 import ./report { Report }
 import ./request { Request }
 import ./slips { Slip }
@@ -31,10 +31,9 @@ spec fn mark(is_ok: Bool) -> [u8] {
   if is_ok { "ok" } else { "over" }
 }
 
-pub spec fn position(traverse: Traverse, check: PositionCheck) -> [u8] {
+pub spec fn position(traverse: Traverse, miss: Vector) -> [u8] {
   opaque
 
-  PositionCheck { miss, is_ok } = check
   distance = length(units.nearest(miss.length()))
   ratio = if closure.ratio_of(miss, traverse.length()) is some(n) {
     "1:" + signed_decimal(n)
@@ -42,7 +41,7 @@ pub spec fn position(traverse: Traverse, check: PositionCheck) -> [u8] {
     "exact"
   }
 
-  offset(miss.east, miss.north) + " miss " + distance + " ratio " + ratio + " " + mark(is_ok)
+  offset(miss.east, miss.north) + " miss " + distance + " ratio " + ratio
 }
 
 spec fn angles_line(traverse: Traverse, checks: Closure) -> [u8] {
@@ -51,16 +50,17 @@ spec fn angles_line(traverse: Traverse, checks: Closure) -> [u8] {
   "angles " + with_sign(angles.miss, 1) + " limit " + limit + " " + mark(angles.is_ok) + "\n"
 }
 
-spec fn balanced_line(traverse: Traverse, checks: Closure) -> [u8] {
-  balanced = checks.balanced else return ""
-  "balanced " + position(traverse, balanced) + "\n"
+// The measured miss has no mark if a balanced one follows.
+spec fn position_lines(traverse: Traverse, checks: Closure) -> [u8] {
+  measured = "measured " + position(traverse, checks.measured.miss)
+  balanced = checks.balanced else return measured + " " + mark(checks.measured.is_ok) + "\n"
+  measured + "\n" + line(["balanced", position(traverse, balanced.miss), mark(balanced.is_ok)])
 }
 
 pub spec fn check_lines(traverse: Traverse, checks: Closure) -> [u8] {
   line(["length", length(traverse.distances.sum())])
     + angles_line(traverse, checks)
-    + line(["measured", position(traverse, checks.measured)])
-    + balanced_line(traverse, checks)
+    + position_lines(traverse, checks)
 }
 
 spec fn name(request: Request, station: Int) -> [u8] { request.stations.get(station) else "" }

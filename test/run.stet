@@ -29,8 +29,8 @@ fn name(station: Int) -> Text { station.zero_pad(20) }
 
 fn check_largest_requests(socket: net.Socket) {
   loosest = longest_traverse("3600 1:1", "999999.999", "-99000000")
-  expect_start(exchange(socket, loosest), "pad longest 15699\n")
-  reply = exchange(socket, loosest.pad_end(15_699, '\n'))
+  expect_start(exchange(socket, loosest), "pad longest 15698\n")
+  reply = exchange(socket, loosest.pad_end(15_698, '\n'))
   expect_start(reply, "closes longest\n")
   if not reply.ends_with("point {name(300)} -99000000.000 -99000000.000\n") {
     panic("it's cut off")
