@@ -111,7 +111,8 @@ Proved, for every request that's answered:
 - **The request.** The stations' names, the angles, the distances, the bearing and the tolerance are
   the ones on its lines. The traverse starts and ends where its `known` lines say, no other station is
   a known point, and only the two ends can share a name. A backsight is taken from the first station
-  and a foresight from the last, each to the target on its line, and a foresight is never ignored.
+  and a foresight from the last, each to the target on its line. Only the first leg can have a
+  bearing, and no tolerance, sight, angle or distance is ignored.
   A loop with a backsight and no foresight is never accepted.
 - **The misses.** Each leg's azimuth is the sum of the angles before it. Each station is placed by
   adding up distance × sine and distance × cosine, in floating point, and rounding once.

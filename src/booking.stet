@@ -73,6 +73,26 @@ pub spec fn is_as_booked(rows: [List<Str>], request: Request) -> Bool {
     and any row in rows { gives_tolerance(row, traverse.tolerance) }
 }
 
+// The route's rows say nothing more than the traverse has, so no row is read as another kind. Only
+// the first can be a bearing, and the last has no distance, nor an angle without a foresight.
+pub spec fn has_whole_route(rows: [List<Str>], traverse: Traverse) -> Bool {
+  booked = rows.filter(row => is_station_row(row))
+  last = booked.last() else return false
+  (every at in 1..booked.size { booked[at].get(0) != "bearing" })
+    and last.size == (if traverse.foresight is none { 2 } else { 3 })
+}
+
+pub spec fn count_of(rows: [List<Str>], keyword: Str) -> Int {
+  rows.count(row => row.get(0) == keyword)
+}
+
+// No tolerance or sight is passed over, whether for another or for a bearing.
+pub spec fn has_no_spare_rows(rows: [List<Str>], traverse: Traverse) -> Bool {
+  count_of(rows, "tolerance") == 1
+    and count_of(rows, "backsight") == (if traverse.opening is :backsight(_) { 1 } else { 0 })
+    and count_of(rows, "foresight") == (if traverse.foresight is none { 0 } else { 1 })
+}
+
 pub spec fn gives_tolerance(row: [Str], tolerance: Tolerance) -> Bool {
   row is ["tolerance", seconds, ratio]
     and units.read_seconds(seconds) == tolerance.angle

@@ -10,6 +10,22 @@ test "a refusal names its line" {
     """)
 }
 
+test "a bearing after the first leg isn't taken for a turned angle" {
+  expect_answer(
+    """
+      traverse t
+      tolerance 20 1:10000
+      known A 0 0
+      known D 100 0
+      bearing A 0-00-00 100
+      station B 270-00-00 100
+      bearing C 270-00-00 100
+      station D
+      """,
+    "refused t\nline 7: only the first leg can have a bearing",
+  )
+}
+
 test "a request can begin with a blank line, a comment or a byte order mark" {
   top = each("\n", "# Tuesday, north field\r\n", "\u{feff}")
   expect answer(top + link) == answer(link)

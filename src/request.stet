@@ -61,6 +61,8 @@ pub fn read(text: Str) -> Request fails Problem {
   claim if succeeds { booking.is_as_booked(rows_of(text), result) }
   claim if succeeds { booking.has_sights_as_booked(rows_of(text), result.traverse) }
   claim if succeeds { booking.has_check_on_first_angle(result.traverse) }
+  claim if succeeds { booking.has_whole_route(rows_of(text), result.traverse) }
+  claim if succeeds { booking.has_no_spare_rows(rows_of(text), result.traverse) }
 
   rows = rows_of(text)
   var book = FieldBook {}
@@ -68,6 +70,9 @@ pub fn read(text: Str) -> Request fails Problem {
     invariant book.has_known_points_of(rows[..index])
     invariant book.has_tolerance_of(rows[..index])
     invariant book.has_stations_of(rows[..index])
+    invariant booking.count_of(rows[..index], "tolerance") == count_given(book.tolerance)
+    invariant booking.count_of(rows[..index], "backsight") == count_given(book.backsight)
+    invariant booking.count_of(rows[..index], "foresight") == count_given(book.foresight)
 
     // Each sight comes from a row, and is missing only if no row gives one.
     invariant is_sight_of(rows[..index], "backsight", book.backsight)
@@ -145,6 +150,12 @@ fn FieldBook.add_line(edit self, line: Int, words: [Str]) {
       == (if words is ["foresight", target] { Sight { line, target } } else { old @foresight })
   }
 
+  claim if succeeds {
+    count_given(@tolerance) == count_given(old @tolerance) + count_in(words, "tolerance")
+      and count_given(@backsight) == count_given(old @backsight) + count_in(words, "backsight")
+      and count_given(@foresight) == count_given(old @foresight) + count_in(words, "foresight")
+  }
+
   match words {
     [] => {}
     ["tolerance", seconds, ratio] => {
@@ -205,7 +216,8 @@ fn FieldBook.request(self) -> Request {
   claim if succeeds {
     traverse = result.traverse
     opens = match traverse.opening {
-      :bearing(azimuth) => @stations[0].is_bearing and @stations[0].angle == azimuth
+      :bearing(azimuth) =>
+        @stations[0].is_bearing and @stations[0].angle == azimuth and @backsight is none
       :backsight(azimuth) =>
         not @stations[0].is_bearing and @sights(@backsight, traverse.start, azimuth)
     }
@@ -217,6 +229,12 @@ fn FieldBook.request(self) -> Request {
   }
 
   claim if succeeds { booking.has_check_on_first_angle(result.traverse) }
+  claim if succeeds {
+    last = @stations[@stations.size - 1]
+    (every at in 1..@stations.size { not @stations[at].is_bearing })
+      and last.distance is none
+      and (last.angle is none) == (result.traverse.foresight is none)
+  }
 
   tolerance = @tolerance else fail problem(none, "the tolerance is missing")
   if @stations.size < 2 { fail problem(none, "a traverse needs at least two stations") }
@@ -266,6 +284,10 @@ fn FieldBook.check_route(self) {
       not @known.has(@stations[at].name)
         and every earlier in 1..at { @stations[earlier].name != @stations[at].name }
     }
+  }
+
+  claim if succeeds {
+    every at in 1..@stations.size { not @stations[at].is_bearing }
   }
 
   var visited = Set<Text>()
@@ -332,6 +354,15 @@ spec fn gives_station(row: [Str], station: Station) -> Bool {
     and row.get(1) == station.name
     and station.angle == booking.angle_of(row)
     and station.distance == booking.distance_of(row)
+    and row.size == 2 + count_given(station.angle) + count_given(station.distance)
+}
+
+spec fn count_given<T: Exact>(value: T?) -> Int {
+  if value is none { 0 } else { 1 }
+}
+
+spec fn count_in(row: [Str], keyword: Str) -> Int {
+  if row.get(0) == keyword { 1 } else { 0 }
 }
 
 spec fn FieldBook.has_known_points_of(self, rows: [List<Str>]) -> Bool {

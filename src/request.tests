@@ -136,3 +136,32 @@ test "a known point or a repeated name is refused wherever it comes in the route
     }
   }
 }
+
+test "a line of the wrong form is refused wherever it comes in the route" {
+  names = List.filled_by(each(1..12), at => "S{at}")
+  route = route_through(names)
+  for at, name in names {
+    for (line, why) in [
+      ("bearing {name} 180-00-00 1", "only the first leg can have a bearing"),
+      ("bearing {name} 180-00-00", "the keyword is unknown, or has the wrong number of values"),
+      ("station {name} 180-00-00 1 1", "the keyword is unknown, or has the wrong number of values"),
+      ("station {name} 180-00-00", "{name} needs an angle and a distance"),
+      ("station {name}", "{name} needs an angle and a distance"),
+    ] {
+      expect refusal_of(changed(route, "station {name} 180-00-00 1", line)) == "{at + 6}: {why}"
+    }
+  }
+
+  expect refusal_of(changed(route, "station Z", "bearing Z 0-00-00 1"))
+    == "{names.size + 6}: the last station can't have a distance"
+}
+
+test "a line that's unknown, or has a word too many, is refused wherever it comes" {
+  lines = link.lines()
+  for at in 1..lines.size {
+    for line in ["x{lines[at]}", "{lines[at]} 1 1"] {
+      expect refusal_of(changed(link, lines[at], line))
+        == "{at + 1}: the keyword is unknown, or has the wrong number of values"
+    }
+  }
+}
