@@ -138,8 +138,9 @@ measurements. That a `pad` reply is itself at most three times its request is ch
 
 The proofs don't say that a request is accepted or answered at all, or that any suspect is found. So
 these are only tested:
-- Splitting a request into words, what number a word stands for, the azimuth from one known point to
-  another, which requests are refused and why, and that none causes a panic.
+- Splitting a request into words, what number a word stands for, which requests are refused and why,
+  and that none causes a panic.
+- That the azimuth from one known point to another is the nearest 0.1 seconds.
 - That the sines and cosines put the stations where they really are. They're compared with a plain
   version on simulated surveys, and the places are measured again to get the request's values back.
 - The `miss D ratio 1:N` that's printed after a miss. The verdict doesn't use it.

@@ -77,6 +77,23 @@ test "a traverse that closes" {
     """)
 }
 
+// The azimuth from A to M is 36-52-11.6.
+test "a sight on a known point keeps its tenths of a second" {
+  text = """
+    traverse t
+    tolerance 20 1:10000
+    known M 300 400
+    known A 0 0
+    known B 100 0
+    backsight M
+    station A 53-07-48.4 100
+    station B 180-00-00
+    foresight 90-00-00
+    """
+  expect answer(text) is some(whole)
+    and whole.starts_with("closes t\nlength 100.000\nangles +0.0 limit 28.2 ok\n")
+}
+
 test "a traverse with no closing angle" {
   expect_answer(without_foresight(link), """
     closes link

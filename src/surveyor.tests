@@ -67,6 +67,28 @@ fn Book.reply(self) -> List<Row> {
 
 fn lines_of(rows: [Row], keyword: Str) -> List<Row> { rows.filter(row => row[0] == keyword) }
 
+// Each miss is the nearest step to its east and north, and each ratio the largest that it meets.
+// Only the last of the two lines is judged.
+fn expect_sound_positions(book: Book, reply: [Row]) {
+  length = i128(steps(lines_of(reply, "length")[0][1]))
+  wanted = steps(lines_of(book.head, "tolerance")[0][2].trim_prefix("1:"))
+  positions = reply.filter(row => row[0] is "measured" | "balanced")
+  for at, row in positions {
+    (east, north, miss) = (i128(steps(row[1])), i128(steps(row[2])), i128(steps(row[4])))
+    square = east * east + north * north
+    if square == 0 {
+      expect miss == 0 and row[6] == "exact"
+    } else {
+      ratio = steps(row[6].trim_prefix("1:"))
+      expect (2 * miss - 1) * (2 * miss - 1) < 4 * square < (2 * miss + 1) * (2 * miss + 1)
+      expect square * ratio * ratio <= length * length < square * (ratio + 1) * (ratio + 1)
+    }
+
+    mark = if square * wanted * wanted <= length * length { "ok" } else { "over" }
+    expect row[7..].join(" ") == if at == positions.size - 1 { mark } else { "" }
+  }
+}
+
 fn expect_sound_adjustment(book: Book, reply: [Row]) {
   names = book.route.map(row => row[1])
   expect not reply.any(row => row.has("over"))
@@ -158,6 +180,7 @@ fn expect_sound_reply(book: Book) -> Bool {
     return false
   }
 
+  expect_sound_positions(book, reply)
   if reply[0] == ["closes", "job"] {
     expect_sound_adjustment(book, reply)
     return true

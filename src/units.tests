@@ -39,6 +39,19 @@ test "what's written reads back" (angle: Angle, distance: Distance, coordinate: 
   expect read_coordinate(length_text(coordinate)) == coordinate
 }
 
+test "a number with fewer decimals is read exactly" (whole: u16, digit: u8) {
+  last = Int(digit) % 10
+  for (decimals, steps) in [("", 0), (".{last}", 100 * last), (".0{last}", 10 * last)] {
+    expect read_coordinate("{whole}{decimals}") == Int(whole) * 1000 + steps
+    expect read_coordinate("-{whole}{decimals}") == -(Int(whole) * 1000 + steps)
+    expect read_distance("1{decimals}") == 1000 + steps
+  }
+
+  expect read_seconds("{whole}") == Int(whole) * second
+  expect read_angle("{whole % 360}-5{last}-0{last}")
+    == Int(whole % 360) * degree + (50 + last) * minute + last * second
+}
+
 test "an angle survives a trip through radians" (angle: Angle) {
   expect from_radians(to_radians(angle)) == angle
 }
