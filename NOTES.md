@@ -1,18 +1,7 @@
 # Notes
 
 ## Open questions
-- **May a traverse pass through a known point on its way?** It's refused, and has to be sent as two
-  traverses. Adjusting it as one would move that point.
-- **Should the miss be judged before it's rounded?** It's rounded to 0.001, like the known points, so
-  one that's over its limit by up to 0.0007 can pass. That matters only if the limit is a few
-  thousandths, as when lengths are in kilometres.
-- **Should a reply show more than five suspects?** On a nearly straight route a bad distance fits
-  almost any leg, and now and then the right one is counted but not shown. Showing them all would
-  make such a reply up to hundreds of lines long.
-- **Will anyone hostile be able to reach the server?** The search grows with the square of the legs, so
-  a 300-leg failure can take 40 ms, where 10 legs take under 1. On four cores, 100 of those a second,
-  about 1 MB, keep everyone else waiting for as long as they last. Senders can be forged, so a quota
-  for each wouldn't stop that. A firewall would, and fewer legs would make it dearer.
+None.
 
 ## Rules that must always hold
 1. The rounded corrections add up exactly to the error that they remove.
@@ -30,8 +19,11 @@
 
 ## Other rules
 - A miss that's exactly at its limit passes.
-- Places are rounded to 0.001, and azimuths between known points to 0.1 seconds, before the miss is
-  judged.
+- A miss is judged after rounding, as its east and north are printed. Places are rounded to 0.001, and
+  azimuths between known points to 0.1 seconds. So a miss that's over its limit by up to 0.0007 can
+  pass, which matters only if the limit is a few thousandths.
+- A known point in mid-traverse is refused, since adjusting would move it. Send two traverses.
+- Five suspects at most are shown, even on a straight route, where the right leg may be among the rest.
 - Corrections are rounded as a running total, so each station's shift is the nearest to its exact
   share, and equal legs can get corrections that differ by one step.
 - A number with too many decimals is refused, and never rounded, even if the extra ones are zeros.
@@ -47,4 +39,6 @@
   nearest to what the geometry suggests, and counts for less the worse it fits. So in work that was
   already near its limit it can come out as `unexplained`. If the work only passed by the rounding of
   its places or of its angles' corrections, the blunder can be missed.
+- The server is for a trusted network, and has no quota for senders. The search grows with the square
+  of the legs, so a 300-leg failure can take 40 ms, and 100 of those a second keep everyone waiting.
 - Under overload, datagrams are lost, as they may be anywhere on the way.

@@ -27,7 +27,8 @@ The first closes. The second gets:
     distance C D booked 137.155 fits 173.155 swapped-digits
 
 Nothing is kept between requests, so if no reply comes, send it again. There's no sign-in or
-encryption.
+encryption, and a stream of long requests can keep everyone else waiting. So the server is for a
+trusted network: keep it behind a firewall.
 
 ## A request
 This is examples/loop.txt:
