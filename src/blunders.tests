@@ -312,3 +312,19 @@ test "a bad angle is a suspect at any scale and tolerance, unless the work only 
       or suspects(booked).any(suspect => suspect.guess.is_for_same_measurement(blunder))
   }
 }
+
+// Once it's balanced, the middle angle hardly moves the end, so the turn that would fit is vast.
+test "the shortest legs and the largest miss get no suspects, at any tolerance" {
+  legs = each(2, 50, max_legs)
+  traverse = Traverse {
+    start: Point { east: -99_999_999_999, north: 0 },
+    end: Point { east: 99_999_999_999, north: 0 },
+    opening: :backsight(180 * degree),
+    angles: List.filled(legs + 1, 180 * degree),
+    distances: List.filled_by(legs, leg => if leg == 0 { 2 } else { 1 }),
+    foresight: 0,
+    tolerance: Tolerance { angle: each(1, degree), ratio: each(1, 1_000_000) },
+  }
+
+  expect suspects(traverse).is_empty()
+}
