@@ -124,3 +124,32 @@ test "any traverse at all is assessed, and its known points stay put" (
     :rejected(suspects) => expect suspects.all(suspect => suspect.cost.is_finite())
   }
 }
+
+// Tiny legs along the grid make the search divide by almost nothing.
+test "a traverse is assessed with each of its values at either extreme" (seed: u32) {
+  var rng = random.new(seed)
+  for _ in 0..10 {
+    legs = rng.between(1, 60)
+    (near, far) = (rng.between(-3, 3), if rng.chance(0.5) { 99_999_999_999 } else { 0 })
+    corner = if rng.chance(0.5) { 90 * units.degree } else { units.half_turn }
+    shortest = if rng.chance(0.75) { 1 } else { units.max_distance - 2 }
+    has_foresight = rng.chance(0.75)
+    turns = legs + (if has_foresight { 1 } else { 0 })
+    traverse = Traverse {
+      start: Point { east: -far, north: 0 },
+      end: Point { east: far, north: near },
+      opening: :backsight(0),
+      angles: List.filled_by(turns, _ => units.wrapped(rng.below(4) * corner)),
+      distances: List.filled_by(legs, _ => shortest + rng.below(3)),
+      foresight: if has_foresight { 0 } else { none },
+      tolerance: Tolerance {
+        angle: if rng.chance(0.5) { 1 } else { units.degree },
+        ratio: if rng.chance(0.5) { 1 } else { 1_000_000 },
+      },
+    }
+
+    if assess(traverse).outcome is :rejected(suspects) {
+      expect suspects.all(suspect => suspect.cost.is_finite())
+    }
+  }
+}
