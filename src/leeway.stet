@@ -44,7 +44,11 @@ pub fn best_turn(traverse: Traverse, at: Size) -> Int {
   (miss, drift) = swing(traverse, at)
   pull = -(F64(miss.east) * drift.east + F64(miss.north) * drift.north)
   restraint = closure.position_limit(traverse) / F64(closure.angle_limit(traverse))
-  units.nearest(pull / (drift.east.powi(2) + drift.north.powi(2) + restraint.powi(2)))
+  turn = pull / (drift.east.powi(2) + drift.north.powi(2) + restraint.powi(2))
+
+  // An angle that hardly moves the end can ask for any amount, but half a turn is the most there
+  // is.
+  units.nearest(turn.clamp(-F64(units.half_turn), F64(units.half_turn)))
 }
 
 // The miss in position, and how it drifts with one angle. That swings the end around its station.
