@@ -10,12 +10,16 @@ None.
    and if they're `over` they're never balanced. If they're `ok`, the position is judged after
    balancing, and only then. With no foresight it's judged as measured. So a reply that closes never
    says `over`.
-4. A suspected blunder is only reported. My measurement is quoted as I booked it, and I get no
-   coordinates that rest on a guess.
-5. If I'm told that another value would close the traverse, it would, by that same rule.
+4. A suspected blunder is only reported. My measurement is quoted as I booked it, unreduced, and I get
+   no coordinates that rest on a guess.
+5. If I send the request again with the value that `fits` in that one place, it's accepted, and it
+   closes by that same rule.
 6. The same request always gets the same answer, whatever else the server has been sent.
 7. Nobody can use the server to flood someone else: a reply is at most three times its request.
 8. A loop never closes on a first angle that nothing checked.
+9. The checks, the verdict, the corrections and the coordinates are exactly those that I'd get by
+   booking each reduced distance myself, with no zeniths and no scale.
+10. A request with no zenith and no scale has nothing reduced, and its reply mentions neither.
 
 ## Other rules
 - A miss that's exactly at its limit passes.
@@ -29,16 +33,20 @@ None.
 - A number with too many decimals is refused, and never rounded, even if the extra ones are zeros.
 - Distances run from 0.001 to 999999.999, and coordinates to 99999999.999 either way. A tolerance runs
   from 0.1 to 3600 seconds, and from 1:1 to 1:1000000.
+- Any word after a leg's distance is taken for its zenith. A line's faults are named from the left.
+- A reduced distance that's too long is refused at its leg's line, wherever the scale comes, and only
+  once the lines, the route and the sights are sound.
 - A loop is refused for want of a foresight only if nothing else is wrong with the request.
 - Only the last station may repeat a name, and only the first station's.
 - Apart from the `traverse` line and the order of the stations, lines may come in any order. A second
-  tolerance, backsight, foresight or known point of the same name is refused.
+  tolerance, scale, backsight, foresight or known point of the same name is refused.
 - A line ends with LF or CR LF, and a byte order mark at the start is ignored.
 - A sight whose target could be either a known point's name or an azimuth is the point.
-- A measurement is a suspect at most once, with its likeliest slip. A slip is tried only at the value
-  nearest to what the geometry suggests, and counts for less the worse it fits. So in work that was
-  already near its limit it can come out as `unexplained`. If the work only passed by the rounding of
-  its places or of its angles' corrections, the blunder can be missed.
+- An angle or a leg is a suspect at most once, with its likeliest slip. A slip is tried only at the
+  value nearest to what the geometry suggests, and counts for less the worse it fits. So in work that
+  was already near its limit it can come out as `unexplained`. If the work only passed by the rounding
+  of its places or of its angles' corrections, the blunder can be missed.
+- If a leg's distance and its zenith are equally likely, the distance is named.
 - The server is for a trusted network, and has no quota for senders. The search grows with the square
   of the legs, so a 300-leg failure can take 40 ms, and 100 of those a second keep everyone waiting.
 - Under overload, datagrams are lost, as they may be anywhere on the way.
