@@ -7,11 +7,18 @@ pub const degree = 60 * minute
 pub const half_turn = 180 * degree
 pub const full_turn = 360 * degree
 pub const max_distance = 999_999_999
+pub const unit_scale = 100_000_000
 
 // Angles turn clockwise. An azimuth is the angle from north.
 pub type Angle = Int where 0 <= it < full_turn
 pub type Distance = Int where 1 <= it <= max_distance
 pub type Coordinate = Int where -99_999_999_999 <= it <= 99_999_999_999
+
+// The angle from straight up, on either face of the instrument.
+pub type Zenith = Int where 45 * degree <= it <= 135 * degree or 225 * degree <= it <= 315 * degree
+
+// A grid's scale factor, in parts of `unit_scale`.
+pub type Scale = Int where 99_000_000 <= it <= 101_000_000
 
 type Thousandths = Decimal(3)
 type Tenths = Decimal(1)

@@ -1,0 +1,64 @@
+// Reduces what an instrument reads to a distance on the grid.
+import ./units { Distance, Scale, Zenith, degree, half_turn, unit_scale }
+
+// A sine has 36 decimals here. A float's 16 would now and then round a leg the wrong way, even one
+// of ordinary length.
+const one: i128 = 1_000_000_000_000_000_000_000_000_000_000_000_000
+const pi: i128 = 3_141_592_653_589_793_238_462_643_383_279_502_884
+
+// The next term of the cosine's series is too small for those decimals, even at 45 degrees.
+const terms = 15
+
+type Fraction = i128 where 0 <= it <= one
+
+// A leg as it was booked. Its distance is along the slope if it has a zenith, and else horizontal.
+pub data Shot { distance: Distance, zenith: Zenith? = none }
+
+// The distance × the sine × the scale, to the nearest step, with a half going up. A factor that
+// isn't given is 1.
+pub spec fn reduction_of(shot: Shot, scale: Scale?) -> Int {
+  product = shot.distance * sine_of(shot.zenith) * (scale else 100_000_000)
+  step = one * 100_000_000
+  (2 * product + step) / (2 * step)
+}
+
+// Returns none if it's too long to be a distance.
+pub fn Shot.reduced(self, scale: Scale?) -> Distance? {
+  claim (result is none) == (reduction_of(self, scale) > 999_999_999)
+  claim if result is some(reduced) { reduced == reduction_of(self, scale) }
+
+  // Only a scale over 1 can lengthen a leg, and a leg that has nothing to reduce stays as it is.
+  claim if (scale else unit_scale) <= unit_scale {
+    result is some(reduced) and reduced <= @distance
+  }
+
+  claim if @zenith is none and scale is none { result == @distance }
+
+  // What `part_of` drops is less than one of the product's units, so it can't decide the rounding.
+  product = Int(part_of(@distance * (scale else unit_scale), sine_of(@zenith)))
+  Distance.of((product + unit_scale / 2) / unit_scale)
+}
+
+// The sine without its sign, which is the cosine of the tilt from level.
+fn sine_of(zenith: Zenith?) -> Fraction {
+  claim if zenith is none or zenith == 90 * degree or zenith == 270 * degree { result == one }
+
+  // So the shortest distance isn't reduced to nothing.
+  claim 10 * result >= 6 * one
+
+  tilt = ((zenith else return one) % half_turn - 90 * degree).abs()
+  radians = Fraction(pi.mul_div(tilt, half_turn, :floor) else never)
+  square = part_of(radians, radians)
+  var cosine: Fraction = one
+  for n in reverse 1..=terms {
+    cosine = one - part_of(square, cosine) / (2 * n * (2 * n - 1))
+  }
+
+  cosine
+}
+
+fn part_of(whole: Fraction, part: Fraction) -> Fraction {
+  claim result <= whole
+
+  whole.mul_div(part, one, :floor) else never
+}
