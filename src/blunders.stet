@@ -3,6 +3,7 @@
 // would do.
 import ./closure { Vector, is_within_tolerance, position_limit }
 import ./leeway
+import ./reduction { Fieldwork, Shot }
 import ./slips { Slip }
 import ./traverse { Traverse, max_legs }
 import ./units { Angle, Distance }
@@ -14,21 +15,24 @@ const ordinary_misfit = 0.1
 // value, so a short traverse gets a close search, and costs no more for each leg than a long one.
 const search_effort = 3 * max_legs
 
-// Another value for one of a traverse's angles or distances.
+// Another value for one of a traverse's angles or reduced distances. The geometry works with these.
+pub type Change = angle(at: Size, value: Angle) | distance(at: Size, value: Distance)
+
+// Another value for one measurement, as it would have been booked. Slips are made in these digits.
 pub type Guess = angle(at: Size, value: Angle) | distance(at: Size, value: Distance)
 
 // The lower its cost, the likelier it is to be the blunder.
 pub data Suspect { guess: Guess, slip: Slip, cost: F64 }
 
-pub fn Guess.is_in(self, traverse: Traverse) -> Bool {
+pub fn Change.is_in(self, traverse: Traverse) -> Bool {
   match self {
     :angle(at, _) => at < traverse.angles.size
     :distance(at, _) => at < traverse.distances.size
   }
 }
 
-// A copy of the traverse, as it would be if the guess were right.
-pub fn Guess.tried_on(self, traverse: Traverse) -> Traverse {
+// A copy of the traverse, as it would be with the change.
+pub fn Change.tried_on(self, traverse: Traverse) -> Traverse {
   require @is_in(traverse)
 
   // Only the one measurement differs.
@@ -56,19 +60,61 @@ pub fn Guess.tried_on(self, traverse: Traverse) -> Traverse {
   Traverse { ..traverse, angles, distances }
 }
 
-pub spec fn would_close(traverse: Traverse, guess: Guess) -> Bool {
-  guess.is_in(traverse) and is_within_tolerance(guess.tried_on(traverse))
+// Returns none if a request with that value would be refused.
+fn Guess.reduced(self, work: Fieldwork) -> Change? {
+  match self {
+    :angle(at, value) => :angle(at, value)
+    :distance(at, distance) =>
+      :distance(at, try Shot { ..work.shots[at], distance }.reduced(work.scale))
+  }
+}
+
+// The nearest that could have been booked. A leg keeps its zenith.
+fn Change.as_booked(self, work: Fieldwork) -> Guess {
+  match self {
+    :angle(at, value) => :angle(at, value)
+    :distance(at, value) => {
+      unreduced = F64(value) / reduction.factor(work.shots[at].zenith, work.scale)
+      :distance(at, min(units.nearest(unreduced), units.max_distance))
+    }
+  }
+}
+
+// Whether the work, booked again with the guess in that one place, is accepted and closes.
+pub spec fn would_close(work: Fieldwork, guess: Guess) -> Bool {
+  match guess {
+    :angle(at, value) => closes_with(work.traverse, :angle(at, value))
+    :distance(at, distance) => work.shots.get(at) is some(shot)
+      and closes_with_shot(work, at, Shot { distance, zenith: shot.zenith })
+  }
+}
+
+spec fn closes_with_shot(work: Fieldwork, leg: Size, shot: Shot) -> Bool {
+  shot.reduced(work.scale) is some(reduced) and closes_with(work.traverse, :distance(leg, reduced))
+}
+
+spec fn closes_with(traverse: Traverse, change: Change) -> Bool {
+  change.is_in(traverse) and is_within_tolerance(change.tried_on(traverse))
 }
 
 // Whether the slip, made in booking the guess's value, could give the one that was booked.
-pub spec fn is_explained(traverse: Traverse, guess: Guess, slip: Slip) -> Bool {
-  guess.is_in(traverse) and match guess {
-    :angle(at, value) => slip.explains_angle(value, traverse.angles[at])
-    :distance(at, value) => slip.explains_distance(value, traverse.distances[at])
+pub spec fn is_explained(work: Fieldwork, guess: Guess, slip: Slip) -> Bool {
+  match guess {
+    :angle(at, value) =>
+      work.traverse.angles.get(at) is some(booked) and slip.explains_angle(value, booked)
+    :distance(at, value) =>
+      work.shots.get(at) is some(shot) and slip.explains_distance(value, shot.distance)
   }
 }
 
 // Numbers the measurements in the order that they're tried, which is the angles first.
+spec fn Change.measurement(self, traverse: Traverse) -> Int {
+  match self {
+    :angle(at, _) => at
+    :distance(at, _) => traverse.angles.size + at
+  }
+}
+
 spec fn Guess.measurement(self, traverse: Traverse) -> Int {
   match self {
     :angle(at, _) => at
@@ -94,25 +140,25 @@ spec fn is_in_order(traverse: Traverse, found: [Suspect]) -> Bool {
 }
 
 // Whether the suspect is a true account of how the estimate's measurement could be the blunder.
-spec fn Suspect.answers(self, traverse: Traverse, estimate: Guess) -> Bool {
-  @guess.measurement(traverse) == estimate.measurement(traverse)
-    and would_close(traverse, @guess)
-    and is_explained(traverse, @guess, @slip)
+spec fn Suspect.answers(self, work: Fieldwork, estimate: Change) -> Bool {
+  @guess.measurement(work.traverse) == estimate.measurement(work.traverse)
+    and would_close(work, @guess)
+    and is_explained(work, @guess, @slip)
 }
 
 // Returns the measurements that could each be the only blunder, likeliest first.
-pub fn suspects(traverse: Traverse) -> List<Suspect> {
-  claim every suspect in result { would_close(traverse, suspect.guess) }
-  claim every suspect in result { is_explained(traverse, suspect.guess, suspect.slip) }
-  claim is_ranked(traverse, result)
+pub fn suspects(work: Fieldwork) -> List<Suspect> {
+  claim every suspect in result { would_close(work, suspect.guess) }
+  claim every suspect in result { is_explained(work, suspect.guess, suspect.slip) }
+  claim is_ranked(work.traverse, result)
 
   var found = List<Suspect>()
-  for at, estimate in estimates(traverse) {
+  for at, estimate in estimates(work.traverse) {
     // These spare the prover a search that it only sometimes finishes.
-    invariant every suspect in found { suspect.guess.measurement(traverse) < at }
-    invariant is_in_order(traverse, found)
+    invariant every suspect in found { suspect.guess.measurement(work.traverse) < at }
+    invariant is_in_order(work.traverse, found)
 
-    explanation = best_explanation(traverse, estimate) else explanation_nearby(traverse, estimate)
+    explanation = best_explanation(work, estimate) else explanation_nearby(work, estimate)
     if explanation is some(suspect) { found.push(suspect) }
   }
 
@@ -120,31 +166,31 @@ pub fn suspects(traverse: Traverse) -> List<Suspect> {
 }
 
 // The likeliest way in which the estimate's measurement could be the blunder.
-fn best_explanation(traverse: Traverse, estimate: Guess) -> Suspect? {
-  claim if result is some(suspect) { suspect.answers(traverse, estimate) }
+fn best_explanation(work: Fieldwork, estimate: Change) -> Suspect? {
+  claim if result is some(suspect) { suspect.answers(work, estimate) }
 
   Slip.all
-    .filter_map(slip => try_guess(traverse, try undo(traverse, slip, estimate), slip))
+    .filter_map(slip => try_guess(work, try undo(work, slip, estimate), slip))
     .min_by(suspect => suspect.cost)
 }
 
 // An estimate is the best fit on the whole, which can fail one check where a value nearby would
 // pass both. That happens when the rest of the work is near its limit.
-fn explanation_nearby(traverse: Traverse, estimate: Guess) -> Suspect? {
-  claim if result is some(suspect) { suspect.answers(traverse, estimate) }
+fn explanation_nearby(work: Fieldwork, estimate: Change) -> Suspect? {
+  claim if result is some(suspect) { suspect.answers(work, estimate) }
 
-  for guess in alternatives(traverse, estimate) {
-    if try_guess(traverse, guess, :unexplained) is not none {
-      return best_explanation(traverse, guess)
+  for change in alternatives(work.traverse, estimate) {
+    if try_guess(work, change.as_booked(work), :unexplained) is not none {
+      return best_explanation(work, change)
     }
   }
 
   none
 }
 
-fn alternatives(traverse: Traverse, estimate: Guess) -> List<Guess> {
-  claim every guess in result {
-    guess.measurement(traverse) == estimate.measurement(traverse)
+fn alternatives(traverse: Traverse, estimate: Change) -> List<Change> {
+  claim every change in result {
+    change.measurement(traverse) == estimate.measurement(traverse)
   }
 
   trial = estimate.tried_on(traverse)
@@ -162,32 +208,32 @@ fn alternatives(traverse: Traverse, estimate: Guess) -> List<Guess> {
 }
 
 // Of the values that the slip could have come from, the one nearest to the estimate.
-fn undo(traverse: Traverse, slip: Slip, estimate: Guess) -> Guess? {
-  require estimate.is_in(traverse)
+fn undo(work: Fieldwork, slip: Slip, estimate: Change) -> Guess? {
+  require estimate.is_in(work.traverse)
   claim if result is some(guess) {
-    guess.measurement(traverse) == estimate.measurement(traverse)
-      and is_explained(traverse, guess, slip)
+    guess.measurement(work.traverse) == estimate.measurement(work.traverse)
+      and is_explained(work, guess, slip)
   }
 
-  if slip is :unexplained { return estimate }
-  match estimate {
+  if slip is :unexplained { return estimate.as_booked(work) }
+  match estimate.as_booked(work) {
     :angle(at, best) => {
-      values = slip.true_angles(traverse.angles[at])
+      values = slip.true_angles(work.traverse.angles[at])
       :angle(at, try values.min_by(value => units.shortest_turn(value - best).abs()))
     }
     :distance(at, best) => {
-      values = slip.true_distances(traverse.distances[at])
+      values = slip.true_distances(work.shots[at].distance)
       :distance(at, try values.min_by(value => (value - best).abs()))
     }
   }
 }
 
 // Returns none unless the guess would close the traverse.
-fn try_guess(traverse: Traverse, guess: Guess, slip: Slip) -> Suspect? {
-  claim (result is not none) == would_close(traverse, guess)
+fn try_guess(work: Fieldwork, guess: Guess, slip: Slip) -> Suspect? {
+  claim (result is not none) == would_close(work, guess)
   claim if result is some(suspect) { suspect.guess == guess and suspect.slip == slip }
 
-  trial = guess.tried_on(traverse)
+  trial = (try guess.reduced(work)).tried_on(work.traverse)
   miss = try closure.miss_if_closes(trial)
   Suspect { guess, slip, cost: (misfit(trial, miss) + ordinary_misfit) * slip.rarity }
 }
@@ -200,23 +246,23 @@ fn misfit(traverse: Traverse, miss: Vector) -> F64 {
 }
 
 // For each measurement, the value that leaves the least misfit if all the others are right.
-fn estimates(traverse: Traverse) -> List<Guess> {
+fn estimates(traverse: Traverse) -> List<Change> {
   claim result.size == traverse.angles.size + traverse.distances.size
-  claim every at, guess in result { guess.measurement(traverse) == at }
+  claim every at, change in result { change.measurement(traverse) == at }
 
   corrections = closure.angle_corrections(traverse)
   places = closure.walk(traverse, corrections)
   reached = places[traverse.distances.size]
   end = Vector.of(traverse.end)
 
-  var guesses = List<Guess>()
+  var changes = List<Change>()
   for at, angle in traverse.angles {
     // A wrong angle swings the rest of the traverse around its station. The closing angle says how
     // far, and without one the position does.
     station = places[at + traverse.opening.first_turn()]
     turn = turn_by_closing_angle(traverse, at)
       else end.minus(station).azimuth() - reached.minus(station).azimuth()
-    guesses.push(:angle(at, units.wrapped(angle + turn)))
+    changes.push(:angle(at, units.wrapped(angle + turn)))
   }
 
   // A wrong distance slides the rest of the traverse along its leg.
@@ -226,16 +272,16 @@ fn estimates(traverse: Traverse) -> List<Guess> {
     excess = units.nearest(F64(miss.east) * radians.sin() + F64(miss.north) * radians.cos())
 
     // The best fit for a short leg can be less than nothing, though a real distance would pass.
-    guesses.push(:distance(leg, (traverse.distances[leg] - excess).clamp(1, units.max_distance)))
+    changes.push(:distance(leg, (traverse.distances[leg] - excess).clamp(1, units.max_distance)))
   }
 
-  guesses
+  changes
 }
 
 // Takes the angles' whole miss out of one of them, and then lets the position have its say. Returns
 // none if there's no foresight.
 fn turn_by_closing_angle(traverse: Traverse, at: Size) -> Int? {
   miss = try closure.angle_miss(traverse)
-  trial = Guess.angle(at, units.wrapped(traverse.angles[at] - miss)).tried_on(traverse)
+  trial = Change.angle(at, units.wrapped(traverse.angles[at] - miss)).tried_on(traverse)
   leeway.best_turn(trial, at) - miss
 }

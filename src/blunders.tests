@@ -1,13 +1,11 @@
 import math { tau }
 import random
 import ./field
-import ./samples { changed, drift, link, textbook_loop, traverse_of, without_foresight }
+import ./samples { changed, drift, link, textbook_loop, traverse_of, without_foresight, work_of }
 import ./traverse { Opening, Point, Tolerance }
 import ./units { degree, full_turn, minute, second }
 
-fn guesses_for(text: Str) -> List<Guess> {
-  suspects(traverse_of(text)).map(suspect => suspect.guess)
-}
+fn guesses_for(text: Str) -> List<Guess> { suspects(work_of(text)).map(suspect => suspect.guess) }
 
 test "a bad angle is found at its station" {
   expect guesses_for(changed(link, "C 270-00-00", "C 275-23-17")) == [:angle(2, 270 * degree)]
@@ -111,7 +109,7 @@ test "a slip is named, with the value that it came from" {
     ("17-12-59", "18-12-59", :angle(1, 17 * degree + 12 * minute + 590), :wrong_digit),
     ("17-12-59", "342-47-01", :angle(1, 17 * degree + 12 * minute + 590), :wrong_way),
   )
-  first = suspects(traverse_of(changed(textbook_loop, part, booked)))[0]
+  first = suspects(work_of(changed(textbook_loop, part, booked)))[0]
   expect first.guess == guess and first.slip == slip
 }
 
@@ -127,15 +125,39 @@ fn Guess.is_for_same_measurement(self, other: Guess) -> Bool {
   }
 }
 
+// The work with the guess booked in its place, or none if that would be refused.
+fn Guess.booked_in(self, work: Fieldwork) -> Fieldwork? {
+  var angles = copy work.traverse.angles, shots = copy work.shots
+  match self {
+    :angle(at, value) => angles[at] = value
+    :distance(at, value) => shots[at].distance = value
+  }
+
+  field.with_shots(Traverse { ..work.traverse, angles }, shots, work.scale)
+}
+
+fn closes(work: Fieldwork) -> Bool { closure.check(work.traverse).closes() }
+
+type Ground = level | rolling | steep
+
+fn Ground.book(self, edit rng: random.Rng, traverse: Traverse) -> Fieldwork {
+  match self {
+    :level => field.on_level(traverse)
+    :rolling => field.on_slopes(edit rng, traverse, steepest: 10 * degree)
+    :steep => field.on_slopes(edit rng, traverse, steepest: 45 * degree)
+  }
+}
+
 // Changes one measurement by an amount that has no pattern.
-fn wild_blunder(edit rng: random.Rng, traverse: Traverse) -> Guess {
+fn wild_blunder(edit rng: random.Rng, work: Fieldwork) -> Guess {
+  Fieldwork { traverse, shots, .. } = work
   if rng.chance(0.5) {
     at = rng.below(traverse.angles.size)
     return :angle(at, units.wrapped(traverse.angles[at] + rng.between(30 * minute, 359 * degree)))
   }
 
-  at = rng.below(traverse.distances.size)
-  :distance(at, max(1, traverse.distances[at] + rng.between(-70_000, 70_000)))
+  at = rng.below(shots.size)
+  :distance(at, max(1, shots[at].distance + rng.between(-70_000, 70_000)))
 }
 
 fn wandering_survey(edit rng: random.Rng) -> Traverse {
@@ -148,15 +170,17 @@ fn wandering_survey(edit rng: random.Rng) -> Traverse {
 // Plants a blunder in each of many careful surveys, and returns its place among the suspects. A
 // blunder that leaves its traverse within tolerance has none, and any other has to be a suspect.
 fn ranks_of(
+  ground: Ground,
   survey: fn(edit random.Rng) -> Traverse,
-  plant: fn(edit random.Rng, Traverse) -> Guess,
+  plant: fn(edit random.Rng, Fieldwork) -> Guess,
 ) -> List<Int> {
   var rng = random.new(1), ranks = List<Int>()
   for _ in 0..1000 {
-    careful = survey(edit rng)
+    surveyed = survey(edit rng)
+    careful = ground.book(edit rng, surveyed)
     blunder = plant(edit rng, careful)
-    booked = blunder.tried_on(careful)
-    if not closure.check(careful).closes() or closure.check(booked).closes() { continue }
+    booked = blunder.booked_in(careful) else panic("a survey's legs are short")
+    if not closes(careful) or closes(booked) { continue }
     rank = suspects(booked).find_where(suspect => suspect.guess.is_for_same_measurement(blunder))
     ranks.push(rank else panic("{blunder} wasn't suspected in {careful}"))
   }
@@ -165,20 +189,21 @@ fn ranks_of(
 }
 
 test "a wild blunder is always a suspect, and nearly always the first" {
-  ranks = ranks_of(wandering_survey, wild_blunder)
+  ranks = ranks_of(each(Ground.all), wandering_survey, wild_blunder)
   expect ranks.size > 900 and ranks.count(rank => rank == 0) * 100 >= ranks.size * 95
 }
 
 // Swaps two neighboring digits in the text of one measurement, as a person would.
-fn swap_blunder(edit rng: random.Rng, traverse: Traverse) -> Guess {
+fn swap_blunder(edit rng: random.Rng, work: Fieldwork) -> Guess {
+  Fieldwork { traverse, shots, .. } = work
   loop {
     if rng.chance(0.5) {
       at = rng.below(traverse.angles.size)
       text = with_swap(edit rng, units.angle_text(traverse.angles[at]))
       if units.read_angle(text) is some(value) { return :angle(at, value) }
     } else {
-      at = rng.below(traverse.distances.size)
-      text = with_swap(edit rng, units.length_text(traverse.distances[at]))
+      at = rng.below(shots.size)
+      text = with_swap(edit rng, units.length_text(shots[at].distance))
       if units.read_distance(text) is some(value) { return :distance(at, value) }
     }
   }
@@ -193,7 +218,7 @@ fn with_swap(edit rng: random.Rng, text: Str) -> Text {
 }
 
 test "swapped digits are always a suspect, and nearly always the first" {
-  ranks = ranks_of(wandering_survey, swap_blunder)
+  ranks = ranks_of(each(Ground.all), wandering_survey, swap_blunder)
   expect ranks.size > 400 and ranks.count(rank => rank == 0) * 100 >= ranks.size * 95
 }
 
@@ -203,20 +228,20 @@ fn road_survey(edit rng: random.Rng) -> Traverse {
   field.road_survey(edit rng, legs, has_foresight).traverse
 }
 
-fn bad_angle(edit rng: random.Rng, traverse: Traverse) -> Guess {
-  at = rng.below(traverse.angles.size)
-  :angle(at, units.wrapped(traverse.angles[at] + rng.between(degree, 359 * degree)))
+fn bad_angle(edit rng: random.Rng, work: Fieldwork) -> Guess {
+  at = rng.below(work.traverse.angles.size)
+  :angle(at, units.wrapped(work.traverse.angles[at] + rng.between(degree, 359 * degree)))
 }
 
 test "on a nearly straight route, a bad angle is always shown, and nearly always first" {
-  ranks = ranks_of(road_survey, bad_angle)
+  ranks = ranks_of(each(Ground.all), road_survey, bad_angle)
   expect ranks.size > 900 and ranks.count(rank => rank == 0) * 100 >= ranks.size * 95
   expect ranks.all(rank => rank < 5)
 }
 
 // Its legs are nearly parallel, so a bad distance can't always be told from the others.
 test "on a nearly straight route, any blunder is a suspect, and nearly always shown" {
-  ranks = ranks_of(road_survey, wild_blunder)
+  ranks = ranks_of(each(Ground.all), road_survey, wild_blunder)
   expect ranks.size > 900 and ranks.count(rank => rank < 5) * 100 >= ranks.size * 95
 }
 
@@ -225,8 +250,10 @@ fn tightened(traverse: Traverse) -> Traverse {
 }
 
 test "a blunder is a suspect though the tolerance is close to the instrument's noise" {
-  expect ranks_of((edit rng) => tightened(wandering_survey(edit rng)), wild_blunder).size > 750
-  expect ranks_of((edit rng) => tightened(road_survey(edit rng)), wild_blunder).size > 200
+  ground = each(Ground.all)
+  expect ranks_of(ground, (edit rng) => tightened(wandering_survey(edit rng)), wild_blunder).size
+    > 750
+  expect ranks_of(ground, (edit rng) => tightened(road_survey(edit rng)), wild_blunder).size > 200
 }
 
 // The same survey, with the strictest ratio that its position passes.
@@ -237,8 +264,11 @@ fn at_its_limit(traverse: Traverse) -> Traverse {
 }
 
 test "a blunder is a suspect though the work had no room at all" {
-  expect ranks_of((edit rng) => at_its_limit(wandering_survey(edit rng)), wild_blunder).size > 900
-  expect ranks_of((edit rng) => at_its_limit(road_survey(edit rng)), wild_blunder).size > 900
+  ground = each(Ground.all)
+  expect ranks_of(ground, (edit rng) => at_its_limit(wandering_survey(edit rng)), wild_blunder).size
+    > 900
+  expect ranks_of(ground, (edit rng) => at_its_limit(road_survey(edit rng)), wild_blunder).size
+    > 900
 }
 
 // A number from 1 to `most`, which is as likely to have few digits as many.
@@ -280,16 +310,19 @@ test "a bad distance is a suspect at any scale and tolerance, unless the work on
   seed: u32,
 ) {
   var rng = random.new(seed)
+  ground = each(Ground.all)
   for _ in 0..20 {
-    careful = any_traverse(edit rng)
+    surveyed = any_traverse(edit rng)
+    work = ground.book(edit rng, surveyed)
+    careful = work.traverse
     checks = closure.check(careful)
     room = position_limit(careful) - checks.position().miss.length()
     if not checks.closes() or room < 3.0 { continue }
 
     blunder: Guess =
       :distance(rng.below(careful.distances.size), of_any_size(edit rng, 999_999_999))
-    booked = blunder.tried_on(careful)
-    expect closure.check(booked).closes()
+    booked = blunder.booked_in(work) else continue
+    expect closes(booked)
       or suspects(booked).any(suspect => suspect.guess.is_for_same_measurement(blunder))
   }
 }
@@ -299,16 +332,19 @@ test "a bad angle is a suspect at any scale and tolerance, unless the work only 
   seed: u32,
 ) {
   var rng = random.new(seed)
+  ground = each(Ground.all)
   for _ in 0..20 {
-    careful = any_traverse(edit rng)
+    surveyed = any_traverse(edit rng)
+    work = ground.book(edit rng, surveyed)
+    careful = work.traverse
     checks = closure.check(careful)
     room = position_limit(careful) - checks.position().miss.length()
     rounding = 3.0 + F64(careful.length()) * units.to_radians(1)
     if not checks.closes() or room < rounding or careful.angles.is_empty() { continue }
 
-    blunder = bad_angle(edit rng, careful)
-    booked = blunder.tried_on(careful)
-    expect closure.check(booked).closes()
+    blunder = bad_angle(edit rng, work)
+    booked = blunder.booked_in(work) else continue
+    expect closes(booked)
       or suspects(booked).any(suspect => suspect.guess.is_for_same_measurement(blunder))
   }
 }
@@ -326,5 +362,5 @@ test "the shortest legs and the largest miss get no suspects, at any tolerance" 
     tolerance: Tolerance { angle: each(1, degree), ratio: each(1, 1_000_000) },
   }
 
-  expect suspects(traverse).is_empty()
+  expect suspects(field.on_level(traverse)).is_empty()
 }

@@ -1,5 +1,6 @@
 // What the lines of a request say, for claims. A row is the words of one line. Nothing here runs,
 // and it shares only the readers of numbers, and `azimuth_to`, with the code that reads a request.
+import ./reduction { Fieldwork }
 import ./request { Request }
 import ./traverse { Point, Tolerance, Traverse }
 import ./units { Angle, Distance }
@@ -14,7 +15,7 @@ pub spec fn gives_point(row: [Str], name: Str, point: Point) -> Bool {
 // The traverse starts and ends where `known` lines put its first and last stations. No other
 // station is named in one, and none gives an end another place.
 pub spec fn has_known_ends_only(rows: [List<Str>], request: Request) -> Bool {
-  Request { stations, traverse } = request
+  Request { stations, work: Fieldwork { traverse, .. } } = request
   last = stations.size - 1
   (any row in rows { gives_point(row, stations[0], traverse.start) })
     and (any row in rows { gives_point(row, stations[last], traverse.end) })
@@ -63,7 +64,7 @@ pub spec fn distance_of(row: [Str]) -> Distance? {
 
 // The names, the measurements and the tolerance are the ones in the rows, in the order given.
 pub spec fn is_as_booked(rows: [List<Str>], request: Request) -> Bool {
-  Request { stations, traverse } = request
+  Request { stations, work: Fieldwork { traverse, .. } } = request
   booked = rows.filter(row => is_station_row(row))
   first_turn = traverse.opening.first_turn()
   booked.size == stations.size

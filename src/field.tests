@@ -2,8 +2,9 @@
 // the other way from the server, so it knows the truth without using the server's arithmetic.
 import math { tau }
 import random
+import ./reduction { Fieldwork, Shot }
 import ./traverse { Opening, Point, Tolerance, Traverse }
-import ./units { Angle, full_turn, second }
+import ./units { Angle, Distance, Scale, Zenith, degree, full_turn, half_turn, second }
 
 pub data Survey { truth: List<Point>, traverse: Traverse }
 
@@ -36,7 +37,7 @@ fn measure(edit rng: random.Rng, truth: [Point], has_foresight: Bool, shake: F64
     angles.push(on_circle(ahead - behind + shake * rng.normal()))
   }
 
-  var distances = List<units.Distance>()
+  var distances = List<Distance>()
   for leg in 0..legs {
     length =
       F64(truth[leg + 1].east - truth[leg].east).hypot(F64(truth[leg + 1].north - truth[leg].north))
@@ -55,6 +56,40 @@ fn measure(edit rng: random.Rng, truth: [Point], has_foresight: Bool, shake: F64
   }
 
   Survey { truth, traverse }
+}
+
+// The traverse as it's booked with horizontal distances and no scale.
+pub fn on_level(traverse: Traverse) -> Fieldwork {
+  Fieldwork { traverse, shots: traverse.distances.map(distance => Shot { distance }), scale: none }
+}
+
+// The traverse as it's booked on slopes of up to `steepest`, and mostly with a scale. One leg in
+// ten has no zenith, and so has any that would be too long with one.
+pub fn on_slopes(edit rng: random.Rng, traverse: Traverse, steepest: Int) -> Fieldwork {
+  scale: Scale? = if rng.chance(0.75) { Scale(rng.between(99_000_000, 101_000_000)) } else { none }
+  var shots = List<Shot>()
+  for distance in traverse.distances {
+    ground = F64(distance) * 1e8 / F64(scale else 100_000_000)
+    tilt = rng.between(-steepest / second, steepest / second) * second
+    zenith = Zenith(90 * degree + tilt + rng.below(2) * half_turn)
+    slope = Distance.of(whole(ground / (F64(tilt) / F64(full_turn) * tau).cos()))
+    shots.push(
+      if slope is some(read) and rng.chance(0.9) {
+        Shot { distance: read, zenith }
+      } else {
+        Shot { distance: min(whole(ground), units.max_distance) }
+      }
+    )
+  }
+
+  with_shots(traverse, shots, scale) else on_level(traverse)
+}
+
+// Returns none if a leg is too long once it's reduced.
+pub fn with_shots(traverse: Traverse, shots: [Shot], scale: Scale?) -> Fieldwork? {
+  var distances = List<Distance>()
+  for shot in shots { distances.push(try shot.reduced(scale)) }
+  Fieldwork { traverse: Traverse { ..traverse, distances }, shots, scale }
 }
 
 fn site(edit rng: random.Rng, legs: Int, is_loop: Bool) -> List<Point> {

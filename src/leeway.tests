@@ -1,14 +1,14 @@
 import random
-import ./blunders { Guess }
+import ./blunders { Change }
 import ./field
 
 // The ends of a span are where the real check starts to fail, give or take the rounding of places.
 // `step` is a change that moves the end by more than that.
-fn expect_sharp(traverse: Traverse, span: Span?, step: F64, guess_at: fn(Int) -> Guess) {
+fn expect_sharp(traverse: Traverse, span: Span?, step: F64, change_at: fn(Int) -> Change) {
   Span { low, high } = span else panic("a traverse that closes has some leeway")
   expect low <= 0.0 <= high
   for (change, closes) in [(low - step, false), ((low + high) / 2.0, true), (high + step, false)] {
-    expect closure.check(guess_at(units.nearest(change)).tried_on(traverse)).closes() == closes
+    expect closure.check(change_at(units.nearest(change)).tried_on(traverse)).closes() == closes
   }
 }
 

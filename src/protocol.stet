@@ -44,11 +44,11 @@ pub fn answer(datagram: [u8]) -> Text? uses nothing {
 
 fn full_answer(id: Str, text: Str) -> Text {
   claim if request.read(text) returns asked {
-    result == wording.verdict(id, asked, report.assess(asked.traverse))
+    result == wording.verdict(id, asked, report.assess(asked.work))
   }
 
   claim if request.read(text) fails _ { result.starts_with("refused {id}\n") }
 
   asked = request.read(text) catch problem { return reply.refusal(id, problem) }
-  reply.verdict(id, asked, report.assess(asked.traverse))
+  reply.verdict(id, asked, report.assess(asked.work))
 }

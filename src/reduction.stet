@@ -1,4 +1,5 @@
 // Reduces what an instrument reads to a distance on the grid.
+import ./traverse { Traverse }
 import ./units { Distance, Scale, Zenith, degree, half_turn, unit_scale }
 
 // A sine has 36 decimals here. A float's 16 would now and then round a leg the wrong way, even one
@@ -13,6 +14,11 @@ type Fraction = i128 where 0 <= it <= one
 
 // A leg as it was booked. Its distance is along the slope if it has a zenith, and else horizontal.
 pub data Shot { distance: Distance, zenith: Zenith? = none }
+
+// A traverse, with what its distances were reduced from. The checks and the adjustment get only the
+// traverse, so they can't tell who reduced it.
+pub data Fieldwork { traverse: Traverse, shots: List<Shot>, scale: Scale? }
+  where shots.size == traverse.distances.size
 
 // The distance × the sine × the scale, to the nearest step, with a half going up. A factor that
 // isn't given is 1.
@@ -37,6 +43,12 @@ pub fn Shot.reduced(self, scale: Scale?) -> Distance? {
   // What `part_of` drops is less than one of the product's units, so it can't decide the rounding.
   product = Int(part_of(@distance * (scale else unit_scale), sine_of(@zenith)))
   Distance.of((product + unit_scale / 2) / unit_scale)
+}
+
+// What a distance is multiplied by. It's for estimates, since `reduced` is exact.
+pub fn factor(zenith: Zenith?, scale: Scale?) -> F64 {
+  sine = if zenith is some(angle) { units.to_radians(angle).sin().abs() } else { 1.0 }
+  sine * F64(scale else unit_scale) / F64(unit_scale)
 }
 
 // The sine without its sign, which is the cosine of the tilt from level.

@@ -2,6 +2,7 @@
 import ./adjustment { Adjustment }
 import ./blunders { Guess, Suspect }
 import ./closure { Closure, Vector }
+import ./reduction { Fieldwork }
 import ./report { Report }
 import ./request { Problem, Request }
 import ./traverse { Traverse }
@@ -20,7 +21,7 @@ pub fn plea_for_padding(id: Str, request_size: Int) -> Text { "pad {id} {request
 pub fn verdict(id: Str, request: Request, report: Report) -> Text {
   claim result == wording.verdict(id, request, report)
 
-  checks = closure_lines(request.traverse, report.checks)
+  checks = closure_lines(request.work.traverse, report.checks)
   match report.outcome {
     :adjusted(adjusted) => "closes {id}\n{checks}{adjustment_lines(request, adjusted)}"
     :rejected(suspects) => "fails {id}\n{checks}{suspect_lines(request, report.checks, suspects)}"
@@ -52,11 +53,11 @@ fn adjustment_lines(request: Request, adjusted: Adjustment) -> Text {
 
   names = request.stations
   var text = ""
-  if request.traverse.foresight is not none {
+  if request.work.traverse.foresight is not none {
     for at, correction in adjusted.angles {
       invariant text == wording.turn_lines(request, adjusted.angles[..at])
 
-      station = at + request.traverse.opening.first_turn()
+      station = at + request.work.traverse.opening.first_turn()
       text.add("turn {names[station]} {signed(seconds_text(correction))}\n")
     }
   }
@@ -99,14 +100,14 @@ fn suspect_lines(request: Request, checks: Closure, suspects: [Suspect]) -> Text
 fn guess_text(request: Request, guess: Guess) -> Text {
   claim result == wording.guess(request, guess)
 
-  Request { stations: names, traverse } = request
+  Request { stations: names, work: Fieldwork { traverse, shots, .. } } = request
   match guess {
     :angle(at, value) => {
       name = names[at + traverse.opening.first_turn()]
       "angle {name} booked {angle_text(traverse.angles[at])} fits {angle_text(value)}"
     }
     :distance(at, value) => {
-      booked = length_text(traverse.distances[at])
+      booked = length_text(shots[at].distance)
       "distance {names[at]} {names[at + 1]} booked {booked} fits {length_text(value)}"
     }
   }

@@ -2,33 +2,33 @@
 import ./adjustment { Adjustment }
 import ./blunders { Suspect, is_explained, is_ranked, would_close }
 import ./closure { Closure, Vector, is_within_tolerance }
-import ./traverse { Traverse }
+import ./reduction { Fieldwork }
 
 pub type Outcome = adjusted(Adjustment) | rejected(List<Suspect>)
 pub data Report { checks: Closure, outcome: Outcome }
 
-pub fn assess(traverse: Traverse) -> Report {
-  claim (result.outcome is :adjusted(_)) == is_within_tolerance(traverse)
+pub fn assess(work: Fieldwork) -> Report {
+  claim (result.outcome is :adjusted(_)) == is_within_tolerance(work.traverse)
   claim if result.outcome is :rejected(suspects) {
-    every suspect in suspects { would_close(traverse, suspect.guess) }
+    every suspect in suspects { would_close(work, suspect.guess) }
   }
 
-  // The checks are of the traverse as it was booked, whatever is suspected.
-  claim result.checks == closure.check(traverse)
+  // The checks are of the reduced distances and the angles as booked, whatever is suspected.
+  claim result.checks == closure.check(work.traverse)
 
   // Each suspect is another measurement, the likeliest comes first, and a slip that's named is one.
   claim if result.outcome is :rejected(suspects) {
-    is_ranked(traverse, suspects)
-      and every suspect in suspects { is_explained(traverse, suspect.guess, suspect.slip) }
+    is_ranked(work.traverse, suspects)
+      and every suspect in suspects { is_explained(work, suspect.guess, suspect.slip) }
   }
 
   // So all that `adjust` claims is true of the report.
-  claim if result.outcome is :adjusted(adjusted) { adjusted == adjustment.adjust(traverse) }
+  claim if result.outcome is :adjusted(adjusted) { adjusted == adjustment.adjust(work.traverse) }
 
   // The traverse still starts and ends on its known points.
   claim if result.outcome is :adjusted(adjusted) {
-    adjusted.places.first() == Vector.of(traverse.start)
-      and adjusted.places.last() == Vector.of(traverse.end)
+    adjusted.places.first() == Vector.of(work.traverse.start)
+      and adjusted.places.last() == Vector.of(work.traverse.end)
   }
 
   // The corrections remove the very misses that are reported beside them.
@@ -39,11 +39,11 @@ pub fn assess(traverse: Traverse) -> Report {
       and adjusted.north.sum() == -removed.north
   }
 
-  checks = closure.check(traverse)
+  checks = closure.check(work.traverse)
   outcome: Outcome = if checks.closes() {
-    :adjusted(adjustment.adjust(traverse))
+    :adjusted(adjustment.adjust(work.traverse))
   } else {
-    :rejected(blunders.suspects(traverse))
+    :rejected(blunders.suspects(work))
   }
 
   Report { checks, outcome }

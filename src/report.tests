@@ -2,11 +2,12 @@ import math { pi }
 import random
 import ./field
 import ./samples { textbook_loop, traverse_of }
-import ./traverse { Point, Tolerance }
+import ./traverse { Point, Tolerance, Traverse }
 import ./units
 
 fn adjustment_of(traverse: Traverse) -> Adjustment {
-  :adjusted(adjusted) = assess(traverse).outcome else panic("the traverse should close")
+  :adjusted(adjusted) =
+    assess(field.on_level(traverse)).outcome else panic("the traverse should close")
   adjusted
 }
 
@@ -91,7 +92,7 @@ test "a survey is adjusted if its position passes by hand, and only then" (seed:
     if limit < 4.0 { continue }
     ratio = units.nearest(F64(traverse.length()) / limit)
     judged = Traverse { ..traverse, tolerance: Tolerance { angle: units.minute, ratio } }
-    expect (assess(judged).outcome is :adjusted(_)) == passes
+    expect (assess(field.on_level(judged)).outcome is :adjusted(_)) == passes
   }
 }
 
@@ -119,7 +120,7 @@ test "any traverse at all is assessed, and its known points stay put" (
     tolerance,
   }
 
-  match assess(traverse).outcome {
+  match assess(field.on_level(traverse)).outcome {
     :adjusted(adjusted) => expect adjusted.places.last() == Vector.of(end)
     :rejected(suspects) => expect suspects.all(suspect => suspect.cost.is_finite())
   }
@@ -148,7 +149,7 @@ test "a traverse is assessed with each of its values at either extreme" (seed: u
       },
     }
 
-    if assess(traverse).outcome is :rejected(suspects) {
+    if assess(field.on_level(traverse)).outcome is :rejected(suspects) {
       expect suspects.all(suspect => suspect.cost.is_finite())
     }
   }

@@ -1,12 +1,13 @@
 // Reads the text of a request. README.md gives its format.
 import ./booking { gives_point, gives_tolerance, has_one_place_for_each_name, is_station_row }
+import ./reduction { Fieldwork, Shot }
 import ./traverse { AngleTolerance, Opening, Point, Ratio, Tolerance, Traverse, max_legs }
 import ./units { Angle, Coordinate, Distance }
 
 const max_name_size = 20
 
-pub data Request { stations: List<Text>, traverse: Traverse }
-  where stations.size == traverse.distances.size + 1
+pub data Request { stations: List<Text>, work: Fieldwork }
+  where stations.size == work.shots.size + 1
 
 // Why a request can't be read. Its line is none if the trouble is that a line is missing.
 pub data Problem { line: Int?, reason: Text }
@@ -59,10 +60,15 @@ pub fn read(text: Str) -> Request fails Problem {
   claim if succeeds { booking.has_known_ends_only(rows_of(text), result) }
   claim if succeeds { has_one_place_for_each_name(result.stations) }
   claim if succeeds { booking.is_as_booked(rows_of(text), result) }
-  claim if succeeds { booking.has_sights_as_booked(rows_of(text), result.traverse) }
-  claim if succeeds { booking.has_check_on_first_angle(result.traverse) }
-  claim if succeeds { booking.has_whole_route(rows_of(text), result.traverse) }
-  claim if succeeds { booking.has_no_spare_rows(rows_of(text), result.traverse) }
+  claim if succeeds {
+    booking.has_sights_as_booked(rows_of(text), result.work.traverse)
+  }
+
+  claim if succeeds { booking.has_check_on_first_angle(result.work.traverse) }
+  claim if succeeds { booking.has_whole_route(rows_of(text), result.work.traverse) }
+  claim if succeeds {
+    booking.has_no_spare_rows(rows_of(text), result.work.traverse)
+  }
 
   rows = rows_of(text)
   var book = FieldBook {}
@@ -195,7 +201,7 @@ fn FieldBook.add_station(edit self, line: Int, words: [Str]) {
 
 fn FieldBook.request(self) -> Request {
   claim if succeeds {
-    Request { stations: names, traverse } = result
+    Request { stations: names, work: Fieldwork { traverse, .. } } = result
     names.size == @stations.size
       and (every at, name in names { name == @stations[at].name })
       and (every at, angle in traverse.angles {
@@ -206,7 +212,7 @@ fn FieldBook.request(self) -> Request {
   }
 
   claim if succeeds {
-    Request { stations: names, traverse } = result
+    Request { stations: names, work: Fieldwork { traverse, .. } } = result
     @known.get(names[0]) == traverse.start
       and @known.get(names[names.size - 1]) == traverse.end
       and (every at in 1..names.size - 1 { not @known.has(names[at]) })
@@ -214,7 +220,7 @@ fn FieldBook.request(self) -> Request {
   }
 
   claim if succeeds {
-    traverse = result.traverse
+    traverse = result.work.traverse
     opens = match traverse.opening {
       :bearing(azimuth) =>
         @stations[0].is_bearing and @stations[0].angle == azimuth and @backsight is none
@@ -228,12 +234,12 @@ fn FieldBook.request(self) -> Request {
     }
   }
 
-  claim if succeeds { booking.has_check_on_first_angle(result.traverse) }
+  claim if succeeds { booking.has_check_on_first_angle(result.work.traverse) }
   claim if succeeds {
     last = @stations[@stations.size - 1]
     (every at in 1..@stations.size { not @stations[at].is_bearing })
       and last.distance is none
-      and (last.angle is none) == (result.traverse.foresight is none)
+      and (last.angle is none) == (result.work.traverse.foresight is none)
   }
 
   tolerance = @tolerance else fail problem(none, "the tolerance is missing")
@@ -264,7 +270,9 @@ fn FieldBook.request(self) -> Request {
     tolerance,
   }
 
-  Request { stations: @stations.map(station => station.name), traverse }
+  shots = traverse.distances.map(distance => Shot { distance })
+  work = Fieldwork { traverse, shots, scale: none }
+  Request { stations: @stations.map(station => station.name), work }
 }
 
 fn FieldBook.known_point(self, station: Station) -> Point {

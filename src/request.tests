@@ -8,7 +8,7 @@ fn refusal_of(text: Str) -> Text {
 
 test "a traverse between known points is read" {
   expect read(link).stations == ["A", "B", "C", "Z"]
-  expect read(link).traverse == Traverse {
+  expect read(link).work.traverse == Traverse {
     start: Point { east: 1_000_000, north: 2_000_000 },
     end: Point { east: 1_400_000, north: 2_200_000 },
     opening: :backsight(0),

@@ -1,4 +1,5 @@
 // Requests that several modules' tests share.
+import ./reduction { Fieldwork }
 import ./request
 import ./traverse { Traverse }
 
@@ -59,4 +60,6 @@ pub fn without_foresight(text: Str) -> Text {
   changed(text, "station Z 90-00-00\nforesight 0-00-00", "station Z")
 }
 
-pub fn traverse_of(text: Str) -> Traverse { request.read(text).traverse }
+pub fn work_of(text: Str) -> Fieldwork { request.read(text).work }
+
+pub fn traverse_of(text: Str) -> Traverse { work_of(text).traverse }

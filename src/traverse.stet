@@ -1,5 +1,5 @@
-// A traverse as it was booked. Its stations are numbered from 0, and leg n runs from station n to
-// the next.
+// A traverse, with its distances reduced. Its stations are numbered from 0, and leg n runs from
+// station n to the next.
 import ./units { Angle, Coordinate, Distance }
 
 // With this many legs, any reply still fits in one datagram.

@@ -67,7 +67,7 @@ spec fn name(request: Request, station: Int) -> [u8] { request.stations.get(stat
 
 // After a bearing, the first angle is the second station's.
 spec fn angle_name(request: Request, at: Int) -> [u8] {
-  name(request, if request.traverse.opening is :bearing(_) { at + 1 } else { at })
+  name(request, if request.work.traverse.opening is :bearing(_) { at + 1 } else { at })
 }
 
 spec fn leg_name(request: Request, leg: Int) -> [u8] {
@@ -96,7 +96,12 @@ pub spec fn point_lines(request: Request, places: [Vector]) -> [u8] {
 }
 
 pub spec fn adjustment_lines(request: Request, adjusted: Adjustment) -> [u8] {
-  turns = if request.traverse.foresight is none { "" } else { turn_lines(request, adjusted.angles) }
+  turns = if request.work.traverse.foresight is none {
+    ""
+  } else {
+    turn_lines(request, adjusted.angles)
+  }
+
   turns + leg_lines(request, adjusted.east, adjusted.north) + point_lines(request, adjusted.places)
 }
 
@@ -104,11 +109,11 @@ pub spec fn adjustment_lines(request: Request, adjusted: Adjustment) -> [u8] {
 pub spec fn guess(request: Request, guessed: Guess) -> [u8] {
   match guessed {
     :angle(at, fits) => {
-      booked = request.traverse.angles.get(at) else return ""
+      booked = request.work.traverse.angles.get(at) else return ""
       "angle " + angle_name(request, at) + " booked " + angle(booked) + " fits " + angle(fits)
     }
     :distance(leg, fits) => {
-      booked = request.traverse.distances.get(leg) else return ""
+      booked = request.work.shots.get(leg)?.distance else return ""
       "distance " + leg_name(request, leg) + " booked " + length(booked) + " fits " + length(fits)
     }
   }
@@ -149,7 +154,7 @@ pub spec fn suspect_lines(request: Request, checks: Closure, suspects: [Suspect]
 
 // A traverse that fails gets no corrections and no coordinates.
 pub spec fn verdict(id: [u8], request: Request, report: Report) -> [u8] {
-  checks = check_lines(request.traverse, report.checks)
+  checks = check_lines(request.work.traverse, report.checks)
   match report.outcome {
     :adjusted(adjusted) => line(["closes", id]) + checks + adjustment_lines(request, adjusted)
     :rejected(suspects) =>
