@@ -33,7 +33,8 @@ None.
 - A number with too many decimals is refused, and never rounded, even if the extra ones are zeros.
 - Distances run from 0.001 to 999999.999, and coordinates to 99999999.999 either way. A tolerance runs
   from 0.1 to 3600 seconds, and from 1:1 to 1:1000000.
-- Any word after a leg's distance is taken for its zenith. A line's faults are named from the left.
+- A station's fifth word is taken for its zenith if it's an angle, or if it follows a distance.
+  Otherwise the line has the wrong number of values. A line's faults are named from the left.
 - A reduced distance that's too long is refused at its leg's line, wherever the scale comes, and only
   once the lines, the route and the sights are sound.
 - A loop is refused for want of a foresight only if nothing else is wrong with the request.

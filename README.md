@@ -53,6 +53,8 @@ This is examples/loop.txt:
 | `backsight TARGET` | What the first angle is turned from: a known point, or an azimuth. |
 | `station NAME ANGLE DISTANCE` | In the order walked: the angle clockwise from the station behind to the one ahead, and the horizontal distance ahead. |
 | `bearing NAME AZIMUTH DISTANCE` | In place of the backsight and the first station, if the first leg's azimuth is given. |
+| `… DISTANCE ZENITH` | Either of those lines may end with a zenith, and its distance is then along the slope. A zenith is an angle from straight up: 45 to 135 degrees, or on the other face 225 to 315. |
+| `scale K` | One factor for every leg, such as a map grid's, from 0.99 to 1.01 with up to eight decimals. It's optional, and known points are never scaled. |
 | `station NAME ANGLE` | The last station, with its closing angle. Leave out the angle if there's no foresight. |
 | `foresight TARGET` | What the closing angle is turned to. For a loop of interior angles, repeat the bearing's azimuth. |
 
@@ -60,13 +62,18 @@ Angles are `D-MM-SS` or `D-MM-SS.S`, and azimuths run clockwise from north. Leng
 unit, with up to three decimals. A name or an id has up to 20 of `A-Z a-z 0-9 - _ .`, and a traverse
 up to 300 legs. Blank lines are ignored, and `#` starts a comment.
 
+A leg's **reduced distance** is its booked distance × the sine of its zenith, without its sign, × K.
+A factor that isn't given is 1. The product is rounded once, to the nearest 0.001, with a half going
+up, and can't be over 999999.999. So `station C 274-45-51 174.536 97-12-40` is a leg of 173.155. The
+checks and the adjustment are just what you'd get by booking the reduced distances yourself.
+
 ## A reply
 | First line | What follows |
 |-|-|
 | `closes ID` | The checks, and the adjustment. |
 | `fails ID` | The checks, and the suspects. |
 | `refused ID` | Why the request can't be read, with its line. |
-| `pad ID SIZE` | Nothing. A reply is never over three times its request, so that a forged sender can't be flooded. Add blank lines until the request is SIZE bytes, and send it again. It's seldom needed. |
+| `pad ID SIZE` | Nothing. A reply is never over three times its request, so that a forged sender can't be flooded. Add blank lines until the request is SIZE bytes, and send it again. It's mostly needed by long traverses with short lines and a scale. |
 
 **The checks.** A miss is what was worked out less what's known. The angles are judged as booked. If
 they're `ok`, the position is judged after balancing them, and otherwise as measured. A line that's
@@ -74,7 +81,7 @@ judged ends in `ok` or `over`, and a traverse closes if none is `over`.
 
 | Line | Meaning |
 |-|-|
-| `length L` | The sum of the distances. |
+| `length L` | The sum of the reduced distances. |
 | `angles MISS limit LIMIT` | In seconds. With no foresight it's `angles unchecked`. |
 | `measured EAST NORTH miss D ratio 1:N` | The miss in position, with the angles as booked. With no miss, the ratio is `exact`. It ends at its ratio if `balanced` follows. |
 | `balanced …` | The same, once the angles' miss is spread. It's there only if the angles are `ok`. |
@@ -85,7 +92,7 @@ rule).
 | Line | Meaning |
 |-|-|
 | `turn NAME SECONDS` | What to add to each angle, if there's a foresight. These remove the `angles` miss. |
-| `leg FROM TO EAST NORTH` | What to add to each leg. These remove the `balanced` miss, or with no foresight the `measured` one. |
+| `leg FROM TO EAST NORTH` | What to add to each leg. These remove the `balanced` miss, or with no foresight the `measured` one. It ends with `reduced D` if the leg has a zenith or the request has a scale. |
 | `point NAME EAST NORTH` | Each station's adjusted coordinates. |
 
 **The suspects.** Each is a measurement that could be the only blunder. The value that `fits` shows
@@ -95,11 +102,13 @@ how far out it would be. It's a guess, so measure again, and don't book it.
 |-|-|
 | `suspects SHOWN of FOUND` | The likeliest five at most, in order. Parallel legs often fit equally well. |
 | `angle NAME booked A fits B SLIP` | SLIP is `swapped-digits`, `wrong-digit`, `wrong-way` (turned anticlockwise) or `unexplained`. |
-| `distance FROM TO booked A fits B SLIP` | The same, for a distance. |
+| `distance FROM TO booked A fits B SLIP` | The same, for a distance. Both values are unreduced, as you'd book them. |
 | `retake angles`, `distances` or `everything` | No one mistake was found that explains the miss, so start with these. It's `distances` if the angles add up and the position misses by too much both as measured and as balanced. Two bad angles that cancel look the same, so take the angles next. |
 
-Known points and given azimuths are trusted. If your second measurement agrees with the first, check
-how you typed those.
+Known points, given azimuths and the scale are trusted, and are never suspects. If your second
+measurement agrees with the first, check how you typed those. **A loop closes just as well with the
+wrong scale,** or with none, and then every coordinate but its start is wrong. Only a traverse between
+two different known points checks the scale.
 
 **A loop needs its closing angle.** A blunder in the first angle turns the whole loop around its start,
 and it still ends there. So a traverse that has a backsight and no foresight is refused if its first

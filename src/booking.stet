@@ -1,9 +1,9 @@
 // What the lines of a request say, for claims. A row is the words of one line. Nothing here runs,
 // and it shares only the readers of numbers, and `azimuth_to`, with the code that reads a request.
-import ./reduction { Fieldwork }
+import ./reduction { Fieldwork, Shot, reduction_of }
 import ./request { Request }
 import ./traverse { Point, Tolerance, Traverse }
-import ./units { Angle, Distance }
+import ./units { Angle, Distance, Scale, Zenith }
 
 pub spec fn gives_point(row: [Str], name: Str, point: Point) -> Bool {
   row is ["known", word, east, north]
@@ -57,9 +57,21 @@ pub spec fn angle_of(row: [Str]) -> Angle? {
   if word.size <= Size.max_items() { units.read_angle(word) } else { none }
 }
 
-pub spec fn distance_of(row: [Str]) -> Distance? {
+spec fn distance_of(row: [Str]) -> Distance? {
   word = row.get(3) else return none
   if word.size <= Size.max_items() { units.read_distance(word) } else { none }
+}
+
+spec fn zenith_of(row: [Str]) -> Zenith? {
+  word = row.get(4) else return none
+  if word.size <= Size.max_items() { units.read_zenith(word) } else { none }
+}
+
+// The row ends at its distance, or at a zenith after that.
+pub spec fn gives_shot(row: [Str], shot: Shot) -> Bool {
+  distance_of(row) == shot.distance
+    and zenith_of(row) == shot.zenith
+    and row.size == (if shot.zenith is none { 4 } else { 5 })
 }
 
 // The names, the measurements and the tolerance are the ones in the rows, in the order given.
@@ -70,8 +82,25 @@ pub spec fn is_as_booked(rows: [List<Str>], request: Request) -> Bool {
   booked.size == stations.size
     and (every at, name in stations { booked[at].get(1) == name })
     and (every at, angle in traverse.angles { angle_of(booked[at + first_turn]) == angle })
-    and (every leg, distance in traverse.distances { distance_of(booked[leg]) == distance })
+    and (every leg, shot in request.work.shots { gives_shot(booked[leg], shot) })
     and any row in rows { gives_tolerance(row, traverse.tolerance) }
+}
+
+// Each distance that's checked is its own leg's shot, reduced by the one scale.
+pub spec fn is_reduced(work: Fieldwork) -> Bool {
+  every leg, shot in work.shots {
+    work.traverse.distances[leg] == reduction_of(shot, work.scale)
+  }
+}
+
+pub spec fn gives_scale(row: [Str], scale: Scale) -> Bool {
+  row is ["scale", factor] and units.read_scale(factor) == scale
+}
+
+// There's a scale if a row gives one, wherever that is, and none is passed over.
+pub spec fn has_scale_as_booked(rows: [List<Str>], scale: Scale?) -> Bool {
+  given = scale else return count_of(rows, "scale") == 0
+  count_of(rows, "scale") == 1 and any row in rows { gives_scale(row, given) }
 }
 
 // The route's rows say nothing more than the traverse has, so no row is read as another kind. Only

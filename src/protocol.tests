@@ -1,5 +1,7 @@
 import random
-import ./samples { changed, drift, example_loop, link, textbook_loop, without_foresight }
+import ./samples {
+  changed, drift, example_loop, hilly_loop, link, on_grid, textbook_loop, uphill, without_foresight,
+}
 
 fn expect_answer(text: Str, lines: Str) { expect answer(text) == "{lines}\n" }
 
@@ -293,4 +295,110 @@ test "any bytes after the first line get a reply, and a reply gets none" (rest: 
 test "the shortest request with an id of any size has room for its reply" {
   request = "traverse " + "x".repeat(each(1..=20))
   expect answer(request) is some(text) and text.size <= 3 * request.size
+}
+
+test "a scale applies to every leg, and to no known point, wherever it comes" {
+  moved = changed(on_grid, "scale 0.9996\n", "") + "\nscale 0.9996"
+  expect_answer(each<Str>(on_grid, moved), """
+    closes t
+    length 699.720
+    angles unchecked
+    measured +0.000 +0.000 miss 0.000 ratio exact ok
+    leg A B +0.000 +0.000 reduced 399.840
+    leg B C +0.000 +0.000 reduced 299.880
+    point A 0.000 0.000
+    point B 399.840 0.000
+    point C 399.840 299.880
+    """)
+}
+
+test "a suspect distance is quoted without the scale" {
+  expect answer(changed(on_grid, "-00 300", "-00 310")) is some(text)
+    and text.starts_with("fails t\nlength 709.716\n")
+    and text.lines()[5] == "distance B C booked 310.000 fits 300.000 wrong-digit"
+}
+
+test "only the legs that have a zenith say what they're reduced to, on either face" {
+  level = answer(example_loop) else panic("that's a request")
+  first = changed(level, "B C -0.001 +0.000", "B C -0.001 +0.000 reduced 121.906")
+  expect answer(changed(hilly_loop(), "97-12-40", each("97-12-40", "262-47-20")))
+    == changed(first, "C D -0.002 +0.001", "C D -0.002 +0.001 reduced 173.155")
+}
+
+test "a slip is found in the digits of a slope distance" {
+  expect_answer(changed(hilly_loop(), "174.536", "147.536"), """
+    fails job-17
+    length 546.004
+    angles +12.0 limit 44.7 ok
+    measured +23.092 +13.588 miss 26.793 ratio 1:20
+    balanced +23.091 +13.584 miss 26.790 ratio 1:20 over
+    suspects 1 of 1
+    distance C D booked 147.536 fits 174.536 swapped-digits
+    """)
+}
+
+test "a leg's distance stands for a bad zenith that no slip explains" {
+  text = answer(changed(hilly_loop(), "97-12-40", "103-47-15")) else panic("that's a request")
+  expect text.starts_with("fails job-17\nlength 569.142\n")
+  expect text.lines()[5..] is ["suspects 1 of 1", suspect]
+    and suspect.words().list()[..]
+      is ["distance", "C", "D", "booked", "174.536", "fits", fits, "unexplained"]
+    and fits.to_float() is some(value)
+    and value.is_near(178.287, 0.06)
+}
+
+test "a reduced distance of exactly a half goes up" {
+  (first, second) = each(("", ""), (" 90-00-00", " 270-00-00"))
+  grid = changed(changed(on_grid, "0.9996", "0.999995"), "399.840 299.880", "100.000 299.999")
+  expect answer(changed(changed(grid, " 400", " 100{first}"), " 300", " 300{second}")) is some(text)
+    and text.starts_with("closes t\nlength 399.999\n")
+    and text.contains(" reduced 100.000\nleg B C +0.000 +0.000 reduced 299.999\n")
+}
+
+test "a zenith and a scale are rounded together" {
+  expect answer(uphill) is some(text)
+    and text.starts_with("closes t\n")
+    and text.contains("\nleg A B +0.000 +0.000 reduced 98.441\n")
+}
+
+test "a leg says what it's reduced to even where that changes nothing" {
+  expect answer(changed(link, "-00 200", each("-00 200 90-00-00", "-00 200\nscale 1")))
+      is some(text)
+    and text.contains("\nleg B C +0.000 +0.000 reduced 200.000\n")
+}
+
+test "a zenith that's out of range, or isn't an angle, is refused" {
+  zenith =
+    each("44-59-59.9", "135-00-00.1", "180-00-00", "224-59-59.9", "315-00-00.1", "80", "90-60-00")
+  expect_answer(
+    changed(uphill, "80-00-00", zenith),
+    "refused t\nline 6: a zenith is 45 to 135 or 225 to 315 degrees",
+  )
+}
+
+test "a scale that's out of range, or isn't a plain decimal, is refused" {
+  scale =
+    each("0.98999999", "1.01000001", "0.999600001", "0.999600000", "9996e-4", "+1", "-1", "1,0")
+  expect_answer(
+    changed(uphill, "0.9996", scale),
+    "refused t\nline 3: a scale is 0.99 to 1.01, with up to eight decimals",
+  )
+}
+
+test "the ends of a zenith's range, and of a scale's, are accepted" {
+  steep = changed(uphill, "80-00-00", each("45-00-00", "135-00-00", "225-00-00", "315-00-00"))
+  (scale, length) = each(("0.99", "70.004"), ("1", "70.711"), ("1.01", "71.418"))
+  expect answer(changed(steep, "0.9996", scale)) is some(text)
+    and text.starts_with("fails t\nlength {length}\n")
+}
+
+test "a second scale is refused" {
+  expect_answer(uphill + "\nscale 1", "refused t\nline 8: there's already a scale")
+}
+
+test "a reduced distance that's too long is refused at its leg, wherever the scale comes" {
+  long = changed(uphill, "100 80-00-00", "999999.999")
+  why = "the reduced distance is over 999999.999"
+  expect_answer(changed(long, "0.9996", "1.01"), "refused t\nline 6: {why}")
+  expect_answer(changed(long, "scale 0.9996", "") + "\nscale 1.01", "refused t\nline 6: {why}")
 }

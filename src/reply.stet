@@ -67,7 +67,8 @@ fn adjustment_lines(request: Request, adjusted: Adjustment) -> Text {
     invariant text == turns + wording.leg_lines(request, adjusted.east[..leg], adjusted.north)
 
     correction = Vector { east, north: adjusted.north[leg] }
-    text.add("leg {names[leg]} {names[leg + 1]} {offset_text(correction)}\n")
+    reduced = reduced_text(request.work, leg)
+    text.add("leg {names[leg]} {names[leg + 1]} {offset_text(correction)}{reduced}\n")
   }
 
   spec corrections = text
@@ -78,6 +79,13 @@ fn adjustment_lines(request: Request, adjusted: Adjustment) -> Text {
   }
 
   text
+}
+
+fn reduced_text(work: Fieldwork, leg: Size) -> Text {
+  claim result == wording.leg_ending(work, leg)
+
+  if work.shots[leg].zenith is none and work.scale is none { return "" }
+  " reduced {length_text(work.traverse.distances[leg])}"
 }
 
 fn suspect_lines(request: Request, checks: Closure, suspects: [Suspect]) -> Text {

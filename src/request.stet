@@ -1,8 +1,10 @@
 // Reads the text of a request. README.md gives its format.
-import ./booking { gives_point, gives_tolerance, has_one_place_for_each_name, is_station_row }
+import ./booking {
+  gives_point, gives_scale, gives_tolerance, has_one_place_for_each_name, is_station_row,
+}
 import ./reduction { Fieldwork, Shot }
 import ./traverse { AngleTolerance, Opening, Point, Ratio, Tolerance, Traverse, max_legs }
-import ./units { Angle, Coordinate, Distance }
+import ./units { Angle, Coordinate, Distance, Scale, Zenith }
 
 const max_name_size = 20
 
@@ -13,8 +15,8 @@ pub data Request { stations: List<Text>, work: Fieldwork }
 pub data Problem { line: Int?, reason: Text }
 
 // A `station` or `bearing` line.
-type Station { line: Int, name: Text, angle: Angle?, distance: Distance?, is_bearing: Bool }
-  where distance is none or angle is not none
+type Station { line: Int, name: Text, angle: Angle?, shot: Shot?, is_bearing: Bool }
+  where shot is none or angle is not none
 
 // A `backsight` or `foresight` line, whose target is a known point's name or an azimuth.
 type Sight { line: Int, target: Text }
@@ -22,6 +24,7 @@ type Sight { line: Int, target: Text }
 // The lines of a request, each sound by itself, before they're fitted together.
 type FieldBook {
   tolerance: Tolerance? = none,
+  scale: Scale? = none,
   known: Map<Text, Point> = Map(),
   backsight: Sight? = none,
   foresight: Sight? = none,
@@ -70,11 +73,18 @@ pub fn read(text: Str) -> Request fails Problem {
     booking.has_no_spare_rows(rows_of(text), result.work.traverse)
   }
 
+  claim if succeeds {
+    booking.has_scale_as_booked(rows_of(text), result.work.scale)
+  }
+
+  claim if succeeds { booking.is_reduced(result.work) }
+
   rows = rows_of(text)
   var book = FieldBook {}
   for index, words in rows {
     invariant book.has_known_points_of(rows[..index])
     invariant book.has_tolerance_of(rows[..index])
+    invariant booking.has_scale_as_booked(rows[..index], book.scale)
     invariant book.has_stations_of(rows[..index])
     invariant booking.count_of(rows[..index], "tolerance") == count_given(book.tolerance)
     invariant booking.count_of(rows[..index], "backsight") == count_given(book.backsight)
@@ -103,6 +113,23 @@ fn angle_in(line: Int, word: Str) -> Angle {
 
 fn distance_in(line: Int, word: Str) -> Distance {
   units.read_distance(word) else fail problem(line, "a distance is 0.001 to 999999.999")
+}
+
+fn zenith_in(line: Int, word: Str) -> Zenith {
+  units.read_zenith(word) else fail problem(line, "a zenith is 45 to 135 or 225 to 315 degrees")
+}
+
+// If neither word is in its place, the line just has one too many, as when a name has a space.
+fn is_meant_as_shot(distance: Str, zenith: Str) -> Bool {
+  units.read_distance(distance) is not none or units.read_angle(zenith) is not none
+}
+
+// A station's words may end with a distance, or with a distance and a zenith.
+fn shot_in(line: Int, words: [Str]) -> Shot? {
+  Shot {
+    distance: distance_in(line, try words.get(3)),
+    zenith: if words.get(4) is some(word) { zenith_in(line, word) } else { none },
+  }
 }
 
 fn coordinate_in(line: Int, word: Str) -> Coordinate {
@@ -134,6 +161,14 @@ fn FieldBook.add_line(edit self, line: Int, words: [Str]) {
   claim if succeeds {
     @tolerance == old @tolerance
       or @tolerance is some(tolerance) and gives_tolerance(words, tolerance)
+  }
+
+  claim if succeeds {
+    if words.get(0) == "scale" {
+      old @scale is none and @scale is some(scale) and gives_scale(words, scale)
+    } else {
+      @scale == old @scale
+    }
   }
 
   claim if succeeds {
@@ -169,6 +204,11 @@ fn FieldBook.add_line(edit self, line: Int, words: [Str]) {
       @tolerance = read_tolerance(seconds, ratio)
         else fail problem(line, "a tolerance is 0.1 to 3600 seconds, and then 1:1 to 1:1000000")
     }
+    ["scale", factor] => {
+      if @scale is not none { fail problem(line, "there's already a scale") }
+      @scale = units.read_scale(factor)
+        else fail problem(line, "a scale is 0.99 to 1.01, with up to eight decimals")
+    }
     ["known", word, east, north] => {
       name = name_in(line, word)
       if @known.has(name) { fail problem(line, "{name} is already known") }
@@ -184,6 +224,8 @@ fn FieldBook.add_line(edit self, line: Int, words: [Str]) {
     }
     ["station", _] | ["station", _, _] | ["station", _, _, _] | ["bearing", _, _, _] =>
       @add_station(line, words)
+    ["station" | "bearing", _, _, distance, zenith] if is_meant_as_shot(distance, zenith) =>
+      @add_station(line, words)
     else => fail problem(line, "the keyword is unknown, or has the wrong number of values")
   }
 }
@@ -194,7 +236,7 @@ fn FieldBook.add_station(edit self, line: Int, words: [Str]) {
     line,
     name: name_in(line, words[1]),
     angle: if words.get(2) is some(word) { angle_in(line, word) } else { none },
-    distance: if words.get(3) is some(word) { distance_in(line, word) } else { none },
+    shot: shot_in(line, words),
     is_bearing: words[0] == "bearing",
   })
 }
@@ -207,9 +249,12 @@ fn FieldBook.request(self) -> Request {
       and (every at, angle in traverse.angles {
         @stations[at + traverse.opening.first_turn()].angle == angle
       })
-      and (every leg, distance in traverse.distances { @stations[leg].distance == distance })
+      and (every leg, shot in result.work.shots { @stations[leg].shot == shot })
       and @tolerance == traverse.tolerance
+      and @scale == result.work.scale
   }
+
+  claim if succeeds { booking.is_reduced(result.work) }
 
   claim if succeeds {
     Request { stations: names, work: Fieldwork { traverse, .. } } = result
@@ -238,7 +283,7 @@ fn FieldBook.request(self) -> Request {
   claim if succeeds {
     last = @stations[@stations.size - 1]
     (every at in 1..@stations.size { not @stations[at].is_bearing })
-      and last.distance is none
+      and last.shot is none
       and (last.angle is none) == (result.work.traverse.foresight is none)
   }
 
@@ -251,6 +296,7 @@ fn FieldBook.request(self) -> Request {
   @check_route()
   opening = @opening(first, start)
   foresight = @closing_azimuth(last, end)
+  distances = @reduced_distances()
 
   // A bad first angle turns a loop around its start, and only a closing angle can show that.
   if start == end and opening is :backsight(_) and foresight is none {
@@ -259,20 +305,27 @@ fn FieldBook.request(self) -> Request {
 
   // Only the last station can lack a measurement, so leaving those out moves none of the others.
   proof keeps_places(@stations[opening.first_turn()..], station => station.angle)
-  proof keeps_places(@stations, station => station.distance)
+  proof keeps_places(@stations, station => station.shot)
   traverse = Traverse {
     start,
     end,
     opening,
     angles: @stations[opening.first_turn()..].filter_map(station => station.angle),
-    distances: @stations.filter_map(station => station.distance),
+    distances,
     foresight,
     tolerance,
   }
 
-  shots = traverse.distances.map(distance => Shot { distance })
-  work = Fieldwork { traverse, shots, scale: none }
+  work = Fieldwork { traverse, shots: @stations.filter_map(station => station.shot), scale: @scale }
   Request { stations: @stations.map(station => station.name), work }
+}
+
+// The scale can come after the legs, so they're reduced only once every line is read.
+fn FieldBook.reduced_distances(self) -> List<Distance> {
+  @stations[..@stations.size - 1].map(station => {
+    shot = station.shot else panic("every station but the last has a distance")
+    shot.reduced(@scale) else fail problem(station.line, "the reduced distance is over 999999.999")
+  })
 }
 
 fn FieldBook.known_point(self, station: Station) -> Point {
@@ -284,7 +337,7 @@ fn FieldBook.known_point(self, station: Station) -> Point {
 // that's visited twice would get two places.
 fn FieldBook.check_route(self) {
   claim if succeeds {
-    every at, station in @stations { (station.distance is none) == (at == @stations.size - 1) }
+    every at, station in @stations { (station.shot is none) == (at == @stations.size - 1) }
   }
 
   claim if succeeds {
@@ -308,11 +361,11 @@ fn FieldBook.check_route(self) {
 
     Station { line, name, .. } = station
     is_last = index == @stations.size - 1
-    if is_last and station.distance is not none {
+    if is_last and station.shot is not none {
       fail problem(line, "the last station can't have a distance")
     }
 
-    if not is_last and station.distance is none {
+    if not is_last and station.shot is none {
       fail problem(line, "{name} needs an angle and a distance")
     }
 
@@ -361,8 +414,11 @@ spec fn gives_station(row: [Str], station: Station) -> Bool {
   station.is_bearing == (row.get(0) == "bearing")
     and row.get(1) == station.name
     and station.angle == booking.angle_of(row)
-    and station.distance == booking.distance_of(row)
-    and row.size == 2 + count_given(station.angle) + count_given(station.distance)
+    and if station.shot is some(shot) {
+      booking.gives_shot(row, shot)
+    } else {
+      row.size == 2 + count_given(station.angle)
+    }
 }
 
 spec fn count_given<T: Exact>(value: T?) -> Int {

@@ -1,4 +1,4 @@
-import ./samples { changed, link, textbook_loop, traverse_of, without_foresight }
+import ./samples { changed, link, textbook_loop, traverse_of, uphill, without_foresight }
 import ./units { degree, second }
 
 fn refusal_of(text: Str) -> Text {
@@ -47,6 +47,7 @@ test "a loop with no foresight is refused for any other fault first" {
     ("station C", "station B", "9: B was already visited"),
     ("station Z", "station Z 90-00-00", "10: the last angle needs a foresight"),
     ("station Z", "station Z\nforesight MAST", "10: the foresight needs an angle here"),
+    ("-00 200", "-00 999999\nscale 1.01", "8: the reduced distance is over 999999.999"),
     ("station Z", "station Z\nforesight", "11: the keyword is unknown"),
   )
   unchecked = without_foresight(changed(link, "1400 2200", "1000 2000"))
@@ -88,8 +89,11 @@ test "a refusal says where and why" {
     ("station C", "station B", "9: B was already visited"),
     ("270-00-00 300", "270-61-00 300", "9: an angle is"),
     ("270-00-00 300", "270-00-00 0", "9: a distance is"),
+    ("270-00-00 300", "270-61-00 300 90-00-00", "9: an angle is"),
+    ("270-00-00 300", "270-00-00 0 90-00-00", "9: a distance is"),
     ("270-00-00 300", "270-00-00", "9: C needs an angle and a distance"),
     ("Z 90-00-00", "Z 90-00-00 5", "10: the last station can't have a distance"),
+    ("Z 90-00-00", "Z 90-00-00 5 90-00-00", "10: the last station can't have a distance"),
     ("Z 90-00-00", "Z", "10: the foresight needs an angle here"),
     ("foresight 0-00-00", "", "10: the last angle needs a foresight"),
     ("foresight 0-00-00", "foresight A\nforesight A", "12: there's already a foresight"),
@@ -108,7 +112,7 @@ test "a traverse has from one leg to the most that's allowed" {
 }
 
 test "lines in any order and number are read or refused, without a panic" (picks: List<u8>) {
-  lines = "{link}\n{textbook_loop}\nstation Z".lines()
+  lines = "{link}\n{textbook_loop}\n{uphill}\nstation Z".lines()
   _ = refusal_of(picks.map(pick => lines[pick % lines.size]).join("\n"))
 }
 
@@ -144,7 +148,11 @@ test "a line of the wrong form is refused wherever it comes in the route" {
     for (line, why) in [
       ("bearing {name} 180-00-00 1", "only the first leg can have a bearing"),
       ("bearing {name} 180-00-00", "the keyword is unknown, or has the wrong number of values"),
-      ("station {name} 180-00-00 1 1", "the keyword is unknown, or has the wrong number of values"),
+      ("station {name} 180-00-00 1 1", "a zenith is 45 to 135 or 225 to 315 degrees"),
+      (
+        "station {name} 180-00-00 1 90-00-00 1",
+        "the keyword is unknown, or has the wrong number of values",
+      ),
       ("station {name} 180-00-00", "{name} needs an angle and a distance"),
       ("station {name}", "{name} needs an angle and a distance"),
     ] {
@@ -157,10 +165,17 @@ test "a line of the wrong form is refused wherever it comes in the route" {
 }
 
 test "a line that's unknown, or has a word too many, is refused wherever it comes" {
-  lines = link.lines()
+  text = each(link, uphill)
+  lines = text.lines()
   for at in 1..lines.size {
-    for line in ["x{lines[at]}", "{lines[at]} 1 1"] {
-      expect refusal_of(changed(link, lines[at], line))
+    // A station's line has room for five words, with its zenith.
+    spare = if lines[at].starts_with("station") { 6 - lines[at].words().count() } else { 1 }
+    for line in [
+      "x{lines[at]}",
+      lines[at] + " 1".repeat(spare),
+      lines[at] + " 1".repeat(spare + 1),
+    ] {
+      expect refusal_of(changed(text, lines[at], line))
         == "{at + 1}: the keyword is unknown, or has the wrong number of values"
     }
   }

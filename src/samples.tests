@@ -50,6 +50,34 @@ pub const drift = """
   foresight 0-00-00
   """
 
+// Two legs on a grid, whose distances were measured on the ground.
+pub const on_grid = """
+  traverse t
+  tolerance 20 1:10000
+  scale 0.9996
+  known A 0 0
+  known C 399.840 299.880
+  bearing A 90-00-00 400
+  station B 90-00-00 300
+  station C
+  """
+
+// One leg, with both a zenith and a scale.
+pub const uphill = """
+  traverse t
+  tolerance 20 1:10000
+  scale 0.9996
+  known A 0 0
+  known B 98.441 0
+  bearing A 90-00-00 100 80-00-00
+  station B
+  """
+
+// The loop in README.md, with two of its legs read along the slope.
+pub fn hilly_loop() -> Text {
+  changed(changed(example_loop, "121.906", "122.110 86-41-20"), "173.155", "174.536 97-12-40")
+}
+
 // Returns the text with one part of it changed.
 pub fn changed(text: Str, part: Str, replacement: Str) -> Text {
   if text.count(part) != 1 { panic("the sample should have {part} exactly once") }

@@ -22,6 +22,7 @@ pub type Scale = Int where 99_000_000 <= it <= 101_000_000
 
 type Thousandths = Decimal(3)
 type Tenths = Decimal(1)
+type Factor = Decimal(8)
 
 // Decimal's reader would also take a slip of the finger such as "12e1" or "1.2000" for a number.
 fn is_plain_number(word: Str, decimals: Int) -> Bool {
@@ -50,6 +51,12 @@ pub fn read_angle(word: Str) -> Angle? {
   if minutes.size != 2 or seconds.cut('.').0.size != 2 { return none }
   tenths = try read_seconds(seconds.trim_prefix("0"))
   angle_of(try degrees.parse_digits(10), try minutes.parse_digits(10), tenths)
+}
+
+pub fn read_zenith(word: Str) -> Zenith? { Zenith.of(try read_angle(word)) }
+
+pub fn read_scale(word: Str) -> Scale? {
+  if is_plain_number(word, decimals: 8) { Scale.of((try Factor.read(word)).units) } else { none }
 }
 
 fn angle_of(degrees: Int, minutes: Int, tenths: Int) -> Angle? {

@@ -3,6 +3,7 @@
 import ./adjustment { Adjustment }
 import ./blunders { Guess, Suspect }
 import ./closure { Closure, Vector }
+import ./reduction { Fieldwork }
 import ./report { Report }
 import ./request { Request }
 import ./slips { Slip }
@@ -81,11 +82,21 @@ pub spec fn turn_lines(request: Request, corrections: [Int]) -> [u8] {
     + line(["turn", angle_name(request, at), with_sign(correction, 1)])
 }
 
+// A leg that has a zenith or a scale gives its reduced distance, even if that's the booked one.
+pub spec fn leg_ending(work: Fieldwork, leg: Int) -> [u8] {
+  shot = work.shots.get(leg) else return ""
+  has_factor = shot.zenith is not none or work.scale is not none
+  if has_factor { " reduced " + length(work.traverse.distances[leg]) } else { "" }
+}
+
 pub spec fn leg_lines(request: Request, east: [Int], north: [Int]) -> [u8] {
   if east.size == 0 or north.size < east.size { return "" }
   leg = east.size - 1
-  leg_lines(request, east[..leg], north)
-    + line(["leg", leg_name(request, leg), offset(east[leg], north[leg])])
+  leg_lines(request, east[..leg], north) + line([
+    "leg",
+    leg_name(request, leg),
+    offset(east[leg], north[leg]) + leg_ending(request.work, leg),
+  ])
 }
 
 pub spec fn point_lines(request: Request, places: [Vector]) -> [u8] {
