@@ -2,12 +2,12 @@
 import ./traverse { Traverse }
 import ./units { Distance, Scale, Zenith, degree, half_turn, unit_scale }
 
-// A sine has 36 decimals here. A float's 16 would now and then round a leg the wrong way, even one
-// of ordinary length.
-const one: i128 = 1_000_000_000_000_000_000_000_000_000_000_000_000
-const pi: i128 = 3_141_592_653_589_793_238_462_643_383_279_502_884
+// A sine has 120 bits here. A float's 53 would now and then round a leg the wrong way, even one of
+// ordinary length.
+const one: i128 = 1 << 120
+const pi: i128 = 0x3_243f_6a88_85a3_08d3_1319_8a2e_0370_73
 
-// The next term of the cosine's series is too small for those decimals, even at 45 degrees.
+// The next term of the cosine's series is too small for those bits, even at 45 degrees.
 const terms = 15
 
 type Fraction = i128 where 0 <= it <= one
@@ -45,6 +45,11 @@ pub fn Shot.reduced(self, scale: Scale?) -> Distance? {
   Distance.of((product + unit_scale / 2) / unit_scale)
 }
 
+// The distance to book for a leg, with the zenith that it has, that comes nearest to `reduced`.
+pub fn Fieldwork.unreduced(self, leg: Size, reduced: Distance) -> Distance {
+  min(units.nearest(F64(reduced) / factor(@shots[leg].zenith, @scale)), units.max_distance)
+}
+
 // What a distance is multiplied by. It's for estimates, since `reduced` is exact.
 pub fn factor(zenith: Zenith?, scale: Scale?) -> F64 {
   sine = if zenith is some(angle) { units.to_radians(angle).sin().abs() } else { 1.0 }
@@ -69,8 +74,12 @@ fn sine_of(zenith: Zenith?) -> Fraction {
   cosine
 }
 
+// It multiplies by halves, which is many times faster than `mul_div`.
 fn part_of(whole: Fraction, part: Fraction) -> Fraction {
-  claim result <= whole
+  claim result == whole * part / one and result <= whole
 
-  whole.mul_div(part, one, :floor) else never
+  (whole_high, whole_low) = (whole >> 60, whole % (1 << 60))
+  (part_high, part_low) = (part >> 60, part % (1 << 60))
+  middle = whole_high * part_low + whole_low * part_high + ((whole_low * part_low) >> 60)
+  whole_high * part_high + (middle >> 60)
 }
