@@ -103,6 +103,7 @@ how far out it would be. It's a guess, so measure again, and don't book it.
 | `suspects SHOWN of FOUND` | The likeliest five at most, in order. Parallel legs often fit equally well. |
 | `angle NAME booked A fits B SLIP` | SLIP is `swapped-digits`, `wrong-digit`, `wrong-way` (turned anticlockwise) or `unexplained`. |
 | `distance FROM TO booked A fits B SLIP` | The same, for a distance. Both values are unreduced, as you'd book them. |
+| `zenith FROM TO booked A fits B SLIP` | The same, for a zenith, but only with `swapped-digits` or `wrong-digit`. Otherwise the leg's distance stands for it. A leg is listed once, by whichever is likelier, so shoot it again and check both. |
 | `retake angles`, `distances` or `everything` | No one mistake was found that explains the miss, so start with these. It's `distances` if the angles add up and the position misses by too much both as measured and as balanced. Two bad angles that cancel look the same, so take the angles next. |
 
 Known points, given azimuths and the scale are trusted, and are never suspects. If your second

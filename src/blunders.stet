@@ -6,10 +6,14 @@ import ./leeway
 import ./reduction { Fieldwork, Shot }
 import ./slips { Slip }
 import ./traverse { Traverse, max_legs }
-import ./units { Angle, Distance }
+import ./units { Angle, Distance, Zenith }
 
 // About the misfit that careful work leaves anyway. A closer fit than this is mostly luck.
 const ordinary_misfit = 0.1
+
+// A wrong digit in a zenith gives many values that nearly fit, so its misfit counts this many
+// times. Otherwise it would too often be named in place of a bad distance.
+const zenith_digit_doubt = 3.0
 
 // Each value that's tried walks every leg. This many legs are walked in search of one measurement's
 // value, so a short traverse gets a close search, and costs no more for each leg than a long one.
@@ -19,7 +23,10 @@ const search_effort = 3 * max_legs
 pub type Change = angle(at: Size, value: Angle) | distance(at: Size, value: Distance)
 
 // Another value for one measurement, as it would have been booked. Slips are made in these digits.
-pub type Guess = angle(at: Size, value: Angle) | distance(at: Size, value: Distance)
+pub type Guess =
+  | angle(at: Size, value: Angle)
+  | distance(at: Size, value: Distance)
+  | zenith(at: Size, value: Zenith)
 
 // The lower its cost, the likelier it is to be the blunder.
 pub data Suspect { guess: Guess, slip: Slip, cost: F64 }
@@ -66,17 +73,14 @@ fn Guess.reduced(self, work: Fieldwork) -> Change? {
     :angle(at, value) => :angle(at, value)
     :distance(at, distance) =>
       :distance(at, try Shot { ..work.shots[at], distance }.reduced(work.scale))
+    :zenith(at, zenith) => :distance(at, try Shot { ..work.shots[at], zenith }.reduced(work.scale))
   }
 }
 
-// The nearest that could have been booked. A leg keeps its zenith.
 fn Change.as_booked(self, work: Fieldwork) -> Guess {
   match self {
     :angle(at, value) => :angle(at, value)
-    :distance(at, value) => {
-      unreduced = F64(value) / reduction.factor(work.shots[at].zenith, work.scale)
-      :distance(at, min(units.nearest(unreduced), units.max_distance))
-    }
+    :distance(at, value) => :distance(at, work.unreduced(at, value))
   }
 }
 
@@ -86,6 +90,8 @@ pub spec fn would_close(work: Fieldwork, guess: Guess) -> Bool {
     :angle(at, value) => closes_with(work.traverse, :angle(at, value))
     :distance(at, distance) => work.shots.get(at) is some(shot)
       and closes_with_shot(work, at, Shot { distance, zenith: shot.zenith })
+    :zenith(at, zenith) => work.shots.get(at) is some(shot)
+      and closes_with_shot(work, at, Shot { distance: shot.distance, zenith })
   }
 }
 
@@ -104,6 +110,9 @@ pub spec fn is_explained(work: Fieldwork, guess: Guess, slip: Slip) -> Bool {
       work.traverse.angles.get(at) is some(booked) and slip.explains_angle(value, booked)
     :distance(at, value) =>
       work.shots.get(at) is some(shot) and slip.explains_distance(value, shot.distance)
+    :zenith(at, value) => work.shots.get(at) is some(shot)
+      and shot.zenith is some(booked)
+      and slip.explains_zenith(value, booked)
   }
 }
 
@@ -115,10 +124,11 @@ spec fn Change.measurement(self, traverse: Traverse) -> Int {
   }
 }
 
+// A leg is one measurement, since one new shot gives both its distance and its zenith.
 spec fn Guess.measurement(self, traverse: Traverse) -> Int {
   match self {
     :angle(at, _) => at
-    :distance(at, _) => traverse.angles.size + at
+    :distance(at, _) | :zenith(at, _) => traverse.angles.size + at
   }
 }
 
@@ -169,9 +179,11 @@ pub fn suspects(work: Fieldwork) -> List<Suspect> {
 fn best_explanation(work: Fieldwork, estimate: Change) -> Suspect? {
   claim if result is some(suspect) { suspect.answers(work, estimate) }
 
-  Slip.all
-    .filter_map(slip => try_guess(work, try undo(work, slip, estimate), slip))
-    .min_by(suspect => suspect.cost)
+  // A zenith comes last, so that its leg's distance wins a tie.
+  direct = Slip.all.filter_map(slip => try_guess(work, try undo(work, slip, estimate), slip))
+  by_zenith =
+    Slip.all.filter_map(slip => try_guess(work, try undo_zenith(work, slip, estimate), slip))
+  (direct + by_zenith).min_by(suspect => suspect.cost)
 }
 
 // An estimate is the best fit on the whole, which can fail one check where a value nearby would
@@ -216,16 +228,33 @@ fn undo(work: Fieldwork, slip: Slip, estimate: Change) -> Guess? {
   }
 
   if slip is :unexplained { return estimate.as_booked(work) }
-  match estimate.as_booked(work) {
+  match estimate {
     :angle(at, best) => {
       values = slip.true_angles(work.traverse.angles[at])
       :angle(at, try values.min_by(value => units.shortest_turn(value - best).abs()))
     }
-    :distance(at, best) => {
+    :distance(at, reduced) => {
+      best = work.unreduced(at, reduced)
       values = slip.true_distances(work.shots[at].distance)
       :distance(at, try values.min_by(value => (value - best).abs()))
     }
   }
+}
+
+// Of the zeniths that the slip could have come from, the one that reduces its leg most nearly to
+// the estimate.
+fn undo_zenith(work: Fieldwork, slip: Slip, estimate: Change) -> Guess? {
+  require estimate.is_in(work.traverse)
+  claim if result is some(guess) {
+    guess.measurement(work.traverse) == estimate.measurement(work.traverse)
+      and is_explained(work, guess, slip)
+  }
+
+  :distance(at, reduced) = estimate else return none
+  shot = work.shots[at]
+  best = F64(reduced) / F64(shot.distance)
+  values = slip.true_zeniths(try shot.zenith)
+  :zenith(at, try values.min_by(value => (reduction.factor(value, work.scale) - best).abs()))
 }
 
 // Returns none unless the guess would close the traverse.
@@ -235,7 +264,8 @@ fn try_guess(work: Fieldwork, guess: Guess, slip: Slip) -> Suspect? {
 
   trial = (try guess.reduced(work)).tried_on(work.traverse)
   miss = try closure.miss_if_closes(trial)
-  Suspect { guess, slip, cost: (misfit(trial, miss) + ordinary_misfit) * slip.rarity }
+  doubt = if guess is :zenith(_, _) and slip is :wrong_digit { zenith_digit_doubt } else { 1.0 }
+  Suspect { guess, slip, cost: (doubt * misfit(trial, miss) + ordinary_misfit) * slip.rarity }
 }
 
 // The sum of the squares of the angles' miss and the position's, each as a part of its limit.

@@ -1,7 +1,9 @@
 import math { tau }
 import random
 import ./field
-import ./samples { changed, drift, link, textbook_loop, traverse_of, without_foresight, work_of }
+import ./samples {
+  changed, drift, hilly_loop, link, textbook_loop, traverse_of, without_foresight, work_of,
+}
 import ./traverse { Opening, Point, Tolerance }
 import ./units { degree, full_turn, minute, second }
 
@@ -118,9 +120,46 @@ test "swapped digits tell parallel legs apart" {
     == [:distance(2, 300_000), :distance(0, 370_000)]
 }
 
+test "a zenith's slip is named, on either face, with the value that it came from" {
+  (booked, actual, slip) = each<(Str, Str, Slip)>(
+    ("79-12-40", "97-12-40", :swapped_digits),
+    ("95-12-40", "97-12-40", :wrong_digit),
+    ("226-47-20", "262-47-20", :swapped_digits),
+    ("252-47-20", "262-47-20", :wrong_digit),
+  )
+  expect suspects(work_of(changed(hilly_loop(), "97-12-40", booked))).first() is some(first)
+    and first.guess is :zenith(2, value)
+    and value == units.read_angle(actual)
+    and first.slip == slip
+}
+
+// One leg east to a point that's `end` away, booked as `shot`.
+fn one_leg(end: Str, shot: Str) -> Text {
+  "traverse t\ntolerance 20 1:100000\nknown A 0 0\nknown B {end} 0\nbearing A 90-00-00 {shot}\nstation B"
+}
+
+test "a leg is one suspect, by its distance if its zenith is no likelier" {
+  expect guesses_for(one_leg("86.603", "100 80-00-00")) == [:zenith(0, 60 * degree)]
+
+  // A wrong digit in either would fit exactly, since 80-10-00 gives 17.806 too.
+  expect guesses_for(one_leg("17.806", "18.072 80-20-00")) == [:distance(0, 18_062)]
+}
+
+// The first would need a zenith of 40 degrees, and the second a distance over the longest.
+test "no value fits that a request couldn't have" {
+  expect guesses_for(one_leg("64.279", "100 50-00-00")) == [:distance(0, 83_910)]
+  expect guesses_for(one_leg("900000", "999999 45-00-01")).is_empty()
+}
+
+test "a zenith is a suspect where no distance is long enough to be one" {
+  expect guesses_for(one_leg("996193.702", "999999 45-00-00")) == [:zenith(0, 85 * degree)]
+}
+
+// A leg is one measurement, whether it's by its distance or its zenith.
 fn Guess.is_for_same_measurement(self, other: Guess) -> Bool {
   match (self, other) {
     (:angle(a, _), :angle(b, _)) | (:distance(a, _), :distance(b, _)) => a == b
+    (:zenith(a, _), :zenith(b, _) | :distance(b, _)) | (:distance(a, _), :zenith(b, _)) => a == b
     else => false
   }
 }
@@ -131,6 +170,7 @@ fn Guess.booked_in(self, work: Fieldwork) -> Fieldwork? {
   match self {
     :angle(at, value) => angles[at] = value
     :distance(at, value) => shots[at].distance = value
+    :zenith(at, value) => shots[at].zenith = value
   }
 
   field.with_shots(Traverse { ..work.traverse, angles }, shots, work.scale)

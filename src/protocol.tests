@@ -337,6 +337,18 @@ test "a slip is found in the digits of a slope distance" {
     """)
 }
 
+test "a slip is found in the digits of a zenith" {
+  expect_answer(changed(hilly_loop(), "97-12-40", "79-12-40"), """
+    fails job-17
+    length 571.086
+    angles +12.0 limit 44.7 ok
+    measured +1.475 +0.868 miss 1.711 ratio 1:333
+    balanced +1.474 +0.863 miss 1.708 ratio 1:334 over
+    suspects 1 of 1
+    zenith C D booked 79-12-40.0 fits 97-12-40.0 swapped-digits
+    """)
+}
+
 test "a leg's distance stands for a bad zenith that no slip explains" {
   text = answer(changed(hilly_loop(), "97-12-40", "103-47-15")) else panic("that's a request")
   expect text.starts_with("fails job-17\nlength 569.142\n")

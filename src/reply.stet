@@ -118,6 +118,10 @@ fn guess_text(request: Request, guess: Guess) -> Text {
       booked = length_text(shots[at].distance)
       "distance {names[at]} {names[at + 1]} booked {booked} fits {length_text(value)}"
     }
+    :zenith(at, value) => {
+      booked = angle_text(shots[at].zenith else panic("only a zenith that was booked is suspected"))
+      "zenith {names[at]} {names[at + 1]} booked {booked} fits {angle_text(value)}"
+    }
   }
 }
 

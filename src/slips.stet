@@ -1,5 +1,5 @@
 // The usual ways to misread or misbook a measurement, and what it might have been before each.
-import ./units { Angle, Distance }
+import ./units { Angle, Distance, Zenith }
 
 // `rarity` multiplies a suspect's cost. The fewer values that a slip could have come from, the less
 // likely it is that one of them fits by chance. The numbers were tuned on simulated surveys.
@@ -22,6 +22,11 @@ pub spec fn Slip.explains_distance(self, actual: Distance, booked: Distance) -> 
 pub spec fn Slip.explains_angle(self, actual: Angle, booked: Angle) -> Bool {
   if self is :wrong_way { return (actual + booked) % units.full_turn == 0 }
   @explains_digits(written_digits(actual), written_digits(booked))
+}
+
+// Some zenith would explain nearly any miss along its leg, so only a slip in its digits counts.
+pub spec fn Slip.explains_zenith(self, actual: Zenith, booked: Zenith) -> Bool {
+  self is :swapped_digits | :wrong_digit and @explains_angle(actual, booked)
 }
 
 // The digits of D-MM-SS.S, as one number.
@@ -68,6 +73,14 @@ pub fn Slip.true_angles(self, booked: Angle) -> List<Angle> {
   if self is :wrong_way { return [units.wrapped(-booked)] }
   @true_numbers(units.angle_as_digits(booked), angle_digits)
     .filter_map(number => units.angle_from_digits(number))
+}
+
+// A zenith that's read the wrong way is only the other face's, which reduces its leg alike.
+pub fn Slip.true_zeniths(self, booked: Zenith) -> List<Zenith> {
+  claim every actual in result { @explains_zenith(actual, booked) }
+
+  if self is :wrong_way | :unexplained { return [] }
+  @true_angles(booked).filter_map(angle => Zenith.of(angle))
 }
 
 fn Slip.true_numbers(self, booked: Int, digits: Int) -> List<Int> {

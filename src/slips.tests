@@ -12,6 +12,12 @@ test "digits swap across an angle's dashes, if that leaves an angle" {
   expect true_angles(:swapped_digits, "11-22-22") == ["11-22-20.2", "12-12-22.0", "101-22-22.0"]
 }
 
+test "a zenith can only have been another zenith, and only by a slip in its digits" {
+  expect Slip.swapped_digits.true_zeniths(123 * units.degree)
+    == [120 * units.degree + 30 * units.minute, 132 * units.degree]
+  expect each(Slip.wrong_way, Slip.unexplained).true_zeniths(80 * units.degree).is_empty()
+}
+
 test "any digit of a distance can be wrong, but it can't have been nothing" {
   expect Slip.wrong_digit.true_distances(123_456).size == 81
   expect Slip.wrong_digit.true_distances(100_000).size == 80

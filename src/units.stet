@@ -110,6 +110,12 @@ pub proof fn coordinates_read_back(coordinate: Coordinate) {
   claim read_coordinate(length_text(coordinate)) == coordinate
 }
 
+pub proof fn zeniths_read_back(zenith: Zenith) {
+  claim read_zenith(angle_text(zenith)) == zenith
+
+  angles_read_back(zenith)
+}
+
 pub proof fn seconds_read_back(angle: Angle) { claim read_seconds(seconds_text(angle)) == angle }
 
 pub proof fn angles_read_back(angle: Angle) {

@@ -127,6 +127,11 @@ pub spec fn guess(request: Request, guessed: Guess) -> [u8] {
       booked = request.work.shots.get(leg)?.distance else return ""
       "distance " + leg_name(request, leg) + " booked " + length(booked) + " fits " + length(fits)
     }
+    :zenith(leg, fits) => {
+      shot = request.work.shots.get(leg) else return ""
+      booked = shot.zenith else return ""
+      "zenith " + leg_name(request, leg) + " booked " + angle(booked) + " fits " + angle(fits)
+    }
   }
 }
 
