@@ -5,7 +5,7 @@ import ./samples {
   changed, drift, hilly_loop, link, textbook_loop, traverse_of, without_foresight, work_of,
 }
 import ./traverse { Opening, Point, Tolerance }
-import ./units { degree, full_turn, minute, second }
+import ./units { Zenith, degree, full_turn, minute, second }
 
 fn guesses_for(text: Str) -> List<Guess> { suspects(work_of(text)).map(suspect => suspect.guess) }
 
@@ -309,6 +309,86 @@ test "a blunder is a suspect though the work had no room at all" {
     > 900
   expect ranks_of(ground, (edit rng) => at_its_limit(road_survey(edit rng)), wild_blunder).size
     > 900
+}
+
+// Changes one digit in the text of a measurement.
+fn with_wrong_digit(edit rng: random.Rng, text: Str) -> Text {
+  var bytes = copy text.bytes
+  places = List.filled_by(bytes.size, at => at).filter(at => bytes[at].is_digit())
+  bytes[places[rng.below(places.size)]] = '0' + u8(rng.below(10))
+  bytes.utf8_lossy()
+}
+
+type Mistake = swap | digit | wild
+
+// A wild zenith is out by up to 10 degrees. One that's out of range is refused, and needs no
+// search.
+fn bad_zenith(edit rng: random.Rng, work: Fieldwork, mistake: Mistake) -> Guess {
+  for _ in 0..1000 {
+    at = rng.below(work.shots.size)
+    zenith = work.shots[at].zenith else continue
+    booked = match mistake {
+      :swap => units.read_zenith(with_swap(edit rng, units.angle_text(zenith)))
+      :digit => units.read_zenith(with_wrong_digit(edit rng, units.angle_text(zenith)))
+      :wild => Zenith.of(zenith + rng.between(-10 * degree, 10 * degree))
+    }
+
+    if booked is some(value) { return :zenith(at, value) }
+  }
+
+  // No leg has a zenith, so this leaves the work as it is.
+  :distance(0, work.shots[0].distance)
+}
+
+fn percent_within(ranks: [Int], places: Int) -> Int {
+  ranks.count(rank => rank < places) * 100 / ranks.size
+}
+
+// README.md quotes the least percentages in this test and the next.
+test "a bad zenith's leg is always a suspect, nearly always shown, and mostly first" {
+  (mistake, first) = each<(Mistake, Int)>((:swap, 95), (:digit, 85), (:wild, 80))
+  ground = each(Ground.rolling, Ground.steep)
+  ranks =
+    ranks_of(ground, wandering_survey, (edit rng, work) => bad_zenith(edit rng, work, mistake))
+  expect ranks.size > 200 and percent_within(ranks, 5) >= 99 and percent_within(ranks, 1) >= first
+}
+
+test "on a nearly straight route, a bad zenith's leg is always a suspect, and mostly shown" {
+  (mistake, shown, first) =
+    each<(Mistake, Int, Int)>((:swap, 99, 85), (:digit, 85, 50), (:wild, 75, 25))
+  ground = each(Ground.rolling, Ground.steep)
+  ranks = ranks_of(ground, road_survey, (edit rng, work) => bad_zenith(edit rng, work, mistake))
+  expect ranks.size > 200
+    and percent_within(ranks, 5) >= shown
+    and percent_within(ranks, 1) >= first
+}
+
+// The other tests would let the leg's zenith stand for it.
+test "a bad slope distance nearly always comes first as a distance" {
+  var rng = random.new(1), failed = 0, named = 0
+  (ground, is_swap) = (each(Ground.rolling, Ground.steep), each(true, false))
+  for _ in 0..2000 {
+    surveyed = wandering_survey(edit rng)
+    careful = ground.book(edit rng, surveyed)
+    blunder = if is_swap {
+      swap_blunder(edit rng, careful)
+    } else {
+      wild_blunder(edit rng, careful)
+    }
+
+    :distance(leg, _) = blunder else continue
+    booked = blunder.booked_in(careful) else panic("a survey's legs are short")
+    if not closes(careful) or closes(booked) { continue }
+    failed += 1
+    first = suspects(booked)[0]
+    if first.guess is :distance(at, _)
+        and at == leg
+        and (not is_swap or first.slip is :swapped_digits) {
+      named += 1
+    }
+  }
+
+  expect failed > 600 and named * 100 >= failed * 95
 }
 
 // A number from 1 to `most`, which is as likely to have few digits as many.
