@@ -1,6 +1,7 @@
 import math { pi }
 import random
 import ./field
+import ./reduction { Shot }
 import ./samples { textbook_loop, traverse_of }
 import ./traverse { Point, Tolerance, Traverse }
 import ./units
@@ -96,7 +97,7 @@ test "a survey is adjusted if its position passes by hand, and only then" (seed:
   }
 }
 
-type Leg { angle: units.Angle, distance: units.Distance }
+type Leg { angle: units.Angle, distance: units.Distance, zenith: units.Zenith? }
 
 test "any traverse at all is assessed, and its known points stay put" (
   start: Point,
@@ -105,6 +106,7 @@ test "any traverse at all is assessed, and its known points stay put" (
   rest: List<Leg>,
   closing: units.Angle?,
   tolerance: Tolerance,
+  scale: units.Scale?,
 ) {
   legs = [first] + rest.first_items(20)
   var angles = legs.map(leg => leg.angle)
@@ -120,9 +122,13 @@ test "any traverse at all is assessed, and its known points stay put" (
     tolerance,
   }
 
-  match assess(field.on_level(traverse)).outcome {
-    :adjusted(adjusted) => expect adjusted.places.last() == Vector.of(end)
-    :rejected(suspects) => expect suspects.all(suspect => suspect.cost.is_finite())
+  shots = legs.map(leg => Shot { distance: leg.distance, zenith: leg.zenith })
+  level = field.on_level(traverse)
+  for work in [level, field.with_shots(traverse, shots, scale) else level] {
+    match assess(work).outcome {
+      :adjusted(adjusted) => expect adjusted.places.last() == Vector.of(end)
+      :rejected(suspects) => expect suspects.all(suspect => suspect.cost.is_finite())
+    }
   }
 }
 
@@ -149,8 +155,17 @@ test "a traverse is assessed with each of its values at either extreme" (seed: u
       },
     }
 
-    if assess(field.on_level(traverse)).outcome is :rejected(suspects) {
-      expect suspects.all(suspect => suspect.cost.is_finite())
+    level = field.on_level(traverse)
+    shots = traverse.distances.map(distance => Shot {
+      distance,
+      zenith: units.Zenith((45 + 45 * rng.below(3)) * units.degree),
+    })
+
+    scale: units.Scale = if rng.chance(0.5) { 99_000_000 } else { 101_000_000 }
+    for work in [level, field.with_shots(traverse, shots, scale) else level] {
+      if assess(work).outcome is :rejected(suspects) {
+        expect suspects.all(suspect => suspect.cost.is_finite())
+      }
     }
   }
 }

@@ -3,6 +3,7 @@
 import random
 import ./field
 import ./protocol
+import ./reduction { Fieldwork }
 import ./traverse { Traverse }
 
 type Row = List<Text>
@@ -22,8 +23,8 @@ fn steps(word: Str) -> Int {
 // A request's `station` and `bearing` lines are in `route`, and its other lines in `head`.
 type Book { head: List<Row>, route: List<Row> }
 
-fn book_of(traverse: Traverse) -> Book {
-  Traverse { start, end, opening, angles, distances, foresight, tolerance } = traverse
+fn book_of(work: Fieldwork) -> Book {
+  Traverse { start, end, opening, angles, distances, foresight, tolerance } = work.traverse
   var route: List<Row> = List.filled_by(distances.size + 1, at => ["station", "S{at}"])
   var head: List<Row> = [
     ["traverse", "job"],
@@ -44,7 +45,12 @@ fn book_of(traverse: Traverse) -> Book {
 
   if foresight is some(azimuth) { head.push(["foresight", dms(azimuth)]) }
   for at, angle in angles { route[at + opening.first_turn()].push(dms(angle)) }
-  for leg, distance in distances { route[leg].push(decimal_text(distance)) }
+  for leg, shot in work.shots {
+    route[leg].push(decimal_text(shot.distance))
+    if shot.zenith is some(zenith) { route[leg].push(dms(zenith)) }
+  }
+
+  if work.scale is some(scale) { head.push(["scale", (F64(scale) / 1e8).to_fixed(8)]) }
   Book { head, route }
 }
 
@@ -52,11 +58,35 @@ fn any_book(edit rng: random.Rng) -> Book {
   legs = rng.between(3, 12)
   has_foresight = rng.chance(0.75)
   shape = rng.below(3)
-  if shape == 0 {
-    return book_of(field.road_survey(edit rng, legs, has_foresight).traverse)
+  survey = if shape == 0 {
+    field.road_survey(edit rng, legs, has_foresight)
+  } else {
+    field.survey(edit rng, legs, is_loop: shape == 1, has_foresight)
   }
 
-  book_of(field.survey(edit rng, legs, is_loop: shape == 1, has_foresight).traverse)
+  if rng.chance(0.5) { return book_of(field.on_level(survey.traverse)) }
+  book_of(field.on_slopes(edit rng, survey.traverse, steepest: 45 * 36_000))
+}
+
+// A leg's reduced distance as a calculator gives it. Only a level leg can be exactly a half, and
+// that one is worked out in whole numbers.
+fn Book.reduced(self, leg: Int) -> Int {
+  scale = lines_of(@head, "scale").first().map(row => steps(row[1])) else 100_000_000
+  scaled = steps(@route[leg][3]) * scale
+  zenith = @route[leg].get(4).map(word => tenths_of(word)) else (90 * 36_000)
+  if zenith % (90 * 36_000) == 0 { return (scaled + 50_000_000) / 100_000_000 }
+  product = F64(scaled) / 1e8 * (F64(zenith) / 36_000.0).to_radians().sin().abs()
+  product.round().to_int() else panic("a leg is short")
+}
+
+// The same book with no zeniths and no scale.
+fn Book.reduced_by_hand(self) -> Book {
+  var route = copy @route
+  for leg in 0..route.size - 1 {
+    route[leg] = @route[leg][..3] + [decimal_text(@reduced(leg))]
+  }
+
+  Book { head: @head.filter(row => row[0] != "scale"), route }
 }
 
 fn Book.reply(self) -> List<Row> {
@@ -114,11 +144,15 @@ fn expect_sound_adjustment(book: Book, reply: [Row]) {
     expect points.all(point => point[1] != known[1] or point[2..] == known[2..])
   }
 
-  // With its correction taken out again, a leg is as long as it was booked.
+  // With its correction taken out again, a leg is as long as its reduced distance.
   for at, leg in legs {
     east = steps(points[at + 1][2]) - steps(points[at][2]) - steps(leg[3])
     north = steps(points[at + 1][3]) - steps(points[at][3]) - steps(leg[4])
-    expect F64(east).hypot(F64(north)).is_near(F64(steps(book.route[at][3])), 1.42)
+    expect F64(east).hypot(F64(north)).is_near(F64(book.reduced(at)), 1.42)
+
+    has_factor = book.route[at].size == 5 or not lines_of(book.head, "scale").is_empty()
+    expect leg[5..].join(" ")
+      == if has_factor { "reduced {decimal_text(book.reduced(at))}" } else { "" }
   }
 }
 
@@ -144,16 +178,20 @@ fn expect_sound_suspects(book: Book, reply: [Row]) {
   expect reply.any(row => row.has("over"))
   expect not reply.any(row => row[0] is "turn" | "leg" | "point")
 
-  suspects = reply.filter(row => row[0] is "angle" | "distance")
+  suspects = reply.filter(row => row[0] is "angle" | "distance" | "zenith")
   count = lines_of(reply, "suspects")[0]
   expect suspects.size == steps(count[1]) and suspects.size == min(5, steps(count[3]))
+
+  legs = suspects.filter(row => row[0] != "angle").map(row => row[1])
+  expect Set.of(legs).size == legs.size
 
   for suspect in suspects {
     ["booked", booked, "fits", fits, slip] = suspect.last_items(5) else panic("it's malformed")
     expect is_slip(slip, booked, fits)
+    expect suspect[0] != "zenith" or slip is "swapped-digits" | "wrong-digit"
 
     // The value is found by its name, and in a loop the first station's name comes twice.
-    column = if suspect[0] == "angle" { 2 } else { 3 }
+    column = if suspect[0] == "angle" { 2 } else if suspect[0] == "distance" { 3 } else { 4 }
     at = book.route.find_where(row => row[1] == suspect[1] and row.get(column) == booked)
       else panic("{suspect} wasn't booked")
     expect column == 2 or suspect[2] == book.route[at + 1][1]
@@ -191,7 +229,7 @@ fn expect_sound_reply(book: Book) -> Bool {
   false
 }
 
-// Misbooks one angle or distance, by anything from a step to the whole of it.
+// Misbooks one measurement, by anything from a step to the whole of it. A zenith stays in range.
 fn Book.spoil(edit self, edit rng: random.Rng) {
   edit row = @route[rng.between(1, @route.size - 2)]
   size = Int(10).pow(rng.between(0, 7))
@@ -199,6 +237,12 @@ fn Book.spoil(edit self, edit rng: random.Rng) {
   if rng.chance(0.5) {
     tenths = tenths_of(row[2])
     row[2] = dms((if rng.chance(0.1) { -tenths } else { tenths + error }).floor_mod(360 * 36_000))
+  } else if row.size == 5 and rng.chance(0.5) {
+    unit = [10, 600, 6000, 36_000, 360_000][rng.below(5)]
+    tenths = tenths_of(row[4]) + rng.between(-9, 9) * unit
+    if 45 * 36_000 <= tenths % (180 * 36_000) <= 135 * 36_000 and tenths < 360 * 36_000 {
+      row[4] = dms(tenths)
+    }
   } else {
     row[3] = decimal_text(max(1, steps(row[3]) + error))
   }
@@ -208,6 +252,22 @@ test "a reply keeps every rule, as its reader can check them" (seed: u32) {
   var rng = random.new(seed), book = any_book(edit rng)
   for _ in 0..3 {
     _ = expect_sound_reply(book)
+    book.spoil(edit rng)
+  }
+}
+
+// All of a reply but its suspects and its reduced distances.
+fn results_of(book: Book) -> List<Row> {
+  rows = book.reply()
+  end = rows.find_where(row => row[0] == "suspects") else rows.size
+  rows[..end].map(row => if row[0] == "leg" { row[..5] } else { row[..] })
+}
+
+test "the results are those that reducing each leg by hand would get" (seed: u32) {
+  var rng = random.new(seed), book = any_book(edit rng)
+  while book.is_unchecked_loop() { book = any_book(edit rng) }
+  for _ in 0..3 {
+    expect results_of(book) == results_of(book.reduced_by_hand())
     book.spoil(edit rng)
   }
 }

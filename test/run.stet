@@ -38,10 +38,19 @@ fn check_largest_requests(socket: net.Socket) {
 
   expect_start(exchange(socket, loosest.pad_end(65_507, '\n')), reply)
 
+  // Each leg's line is longer with a scale, and the reply still fits in a datagram.
+  scaled = exchange(socket, (loosest + "scale 0.99999999\n").pad_end(65_507, '\n'))
+  if scaled.count(" reduced 999999.989\n") != 300
+      or not scaled.ends_with(" -99000000.000 -99000000.000\n") {
+    panic("it's cut off")
+  }
+
   // Every distance is a suspect here, so each is tried in full.
-  failure = exchange(socket, longest_traverse("3600 1:1000", "1000", "-99788300"))
-  if not failure.contains("\nsuspects 5 of 300\n") {
-    panic("expected 300 suspects, and got {failure}")
+  for shot in ["1000", "1024.610 102-34-56.7"] {
+    failure = exchange(socket, longest_traverse("3600 1:1000", shot, "-99788300"))
+    if not failure.contains("\nsuspects 5 of 300\n") {
+      panic("expected 300 suspects, and got {failure}")
+    }
   }
 
   expect_start(
