@@ -86,6 +86,8 @@ fn Change.as_booked(self, work: Fieldwork) -> Guess {
 
 // Whether the work, booked again with the guess in that one place, is accepted and closes.
 pub spec fn would_close(work: Fieldwork, guess: Guess) -> Bool {
+  opaque
+
   match guess {
     :angle(at, value) => closes_with(work.traverse, :angle(at, value))
     :distance(at, distance) => work.shots.get(at) is some(shot)
