@@ -47,7 +47,11 @@ None.
   value nearest to what the geometry suggests, and counts for less the worse it fits. So in work that
   was already near its limit it can come out as `unexplained`. If the work only passed by the rounding
   of its places or of its angles' corrections, the blunder can be missed.
-- If a leg's distance and its zenith are equally likely, the distance is named.
+- If a leg's distance and its zenith are equally likely, the distance is named. A wrong digit in a
+  zenith has to fit more closely than one in a distance, since so many nearly fit by chance.
+- Rule 7 comes before rule 5: a request that's sent again with a value that `fits` can get `pad`
+  first, since a reply that closes is longer than one that fails.
 - The server is for a trusted network, and has no quota for senders. The search grows with the square
-  of the legs, so a 300-leg failure can take 40 ms, and 100 of those a second keep everyone waiting.
+  of the legs, so a 300-leg failure can take 40 ms, or 50 with zeniths, and 100 of those a second keep
+  everyone waiting.
 - Under overload, datagrams are lost, as they may be anywhere on the way.

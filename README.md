@@ -119,12 +119,17 @@ weakly, so take the closing angle then too.
 
 ## What's proved, and what's tested
 Proved, for every request that's answered:
-- **The request.** The stations' names, the angles, the distances, the bearing and the tolerance are
-  the ones on its lines. The traverse starts and ends where its `known` lines say, no other station is
-  a known point, and only the two ends can share a name. A backsight is taken from the first station
-  and a foresight from the last, each to the target on its line. Only the first leg can have a
-  bearing, and no tolerance, sight, angle or distance is ignored.
+- **The request.** The stations' names, the angles, the distances, the zeniths, the scale, the bearing
+  and the tolerance are the ones on its lines. The traverse starts and ends where its `known` lines
+  say, no other station is a known point, and only the two ends can share a name. A backsight is taken
+  from the first station and a foresight from the last, each to the target on its line. Only the first
+  leg can have a bearing, and no tolerance, scale, sight, angle, distance or zenith is ignored.
   A loop with a backsight and no foresight is never accepted.
+- **The reduced distances.** Each is its own leg's distance × the server's sine of its zenith × the
+  scale, rounded once, with a half going up. That sine is exactly 1 on a level sight. Only a scale
+  over 1 can lengthen a leg, and one with no zenith and no scale stays as it is. The misses, the
+  verdict, the corrections and the coordinates come from the reduced distances, and from no zenith
+  or scale besides.
 - **The misses.** Each leg's azimuth is the sum of the angles before it. Each station is placed by
   adding up distance × sine and distance × cosine, in floating point, and rounding once.
 - **The verdict.** A traverse is adjusted if, and only if, its angles as booked and its position
@@ -134,13 +139,15 @@ Proved, for every request that's answered:
   arrive exactly at the foresight. Up to each station, their total is its share to the nearest step.
 - **The coordinates.** They start and end exactly on the known points. Each station moves by just the
   corrections of the legs before it.
-- **The suspects.** With the value that `fits` in place of that one measurement, the traverse would
-  be within its tolerance. A slip that's named would turn that value into the booked one. No
-  measurement is listed twice, and the five that are shown have the best scores, in order.
+- **The suspects.** With the value that `fits` in place of that one measurement, and its leg reduced
+  again, no leg would be too long and the traverse would be within its tolerance. A slip that's named
+  would turn that value into the booked one, unreduced. A zenith is named only for swapped digits or a
+  wrong digit, and fits within its range. No angle or leg is listed twice, and the five that are shown
+  have the best scores, in order.
 - **The reply's text.** A `closes` or `fails` reply has just the lines above, with those very numbers,
   and the request's own names and booked values. One that fails has no coordinates. An angle, a
-  distance or a coordinate that's copied into a request is read as the same number, unless it's a
-  coordinate beyond 99999999.999 either way.
+  zenith, a distance or a coordinate that's copied into a request is read as the same number, unless
+  it's a coordinate beyond 99999999.999 either way.
 - **Sending.** The sender gets that reply, or `pad` if it would be over three times the request. At
   most one datagram goes out for each that comes in, and to nobody else.
 
@@ -151,19 +158,37 @@ The proofs don't say that a request is accepted or answered at all, or that any 
 these are only tested:
 - Splitting a request into words, what number a word stands for, which requests are refused and why,
   and that none causes a panic.
+- That a zenith's sine is right. It's worked out to 120 bits, and the reduced distances are compared
+  with floats, and with 90-digit arithmetic where they're very nearly a half.
+- That a whole reply has the results that reducing by hand would get, and that a request sent again
+  with a value that `fits` is accepted.
 - That the azimuth from one known point to another is the nearest 0.1 seconds.
 - That the sines and cosines put the stations where they really are. They're compared with a plain
   version on simulated surveys, and the places are measured again to get the request's values back.
 - The `miss D ratio 1:N` that's printed after a miss. The verdict doesn't use it.
 - Finding and scoring the suspects. These tests have surveys of 4 to 15 legs that closed until one
-  blunder was made, and in each of them it's found:
-  - On routes that wander, it comes first at least 95% of the time.
+  blunder was made, and in each of them its angle or its leg is found. They're run on level ground, and
+  with scales on slopes of up to 10 and up to 45 degrees. For a bad angle or distance:
+  - On routes that wander, it comes first at least 95% of the time. A bad slope distance does so as a
+    `distance`, though about 1 in 50 is put down to its leg's zenith.
   - On nearly straight routes, an angle that's out by a degree or more is always shown, and comes
     first at least 95% of the time. A bad distance there is hard to tell from the other legs, and now
     and then isn't among the five.
   - It's still found with a tolerance close to the instrument's noise, and with the strictest ratio
     that the survey passes. In longer runs of that last kind 2 in 240,000 weren't, and with 50 to
     300 legs, 11 in 4,000. Another 8 and 25 were missed in replies with more than five suspects.
-- That a bad distance is a suspect at any scale and tolerance, in traverses of up to 8 legs that had
+    Such runs on slopes missed no more than on level ground.
+- How often a bad zenith's leg is shown, and comes first, by its zenith or its distance. It's always
+  found, in the same surveys, and these are the least that the tests allow. A zenith near level moves
+  its leg very little, so many blunders in one still close, and others can leave a small miss that
+  several legs could explain.
+
+  | The zenith has | Wandering: shown | first | Nearly straight: shown | first |
+  |-|-|-|-|-|
+  | swapped digits | 99% | 95% | 99% | 85% |
+  | a wrong digit | 99% | 85% | 85% | 50% |
+  | any error up to 10 degrees | 99% | 80% | 75% | 25% |
+
+- That a bad distance's leg is a suspect at any size and tolerance, in traverses of up to 8 legs that had
   closed with 0.003 to spare. So is an angle that's out by a degree or more, given a further 1 part
   in 2,000,000 of the length to spare.
