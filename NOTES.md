@@ -5,13 +5,13 @@ None.
 
 ## Rules that must always hold
 1. The rounded corrections add up exactly to the error that they remove.
-2. A known point never moves.
+2. A known point never moves. Its `point` line has the coordinates that I gave, fourth decimals too.
 3. A traverse is adjusted if, and only if, it's within my tolerance. The angles are judged as booked,
    and if they're `over` they're never balanced. If they're `ok`, the position is judged after
    balancing, and only then. With no foresight it's judged as measured. So a reply that closes never
    says `over`.
-4. A suspected blunder is only reported. My measurement is quoted as I booked it, unreduced, and I get
-   no coordinates that rest on a guess.
+4. A suspected blunder is only reported. My measurement is quoted as I booked it, unreduced and
+   unrounded, and I get no coordinates that rest on a guess.
 5. If I send the request again with the value that `fits` in that one place, it's accepted, and it
    closes by that same rule.
 6. The same request always gets the same answer, whatever else the server has been sent.
@@ -19,20 +19,25 @@ None.
 8. A loop never closes on a first angle that nothing checked.
 9. The checks, the verdict, the corrections and the coordinates are exactly those that I'd get by
    booking each reduced distance myself, with no zeniths and no scale.
-10. A request with no zenith and no scale has nothing reduced, and its reply mentions neither.
+10. A request with no zenith and no scale has its distances only rounded to 0.001, and its reply
+    mentions neither, nor says `reduced`.
+11. A fourth decimal of 0 gives the same answer as leaving it off.
 
 ## Other rules
 - A miss that's exactly at its limit passes.
 - A miss is judged after rounding, as its east and north are printed. Places are rounded to 0.001, and
   azimuths between known points to 0.1 seconds. So a miss that's over its limit by up to 0.0007 can
-  pass, which matters only if the limit is a few thousandths.
+  pass, which matters only if the limit is a few thousandths. Rounding fourth decimals can move it
+  further, by up to 0.0005 for each leg and 0.0007 for each known end, and can turn a short sight.
+- Known points that round to the same thousandths are in the same place. So one can't be sighted from
+  the other, and a traverse between them is a loop.
 - A known point in mid-traverse is refused, since adjusting would move it. Send two traverses.
 - Five suspects at most are shown, even on a straight route, where the right leg may be among the rest.
 - Corrections are rounded as a running total, so each station's shift is the nearest to its exact
   share, and equal legs can get corrections that differ by one step.
 - A number with too many decimals is refused, and never rounded, even if the extra ones are zeros.
-- Distances run from 0.001 to 999999.999, and coordinates to 99999999.999 either way. A tolerance runs
-  from 0.1 to 3600 seconds, and from 1:1 to 1:1000000.
+- Distances run from 0.001 to 999999.999, and coordinates to 99999999.999 either way, as they're
+  written and before any rounding. A tolerance runs from 0.1 to 3600 seconds, and from 1:1 to 1:1000000.
 - A station's fifth word is taken for its zenith if it's an angle, or if it follows a distance.
   Otherwise the line has the wrong number of values. A line's faults are named from the left.
 - A reduced distance that's too long is refused at its leg's line, wherever the scale comes, and only
@@ -47,10 +52,14 @@ None.
   value nearest to what the geometry suggests, and counts for less the worse it fits. So in work that
   was already near its limit it can come out as `unexplained`. If the work only passed by the rounding
   of its places or of its angles' corrections, the blunder can be missed.
+- A distance that `fits` can have a fourth decimal only if the booked one has one other than 0. So by
+  rule 11, 173.1505 that's booked as 173.1550 isn't named as `swapped-digits`, though its leg is
+  still a suspect.
 - If a leg's distance and its zenith are equally likely, the distance is named. A wrong digit in a
   zenith has to fit more closely than one in a distance, since so many nearly fit by chance.
 - Rule 7 comes before rule 5: a request that's sent again with a value that `fits` can get `pad`
-  first, since a reply that closes is longer than one that fails.
+  first, since a reply that closes is longer than one that fails. And a fourth decimal of 0 counts
+  toward a request's size like any other byte, so it can spare a `pad`.
 - The server is for a trusted network, and has no quota for senders. The search grows with the square
   of the legs, so a 300-leg failure can take 40 ms, or 50 with zeniths, and 100 of those a second keep
   everyone waiting.
