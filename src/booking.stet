@@ -1,11 +1,12 @@
 // What the lines of a request say, for claims. A row is the words of one line. Nothing here runs,
-// and it shares only the readers of numbers, and `azimuth_to`, with the code that reads a request.
+// and it shares only the readers of numbers, `rounded` and `azimuth_to` with the code that reads a
+// request.
 import ./reduction { Fieldwork, Shot, reduction_of }
 import ./request { Request }
-import ./traverse { Point, Tolerance, Traverse }
+import ./traverse { BookedPoint, Point, Tolerance, Traverse }
 import ./units { Angle, Distance, Scale, Zenith }
 
-pub spec fn gives_point(row: [Str], name: Str, point: Point) -> Bool {
+pub spec fn gives_point(row: [Str], name: Str, point: BookedPoint) -> Bool {
   row is ["known", word, east, north]
     and word == name
     and units.read_coordinate(east) == point.east
@@ -15,15 +16,16 @@ pub spec fn gives_point(row: [Str], name: Str, point: Point) -> Bool {
 // The traverse starts and ends where `known` lines put its first and last stations. No other
 // station is named in one, and none gives an end another place.
 pub spec fn has_known_ends_only(rows: [List<Str>], request: Request) -> Bool {
-  Request { stations, work: Fieldwork { traverse, .. } } = request
+  Request { stations, start, end, work: Fieldwork { traverse, .. } } = request
   last = stations.size - 1
-  (any row in rows { gives_point(row, stations[0], traverse.start) })
-    and (any row in rows { gives_point(row, stations[last], traverse.end) })
+  (any row in rows { gives_point(row, stations[0], start) })
+    and (any row in rows { gives_point(row, stations[last], end) })
+    and traverse.start == start.rounded()
+    and traverse.end == end.rounded()
     and every row in rows {
       every at, name in stations {
         if row is ["known", word, _, _] and word == name {
-          (at == 0 or at == last)
-            and gives_point(row, name, if at == 0 { traverse.start } else { traverse.end })
+          (at == 0 or at == last) and gives_point(row, name, if at == 0 { start } else { end })
         }
       }
     }
@@ -76,7 +78,7 @@ pub spec fn gives_shot(row: [Str], shot: Shot) -> Bool {
 
 // The names, the measurements and the tolerance are the ones in the rows, in the order given.
 pub spec fn is_as_booked(rows: [List<Str>], request: Request) -> Bool {
-  Request { stations, work: Fieldwork { traverse, .. } } = request
+  Request { stations, work: Fieldwork { traverse, .. }, .. } = request
   booked = rows.filter(row => is_station_row(row))
   first_turn = traverse.opening.first_turn()
   booked.size == stations.size
@@ -157,8 +159,9 @@ pub spec fn gives_sight(rows: [List<Str>], keyword: Str, from: Point, azimuth: A
 // A target is a known point if any has its name, and else an azimuth.
 spec fn is_toward(rows: [List<Str>], target: Str, from: Point, azimuth: Angle) -> Bool {
   if any row in rows { row is ["known", name, _, _] and name == target } {
-    any point: Point {
-      (any row in rows { gives_point(row, target, point) }) and from.azimuth_to(point) == azimuth
+    any point: BookedPoint {
+      (any row in rows { gives_point(row, target, point) })
+        and from.azimuth_to(point.rounded()) == azimuth
     }
   } else {
     units.read_angle(target) == azimuth

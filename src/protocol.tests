@@ -414,3 +414,69 @@ test "a reduced distance that's too long is refused at its leg, wherever the sca
   expect_answer(changed(long, "0.9996", "1.01"), "refused t\nline 6: {why}")
   expect_answer(changed(long, "scale 0.9996", "") + "\nscale 1.01", "refused t\nline 6: {why}")
 }
+
+test "a sight uses each coordinate to the nearest thousandth" {
+  (booked, rounded) = each(
+    ("1000.0000 2500.0000", "1000 2500"),
+    ("1000.0001 2500.0004", "1000 2500"),
+    ("1000.0005 2500.0004", "1000.001 2500"),
+    ("-0.0005 2000.0005", "-0.001 2000.001"),
+  )
+  expect answer(changed(example_loop, "1000.000 2500.000", booked))
+    == answer(changed(example_loop, "1000.000 2500.000", rounded))
+}
+
+test "the miss is between the rounded ends, and the ends keep every decimal" {
+  expect_answer(
+    """
+      traverse t
+      tolerance 20 1:10000
+      known A -0.0005 -0.0004
+      known C 100.0005 100.0000
+      bearing A 90-00-00 100
+      station B 90-00-00 100
+      station C
+      """,
+    """
+      closes t
+      length 200.000
+      angles unchecked
+      measured -0.002 +0.000 miss 0.002 ratio 1:100000 ok
+      leg A B +0.001 +0.000
+      leg B C +0.001 +0.000
+      point A -0.0005 -0.0004
+      point B 100.000 0.000
+      point C 100.0005 100.000
+      """,
+  )
+}
+
+test "a loop starts and ends on its known point, to the fourth decimal" {
+  plain = answer(example_loop) else panic("that's a request")
+  expect answer(changed(example_loop, "1000.000 2000.000", "999.9995 2000.0004"))
+    == plain.replace("point A 1000.000 2000.000", "point A 999.9995 2000.0004")
+}
+
+test "known points that round alike are in the same place" {
+  expect_answer(
+    example_loop_ending("station A2\nknown A2 1000.0004 1999.9995"),
+    "refused job-17\nline 10: a loop needs a closing angle and a foresight",
+  )
+  expect_answer(
+    changed(example_loop, "1000.000 2500.000", "1000.0004 1999.9995"),
+    "refused job-17\nline 5: MAST is where the instrument stands",
+  )
+}
+
+test "a coordinate is refused with a fifth decimal, or if it's out of range as written" {
+  word = each("98.44200", "99999999.9991", "-99999999.9991")
+  expect_answer(
+    changed(uphill, "98.441 0", each("{word} 0", "0 {word}")),
+    "refused t\nline 5: a coordinate is -99999999.999 to 99999999.999, with up to four decimals",
+  )
+}
+
+test "the ends of a coordinate's range are accepted with four decimals" {
+  expect answer(changed(uphill, "98.441", each("99999999.9990", "-99999999.9990"))) is some(text)
+    and text.starts_with("fails t\n")
+}

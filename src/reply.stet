@@ -6,7 +6,7 @@ import ./reduction { Fieldwork }
 import ./report { Report }
 import ./request { Problem, Request }
 import ./traverse { Traverse }
-import ./units { angle_text, length_text, seconds_text }
+import ./units { angle_text, booked_text, length_text, seconds_text }
 import ./wording
 
 const max_suspects_shown = 5
@@ -75,10 +75,22 @@ fn adjustment_lines(request: Request, adjusted: Adjustment) -> Text {
   for station, place in adjusted.places {
     invariant text == corrections + wording.point_lines(request, adjusted.places[..station])
 
-    text.add("point {names[station]} {length_text(place.east)} {length_text(place.north)}\n")
+    text.add("point {names[station]} {place_text(request, station, place)}\n")
   }
 
   text
+}
+
+// The ends were rounded for the adjustment. They're written as given, so that they don't move.
+fn place_text(request: Request, station: Size, place: Vector) -> Text {
+  claim result == wording.coordinates(request, station, place)
+
+  if 0 < station < request.stations.size - 1 {
+    return "{length_text(place.east)} {length_text(place.north)}"
+  }
+
+  known = if station == 0 { request.start } else { request.end }
+  "{booked_text(known.east)} {booked_text(known.north)}"
 }
 
 fn reduced_text(work: Fieldwork, leg: Size) -> Text {
@@ -108,7 +120,7 @@ fn suspect_lines(request: Request, checks: Closure, suspects: [Suspect]) -> Text
 fn guess_text(request: Request, guess: Guess) -> Text {
   claim result == wording.guess(request, guess)
 
-  Request { stations: names, work: Fieldwork { traverse, shots, .. } } = request
+  Request { stations: names, work: Fieldwork { traverse, shots, .. }, .. } = request
   match guess {
     :angle(at, value) => {
       name = names[at + traverse.opening.first_turn()]

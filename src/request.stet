@@ -3,12 +3,15 @@ import ./booking {
   gives_point, gives_scale, gives_tolerance, has_one_place_for_each_name, is_station_row,
 }
 import ./reduction { Fieldwork, Shot }
-import ./traverse { AngleTolerance, Opening, Point, Ratio, Tolerance, Traverse, max_legs }
-import ./units { Angle, Coordinate, Distance, Scale, Zenith }
+import ./traverse {
+  AngleTolerance, BookedPoint, Opening, Point, Ratio, Tolerance, Traverse, max_legs,
+}
+import ./units { Angle, BookedCoordinate, Distance, Scale, Zenith }
 
 const max_name_size = 20
 
-pub data Request { stations: List<Text>, work: Fieldwork }
+// `start` and `end` are the known ends as they were given, which the traverse has rounded.
+pub data Request { stations: List<Text>, start: BookedPoint, end: BookedPoint, work: Fieldwork }
   where stations.size == work.shots.size + 1
 
 // Why a request can't be read. Its line is none if the trouble is that a line is missing.
@@ -25,7 +28,7 @@ type Sight { line: Int, target: Text }
 type FieldBook {
   tolerance: Tolerance? = none,
   scale: Scale? = none,
-  known: Map<Text, Point> = Map(),
+  known: Map<Text, BookedPoint> = Map(),
   backsight: Sight? = none,
   foresight: Sight? = none,
   stations: List<Station> = [],
@@ -132,9 +135,11 @@ fn shot_in(line: Int, words: [Str]) -> Shot? {
   }
 }
 
-fn coordinate_in(line: Int, word: Str) -> Coordinate {
-  units.read_coordinate(word)
-    else fail problem(line, "a coordinate is -99999999.999 to 99999999.999")
+fn coordinate_in(line: Int, word: Str) -> BookedCoordinate {
+  units.read_coordinate(word) else fail problem(
+    line,
+    "a coordinate is -99999999.999 to 99999999.999, with up to four decimals",
+  )
 }
 
 fn read_tolerance(seconds: Str, ratio: Str) -> Tolerance? {
@@ -212,7 +217,10 @@ fn FieldBook.add_line(edit self, line: Int, words: [Str]) {
     ["known", word, east, north] => {
       name = name_in(line, word)
       if @known.has(name) { fail problem(line, "{name} is already known") }
-      @known[name] = Point { east: coordinate_in(line, east), north: coordinate_in(line, north) }
+      @known[name] = BookedPoint {
+        east: coordinate_in(line, east),
+        north: coordinate_in(line, north),
+      }
     }
     ["backsight", target] => {
       if @backsight is not none { fail problem(line, "there's already a backsight") }
@@ -243,7 +251,7 @@ fn FieldBook.add_station(edit self, line: Int, words: [Str]) {
 
 fn FieldBook.request(self) -> Request {
   claim if succeeds {
-    Request { stations: names, work: Fieldwork { traverse, .. } } = result
+    Request { stations: names, work: Fieldwork { traverse, .. }, .. } = result
     names.size == @stations.size
       and (every at, name in names { name == @stations[at].name })
       and (every at, angle in traverse.angles {
@@ -257,9 +265,11 @@ fn FieldBook.request(self) -> Request {
   claim if succeeds { booking.is_reduced(result.work) }
 
   claim if succeeds {
-    Request { stations: names, work: Fieldwork { traverse, .. } } = result
-    @known.get(names[0]) == traverse.start
-      and @known.get(names[names.size - 1]) == traverse.end
+    Request { stations: names, start, end, work: Fieldwork { traverse, .. } } = result
+    @known.get(names[0]) == start
+      and @known.get(names[names.size - 1]) == end
+      and traverse.start == start.rounded()
+      and traverse.end == end.rounded()
       and (every at in 1..names.size - 1 { not @known.has(names[at]) })
       and has_one_place_for_each_name(names)
   }
@@ -291,8 +301,9 @@ fn FieldBook.request(self) -> Request {
   if @stations.size < 2 { fail problem(none, "a traverse needs at least two stations") }
   first = @stations[0]
   last = @stations[@stations.size - 1]
-  start = @known_point(first)
-  end = @known_point(last)
+  known_start = @known_point(first)
+  known_end = @known_point(last)
+  (start, end) = (known_start.rounded(), known_end.rounded())
   @check_route()
   opening = @opening(first, start)
   foresight = @closing_azimuth(last, end)
@@ -317,7 +328,12 @@ fn FieldBook.request(self) -> Request {
   }
 
   work = Fieldwork { traverse, shots: @stations.filter_map(station => station.shot), scale: @scale }
-  Request { stations: @stations.map(station => station.name), work }
+  Request {
+    stations: @stations.map(station => station.name),
+    start: known_start,
+    end: known_end,
+    work,
+  }
 }
 
 // The scale can come after the legs, so they're reduced only once every line is read.
@@ -328,7 +344,7 @@ fn FieldBook.reduced_distances(self) -> List<Distance> {
   })
 }
 
-fn FieldBook.known_point(self, station: Station) -> Point {
+fn FieldBook.known_point(self, station: Station) -> BookedPoint {
   @known.get(station.name)
     else fail problem(station.line, "a traverse can't start or end at unknown {station.name}")
 }
@@ -400,7 +416,7 @@ fn FieldBook.closing_azimuth(self, last: Station, end: Point) -> Angle? {
 
 fn FieldBook.azimuth(self, from: Point, sight: Sight) -> Angle {
   if @known.get(sight.target) is some(target) {
-    return from.azimuth_to(target)
+    return from.azimuth_to(target.rounded())
       else fail problem(sight.line, "{sight.target} is where the instrument stands")
   }
 
@@ -467,7 +483,7 @@ spec fn is_sight_of(rows: [List<Str>], keyword: Str, sight: Sight?) -> Bool {
 spec fn FieldBook.sights(self, sight: Sight?, from: Point, azimuth: Angle) -> Bool {
   target = sight?.target else return false
   if @known.get(target) is some(point) {
-    from.azimuth_to(point) == azimuth
+    from.azimuth_to(point.rounded()) == azimuth
   } else {
     units.read_angle(target) == azimuth
   }

@@ -1,11 +1,20 @@
 // A traverse, with its distances reduced. Its stations are numbered from 0, and leg n runs from
 // station n to the next.
-import ./units { Angle, Coordinate, Distance }
+import ./units { Angle, BookedCoordinate, Coordinate, Distance }
 
 // With this many legs, any reply still fits in one datagram.
 pub const max_legs = 300
 
 pub data Point { east: Coordinate, north: Coordinate }
+
+// A known point as it was given. The sights and the misses use it rounded.
+pub data BookedPoint { east: BookedCoordinate, north: BookedCoordinate }
+
+pub fn BookedPoint.rounded(self) -> Point {
+  claim result.east == units.rounded(@east) and result.north == units.rounded(@north)
+
+  Point { east: units.rounded(@east), north: units.rounded(@north) }
+}
 
 pub type AngleTolerance = Int where 1 <= it <= units.degree
 pub type Ratio = Int where 1 <= it <= 1_000_000

@@ -1,5 +1,6 @@
 // Lengths and angles, and how they're written. They're counted in whole steps, so that sums of them
 // are exact. A length counts thousandths of the surveyor's unit, and an angle tenths of a second.
+// A length as it's booked counts ten-thousandths.
 
 pub const second = 10
 pub const minute = 60 * second
@@ -9,10 +10,14 @@ pub const full_turn = 360 * degree
 pub const max_distance = 999_999_999
 pub const unit_scale = 100_000_000
 
+// One step of a length, in the steps of a booked one.
+pub const thousandth = 10
+
 // Angles turn clockwise. An azimuth is the angle from north.
 pub type Angle = Int where 0 <= it < full_turn
 pub type Distance = Int where 1 <= it <= max_distance
 pub type Coordinate = Int where -99_999_999_999 <= it <= 99_999_999_999
+pub type BookedCoordinate = Int where -999_999_999_990 <= it <= 999_999_999_990
 
 // The angle from straight up, on either face of the instrument.
 pub type Zenith = Int where 45 * degree <= it <= 135 * degree or 225 * degree <= it <= 315 * degree
@@ -20,11 +25,12 @@ pub type Zenith = Int where 45 * degree <= it <= 135 * degree or 225 * degree <=
 // A grid's scale factor, in parts of `unit_scale`.
 pub type Scale = Int where 99_000_000 <= it <= 101_000_000
 
+type TenThousandths = Decimal(4)
 type Thousandths = Decimal(3)
 type Tenths = Decimal(1)
 type Factor = Decimal(8)
 
-// Decimal's reader would also take a slip of the finger such as "12e1" or "1.2000" for a number.
+// Decimal's reader would also take a slip of the finger such as "12e1" or "1.20000" for a number.
 fn is_plain_number(word: Str, decimals: Int) -> Bool {
   word.trim_prefix("-").bytes.all(c => c.is_digit() or c == '.')
     and (word.cut('.').1 else "").size <= decimals
@@ -34,9 +40,23 @@ fn read_length(word: Str) -> Int? {
   if is_plain_number(word, decimals: 3) { (try Thousandths.read(word)).units } else { none }
 }
 
+fn read_booked(word: Str) -> Int? {
+  if is_plain_number(word, decimals: 4) { (try TenThousandths.read(word)).units } else { none }
+}
+
 pub fn read_distance(word: Str) -> Distance? { Distance.of(try read_length(word)) }
 
-pub fn read_coordinate(word: Str) -> Coordinate? { Coordinate.of(try read_length(word)) }
+pub fn read_coordinate(word: Str) -> BookedCoordinate? {
+  BookedCoordinate.of(try read_booked(word))
+}
+
+// To the nearest step, with a half going away from zero.
+pub fn rounded(booked: BookedCoordinate) -> Coordinate {
+  claim (10 * result - booked).abs() <= 5
+  claim if (10 * result - booked).abs() == 5 { (10 * result).abs() > booked.abs() }
+
+  (booked + booked.sign() * thousandth / 2) / thousandth
+}
 
 // Reads a number of seconds, such as "7.5", as an angle.
 pub fn read_seconds(word: Str) -> Angle? {
@@ -75,6 +95,12 @@ pub fn angle_from_digits(number: Int) -> Angle? {
 
 pub fn length_text(length: Int) -> Text { Thousandths.units(length).text() }
 
+// A fourth decimal of 0 is left off, so that it makes no difference whether it was booked.
+pub fn booked_text(length: Int) -> Text {
+  if length % thousandth == 0 { return length_text(length / thousandth) }
+  TenThousandths.units(length).text()
+}
+
 pub fn seconds_text(angle: Int) -> Text { Tenths.units(angle).text() }
 
 pub fn angle_text(angle: Angle) -> Text {
@@ -107,7 +133,11 @@ pub proof fn distances_read_back(distance: Distance) {
 }
 
 pub proof fn coordinates_read_back(coordinate: Coordinate) {
-  claim read_coordinate(length_text(coordinate)) == coordinate
+  claim read_coordinate(length_text(coordinate)) == 10 * coordinate
+}
+
+pub proof fn booked_coordinates_read_back(coordinate: BookedCoordinate) {
+  claim read_coordinate(booked_text(coordinate)) == coordinate
 }
 
 pub proof fn zeniths_read_back(zenith: Zenith) {

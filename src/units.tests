@@ -1,12 +1,21 @@
 expect read_distance("123.45") == 123_450
 expect read_distance("7") == 7_000
-expect read_coordinate("-0.001") == -1
+expect read_coordinate("-0.001") == -10
+expect read_coordinate("-0.0001") == -1
 expect read_seconds("7.5") == 75
 expect read_angle("87-05-30") == 87 * degree + 5 * minute + 30 * second
 expect read_angle("000-00-00.1") == 1
 expect angle_text(full_turn - 1) == "359-59-59.9"
 expect angle_text(degree + minute + second) == "1-01-01.0"
 expect length_text(-1) == "-0.001"
+expect booked_text(-1) == "-0.0001"
+expect booked_text(-10) == "-0.001"
+expect booked_text(0) == "0.000"
+
+test "a coordinate is rounded to the nearest step, with a half going away from zero" {
+  (booked, steps) = each((4, 0), (5, 1), (14, 1), (25, 3), (999_999_999_990, 99_999_999_999))
+  expect rounded(booked) == steps and rounded(-booked) == -steps
+}
 
 test "a distance is refused, and never rounded or guessed at" {
   word =
@@ -36,14 +45,18 @@ test "an angle is refused unless it's whole and in range" {
 test "what's written reads back" (angle: Angle, distance: Distance, coordinate: Coordinate) {
   expect read_angle(angle_text(angle)) == angle
   expect read_distance(length_text(distance)) == distance
-  expect read_coordinate(length_text(coordinate)) == coordinate
+  expect read_coordinate(length_text(coordinate)) == coordinate * thousandth
+}
+
+test "what's booked reads back" (coordinate: BookedCoordinate) {
+  expect read_coordinate(booked_text(coordinate)) == coordinate
 }
 
 test "a number with fewer decimals is read exactly" (whole: u16, digit: u8) {
   last = Int(digit) % 10
   for (decimals, steps) in [("", 0), (".{last}", 100 * last), (".0{last}", 10 * last)] {
-    expect read_coordinate("{whole}{decimals}") == Int(whole) * 1000 + steps
-    expect read_coordinate("-{whole}{decimals}") == -(Int(whole) * 1000 + steps)
+    expect read_coordinate("{whole}{decimals}") == (Int(whole) * 1000 + steps) * thousandth
+    expect read_coordinate("-{whole}{decimals}") == -(Int(whole) * 1000 + steps) * thousandth
     expect read_distance("1{decimals}") == 1000 + steps
   }
 

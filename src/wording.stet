@@ -14,6 +14,15 @@ spec fn line(words: [[u8]]) -> [u8] { words.join(" ") + "\n" }
 
 spec fn length(thousandths: Int) -> [u8] { fixed_point_text(thousandths, 3) }
 
+// It has three decimals, or four if the fourth isn't 0.
+spec fn booked_length(ten_thousandths: Int) -> [u8] {
+  if ten_thousandths % 10 == 0 {
+    length(ten_thousandths / 10)
+  } else {
+    fixed_point_text(ten_thousandths, 4)
+  }
+}
+
 spec fn seconds(tenths: Int) -> [u8] { fixed_point_text(tenths, 1) }
 
 spec fn with_sign(steps: Int, decimals: Int) -> [u8] {
@@ -99,11 +108,25 @@ pub spec fn leg_lines(request: Request, east: [Int], north: [Int]) -> [u8] {
   ])
 }
 
+// The known ends are the request's own, to the last decimal.
+pub spec fn coordinates(request: Request, station: Int, place: Vector) -> [u8] {
+  Request { stations, start, end, .. } = request
+  if station == 0 {
+    return booked_length(start.east) + " " + booked_length(start.north)
+  }
+
+  if station >= stations.size - 1 {
+    return booked_length(end.east) + " " + booked_length(end.north)
+  }
+
+  length(place.east) + " " + length(place.north)
+}
+
 pub spec fn point_lines(request: Request, places: [Vector]) -> [u8] {
   place = places.last() else return ""
   station = places.size - 1
   point_lines(request, places[..station])
-    + line(["point", name(request, station), length(place.east), length(place.north)])
+    + line(["point", name(request, station), coordinates(request, station, place)])
 }
 
 pub spec fn adjustment_lines(request: Request, adjusted: Adjustment) -> [u8] {
