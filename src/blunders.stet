@@ -6,7 +6,7 @@ import ./leeway
 import ./reduction { Fieldwork, Shot }
 import ./slips { Slip }
 import ./traverse { Traverse, max_legs }
-import ./units { Angle, Distance, Zenith }
+import ./units { Angle, BookedDistance, Distance, Zenith }
 
 // About the misfit that careful work leaves anyway. A closer fit than this is mostly luck.
 const ordinary_misfit = 0.1
@@ -25,7 +25,7 @@ pub type Change = angle(at: Size, value: Angle) | distance(at: Size, value: Dist
 // Another value for one measurement, as it would have been booked. Slips are made in these digits.
 pub type Guess =
   | angle(at: Size, value: Angle)
-  | distance(at: Size, value: Distance)
+  | distance(at: Size, value: BookedDistance)
   | zenith(at: Size, value: Zenith)
 
 // The lower its cost, the likelier it is to be the blunder.
@@ -254,7 +254,7 @@ fn undo_zenith(work: Fieldwork, slip: Slip, estimate: Change) -> Guess? {
 
   :distance(at, reduced) = estimate else return none
   shot = work.shots[at]
-  best = F64(reduced) / F64(shot.distance)
+  best = F64(reduced * units.thousandth) / F64(shot.distance)
   values = slip.true_zeniths(try shot.zenith)
   :zenith(at, try values.min_by(value => (reduction.factor(value, work.scale) - best).abs()))
 }

@@ -5,7 +5,7 @@ import ./samples {
   changed, drift, hilly_loop, link, textbook_loop, traverse_of, without_foresight, work_of,
 }
 import ./traverse { Opening, Point, Tolerance }
-import ./units { Zenith, degree, full_turn, minute, second }
+import ./units { Zenith, degree, full_turn, minute, second, thousandth }
 
 fn guesses_for(text: Str) -> List<Guess> { suspects(work_of(text)).map(suspect => suspect.guess) }
 
@@ -29,13 +29,13 @@ test "after a bearing, the first angle is the second station's" {
 }
 
 test "a bad distance is found by its direction" {
-  expect guesses_for(changed(link, "-00 200", "-00 217.53")) == [:distance(1, 200_000)]
+  expect guesses_for(changed(link, "-00 200", "-00 217.53")) == [:distance(1, 2_000_000)]
 }
 
 test "parallel legs are both suspects, unless one is too short to hold the error" {
   expect guesses_for(changed(link, "-00 300", "-00 317.53"))
-    == [:distance(0, 82_470), :distance(2, 300_000)]
-  expect guesses_for(changed(link, "-00 300", "-00 417.53")) == [:distance(2, 300_000)]
+    == [:distance(0, 824_700), :distance(2, 3_000_000)]
+  expect guesses_for(changed(link, "-00 300", "-00 417.53")) == [:distance(2, 3_000_000)]
 }
 
 test "nothing is blamed for what no one mistake explains" {
@@ -48,7 +48,7 @@ test "a blunder is found in work that closed only once it was balanced" {
   expect guesses_for(changed(strict, "B 180-00-09", "B 108-00-09"))
     == [:angle(1, 180 * degree + 9 * second)]
   expect guesses_for(changed(strict, "D 180-00-09 100", "D 180-00-09 10"))[0]
-    == :distance(3, 100_000)
+    == :distance(3, 1_000_000)
 }
 
 test "a bad angle is found on a straight route that was already near its limit" {
@@ -105,8 +105,8 @@ test "a bad distance is found in rough work, though its best fit won't do" {
 
 test "a slip is named, with the value that it came from" {
   (part, booked, guess, slip) = each<(Str, Str, Guess, Slip)>(
-    ("647.25", "674.25", :distance(0, 647_250), :swapped_digits),
-    ("610.24", "616.24", :distance(3, 610_240), :wrong_digit),
+    ("647.25", "674.25", :distance(0, 6_472_500), :swapped_digits),
+    ("610.24", "616.24", :distance(3, 6_102_400), :wrong_digit),
     ("17-12-59", "17-21-59", :angle(1, 17 * degree + 12 * minute + 590), :swapped_digits),
     ("17-12-59", "18-12-59", :angle(1, 17 * degree + 12 * minute + 590), :wrong_digit),
     ("17-12-59", "342-47-01", :angle(1, 17 * degree + 12 * minute + 590), :wrong_way),
@@ -117,7 +117,7 @@ test "a slip is named, with the value that it came from" {
 
 test "swapped digits tell parallel legs apart" {
   expect guesses_for(changed(link, "-00 300", "-00 30"))
-    == [:distance(2, 300_000), :distance(0, 370_000)]
+    == [:distance(2, 3_000_000), :distance(0, 3_700_000)]
 }
 
 test "a zenith's slip is named, on either face, with the value that it came from" {
@@ -142,12 +142,12 @@ test "a leg is one suspect, by its distance if its zenith is no likelier" {
   expect guesses_for(one_leg("86.603", "100 80-00-00")) == [:zenith(0, 60 * degree)]
 
   // A wrong digit in either would fit exactly, since 80-10-00 gives 17.806 too.
-  expect guesses_for(one_leg("17.806", "18.072 80-20-00")) == [:distance(0, 18_062)]
+  expect guesses_for(one_leg("17.806", "18.072 80-20-00")) == [:distance(0, 180_620)]
 }
 
 // The first would need a zenith of 40 degrees, and the second a distance over the longest.
 test "no value fits that a request couldn't have" {
-  expect guesses_for(one_leg("64.279", "100 50-00-00")) == [:distance(0, 83_910)]
+  expect guesses_for(one_leg("64.279", "100 50-00-00")) == [:distance(0, 839_100)]
   expect guesses_for(one_leg("900000", "999999 45-00-01")).is_empty()
 }
 
@@ -197,7 +197,7 @@ fn wild_blunder(edit rng: random.Rng, work: Fieldwork) -> Guess {
   }
 
   at = rng.below(shots.size)
-  :distance(at, max(1, shots[at].distance + rng.between(-70_000, 70_000)))
+  :distance(at, max(thousandth, shots[at].distance + rng.between(-70_000, 70_000) * thousandth))
 }
 
 fn wandering_survey(edit rng: random.Rng) -> Traverse {
@@ -243,7 +243,7 @@ fn swap_blunder(edit rng: random.Rng, work: Fieldwork) -> Guess {
       if units.read_angle(text) is some(value) { return :angle(at, value) }
     } else {
       at = rng.below(shots.size)
-      text = with_swap(edit rng, units.length_text(shots[at].distance))
+      text = with_swap(edit rng, units.booked_text(shots[at].distance))
       if units.read_distance(text) is some(value) { return :distance(at, value) }
     }
   }
@@ -440,7 +440,7 @@ test "a bad distance is a suspect at any scale and tolerance, unless the work on
     if not checks.closes() or room < 3.0 { continue }
 
     blunder: Guess =
-      :distance(rng.below(careful.distances.size), of_any_size(edit rng, 999_999_999))
+      :distance(rng.below(careful.distances.size), of_any_size(edit rng, 999_999_999) * thousandth)
     booked = blunder.booked_in(work) else continue
     expect closes(booked)
       or suspects(booked).any(suspect => suspect.guess.is_for_same_measurement(blunder))

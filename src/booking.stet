@@ -4,7 +4,7 @@
 import ./reduction { Fieldwork, Shot, reduction_of }
 import ./request { Request }
 import ./traverse { BookedPoint, Point, Tolerance, Traverse }
-import ./units { Angle, Distance, Scale, Zenith }
+import ./units { Angle, BookedDistance, Scale, Zenith }
 
 pub spec fn gives_point(row: [Str], name: Str, point: BookedPoint) -> Bool {
   row is ["known", word, east, north]
@@ -59,7 +59,7 @@ pub spec fn angle_of(row: [Str]) -> Angle? {
   if word.size <= Size.max_items() { units.read_angle(word) } else { none }
 }
 
-spec fn distance_of(row: [Str]) -> Distance? {
+spec fn distance_of(row: [Str]) -> BookedDistance? {
   word = row.get(3) else return none
   if word.size <= Size.max_items() { units.read_distance(word) } else { none }
 }

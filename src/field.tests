@@ -4,7 +4,7 @@ import math { tau }
 import random
 import ./reduction { Fieldwork, Shot }
 import ./traverse { Opening, Point, Tolerance, Traverse }
-import ./units { Angle, Distance, Scale, Zenith, degree, full_turn, half_turn, second }
+import ./units { Angle, Distance, Scale, Zenith, degree, full_turn, half_turn, second, thousandth }
 
 pub data Survey { truth: List<Point>, traverse: Traverse }
 
@@ -60,7 +60,11 @@ fn measure(edit rng: random.Rng, truth: [Point], has_foresight: Bool, shake: F64
 
 // The traverse as it's booked with horizontal distances and no scale.
 pub fn on_level(traverse: Traverse) -> Fieldwork {
-  Fieldwork { traverse, shots: traverse.distances.map(distance => Shot { distance }), scale: none }
+  Fieldwork {
+    traverse,
+    shots: traverse.distances.map(distance => Shot { distance: distance * thousandth }),
+    scale: none,
+  }
 }
 
 // The traverse as it's booked on slopes of up to `steepest`, and mostly with a scale. One leg in
@@ -75,9 +79,9 @@ pub fn on_slopes(edit rng: random.Rng, traverse: Traverse, steepest: Int) -> Fie
     slope = Distance.of(whole(ground / (F64(tilt) / F64(full_turn) * tau).cos()))
     shots.push(
       if slope is some(read) and rng.chance(0.9) {
-        Shot { distance: read, zenith }
+        Shot { distance: read * thousandth, zenith }
       } else {
-        Shot { distance: min(whole(ground), units.max_distance) }
+        Shot { distance: min(whole(ground), units.max_distance) * thousandth }
       }
     )
   }

@@ -471,12 +471,107 @@ test "known points that round alike are in the same place" {
 test "a coordinate is refused with a fifth decimal, or if it's out of range as written" {
   word = each("98.44200", "99999999.9991", "-99999999.9991")
   expect_answer(
-    changed(uphill, "98.441 0", each("{word} 0", "0 {word}")),
+    changed(collected_leg("100.0004"), "98.4420 0", each("{word} 0", "0 {word}")),
     "refused t\nline 5: a coordinate is -99999999.999 to 99999999.999, with up to four decimals",
   )
 }
 
 test "the ends of a coordinate's range are accepted with four decimals" {
-  expect answer(changed(uphill, "98.441", each("99999999.9990", "-99999999.9990"))) is some(text)
+  expect answer(
+    changed(collected_leg("100.0004"), "98.4420", each("99999999.9990", "-99999999.9990"))
+  ) is some(text) and text.starts_with("fails t\n")
+}
+
+test "a fourth decimal of 0 changes nothing, whether the loop closes or fails" {
+  plain = changed(example_loop, "173.155", each("173.155", "137.155", "173.255", "180.012"))
+  zeros =
+    plain.split('\n').map(line => line.words().map(word => with_zero(word)).join(" ")).join("\n")
+  expect zeros.size == plain.size + 8 and answer(zeros) == answer(plain)
+}
+
+fn with_zero(word: Str) -> Text {
+  if word.contains(".") { "{word}0" } else { word }
+}
+
+// The loop in README.md, as a data collector writes it.
+fn collected_loop() -> Text {
+  var text = changed(example_loop, "1000.000 2500.000", "1000.0001 2500.0004")
+  for (short, long) in [
+    ("148.377", "148.3774"),
+    ("121.906", "121.9055"),
+    ("173.155", "173.1549"),
+    ("129.352", "129.3516"),
+  ] {
+    text = changed(text, short, long)
+  }
+
+  text
+}
+
+test "fourth decimals are rounded, and no leg says that it's reduced" {
+  expect answer(collected_loop()) == answer(example_loop)
+
+  shorter = answer(changed(collected_loop(), "121.9055", "121.9054"))
+  expect shorter == answer(changed(example_loop, "121.906", "121.905"))
+  expect shorter is some(text)
+    and text.starts_with("closes job-17\nlength 572.789\n")
+    and text.contains("\npoint C 1201.630 1969.555\n")
+}
+
+test "a bad angle is found among distances with four decimals" {
+  expect_answer(changed(collected_loop(), "274-45-51", "247-45-51"), """
+    fails job-17
+    length 572.790
+    angles -97188.0 limit 44.7 over
+    measured +8.157 -94.851 miss 95.201 ratio 1:6 over
+    suspects 1 of 1
+    angle C booked 247-45-51.0 fits 274-45-51.0 swapped-digits
+    """)
+}
+
+test "a suspect distance is quoted with its fourth decimal, and slips are in its own digits" {
+  (booked, fits) = each(
+    ("137.1549", "173.1549 swapped-digits"),
+    ("173.5149", "173.1549 swapped-digits"),
+    ("178.1549", "173.1549 wrong-digit"),
+    ("137.1595", "173.1595 swapped-digits"),
+    ("190.0123", "173.159 unexplained"),
+  )
+  expect answer(changed(collected_loop(), "173.1549", booked)) is some(text)
+    and text.lines()[6] == "distance C D booked {booked} fits {fits}"
+}
+
+// One leg, booked with four decimals, that has a zenith and a scale.
+fn collected_leg(distance: Str) -> Text {
+  changed(changed(uphill, "98.441", "98.4420"), "100 80", "{distance} 80")
+}
+
+test "a reduced distance comes from all four decimals" {
+  expect_answer(collected_leg("100.0004"), """
+    closes t
+    length 98.442
+    angles unchecked
+    measured +0.000 +0.000 miss 0.000 ratio exact ok
+    leg A B +0.000 +0.000 reduced 98.442
+    point A 0.000 0.000
+    point B 98.442 0.000
+    """)
+}
+
+test "a value that fits has a fourth decimal only if the booked one has" {
+  (booked, quoted) =
+    each(("123.4567", "123.4567 fits 100.0006"), ("123.4560", "123.456 fits 100.001"))
+  expect_ending(collected_leg(booked), "distance A B booked {quoted} unexplained")
+}
+
+test "a distance is refused with a fifth decimal, or if it's out of range as written" {
+  expect_answer(
+    collected_leg(each("100.00040", "0.0009", "999999.9991")),
+    "refused t\nline 6: a distance is 0.001 to 999999.999, with up to four decimals",
+  )
+}
+
+test "the ends of a distance's range are accepted with four decimals" {
+  expect answer(collected_leg(each("0.0010", "999999.9990"))) is some(text)
     and text.starts_with("fails t\n")
 }

@@ -1,6 +1,8 @@
 // Reduces what an instrument reads to a distance on the grid.
 import ./traverse { Traverse }
-import ./units { Distance, Scale, Zenith, degree, half_turn, unit_scale }
+import ./units {
+  BookedDistance, Distance, Scale, Zenith, degree, half_turn, thousandth, unit_scale,
+}
 
 // A sine has 120 bits here. A float's 53 would now and then round a leg the wrong way, even one of
 // ordinary length.
@@ -13,7 +15,7 @@ const terms = 15
 type Fraction = i128 where 0 <= it <= one
 
 // A leg as it was booked. Its distance is along the slope if it has a zenith, and else horizontal.
-pub data Shot { distance: Distance, zenith: Zenith? = none }
+pub data Shot { distance: BookedDistance, zenith: Zenith? = none }
 
 // A traverse, with what its distances were reduced from. The checks and the adjustment get only the
 // traverse, so they can't tell who reduced it.
@@ -24,7 +26,7 @@ pub data Fieldwork { traverse: Traverse, shots: List<Shot>, scale: Scale? }
 // isn't given is 1.
 pub spec fn reduction_of(shot: Shot, scale: Scale?) -> Int {
   product = shot.distance * sine_of(shot.zenith) * (scale else 100_000_000)
-  step = one * 100_000_000
+  step = 10 * one * 100_000_000
   (2 * product + step) / (2 * step)
 }
 
@@ -33,21 +35,26 @@ pub fn Shot.reduced(self, scale: Scale?) -> Distance? {
   claim (result is none) == (reduction_of(self, scale) > 999_999_999)
   claim if result is some(reduced) { reduced == reduction_of(self, scale) }
 
-  // Only a scale over 1 can lengthen a leg, and a leg that has nothing to reduce stays as it is.
+  // Only a scale over 1 can lengthen a leg, and a leg that has nothing to reduce is only rounded.
   claim if (scale else unit_scale) <= unit_scale {
-    result is some(reduced) and reduced <= @distance
+    result is some(reduced) and reduced <= (@distance + 5) / 10
   }
 
-  claim if @zenith is none and scale is none { result == @distance }
+  claim if @zenith is none and scale is none { result == (@distance + 5) / 10 }
 
   // What `part_of` drops is less than one of the product's units, so it can't decide the rounding.
   product = Int(part_of(@distance * (scale else unit_scale), sine_of(@zenith)))
-  Distance.of((product + unit_scale / 2) / unit_scale)
+  step = thousandth * unit_scale
+  Distance.of((product + step / 2) / step)
 }
 
-// The distance to book for a leg, with the zenith that it has, that comes nearest to `reduced`.
-pub fn Fieldwork.unreduced(self, leg: Size, reduced: Distance) -> Distance {
-  min(units.nearest(F64(reduced) / factor(@shots[leg].zenith, @scale)), units.max_distance)
+// The distance to book for a leg, with the zenith and the decimals that it has, that comes nearest
+// to `reduced`.
+pub fn Fieldwork.unreduced(self, leg: Size, reduced: Distance) -> BookedDistance {
+  shot = @shots[leg]
+  step = units.precision_of(shot.distance)
+  steps = units.nearest(F64(reduced * thousandth / step) / factor(shot.zenith, @scale))
+  min(steps * step, units.max_booked_distance)
 }
 
 // What a distance is multiplied by. It's for estimates, since `reduced` is exact.

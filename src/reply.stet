@@ -127,8 +127,8 @@ fn guess_text(request: Request, guess: Guess) -> Text {
       "angle {name} booked {angle_text(traverse.angles[at])} fits {angle_text(value)}"
     }
     :distance(at, value) => {
-      booked = length_text(shots[at].distance)
-      "distance {names[at]} {names[at + 1]} booked {booked} fits {length_text(value)}"
+      booked = booked_text(shots[at].distance)
+      "distance {names[at]} {names[at + 1]} booked {booked} fits {booked_text(value)}"
     }
     :zenith(at, value) => {
       booked = angle_text(shots[at].zenith else panic("only a zenith that was booked is suspected"))

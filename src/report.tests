@@ -97,7 +97,7 @@ test "a survey is adjusted if its position passes by hand, and only then" (seed:
   }
 }
 
-type Leg { angle: units.Angle, distance: units.Distance, zenith: units.Zenith? }
+type Leg { angle: units.Angle, distance: units.BookedDistance, zenith: units.Zenith? }
 
 test "any traverse at all is assessed, and its known points stay put" (
   start: Point,
@@ -111,7 +111,7 @@ test "any traverse at all is assessed, and its known points stay put" (
   legs = [first] + rest.first_items(20)
   var angles = legs.map(leg => leg.angle)
   if closing is some(angle) { angles.push(angle) }
-  distances = legs.map(leg => leg.distance)
+  distances = legs.map(leg => units.Distance(units.rounded(leg.distance)))
   traverse = Traverse {
     start,
     end,
@@ -157,7 +157,7 @@ test "a traverse is assessed with each of its values at either extreme" (seed: u
 
     level = field.on_level(traverse)
     shots = traverse.distances.map(distance => Shot {
-      distance,
+      distance: distance * units.thousandth,
       zenith: units.Zenith((45 + 45 * rng.below(3)) * units.degree),
     })
 

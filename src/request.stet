@@ -6,7 +6,7 @@ import ./reduction { Fieldwork, Shot }
 import ./traverse {
   AngleTolerance, BookedPoint, Opening, Point, Ratio, Tolerance, Traverse, max_legs,
 }
-import ./units { Angle, BookedCoordinate, Distance, Scale, Zenith }
+import ./units { Angle, BookedCoordinate, BookedDistance, Distance, Scale, Zenith }
 
 const max_name_size = 20
 
@@ -114,8 +114,9 @@ fn angle_in(line: Int, word: Str) -> Angle {
   units.read_angle(word) else fail problem(line, "an angle is 0-00-00 to 359-59-59.9")
 }
 
-fn distance_in(line: Int, word: Str) -> Distance {
-  units.read_distance(word) else fail problem(line, "a distance is 0.001 to 999999.999")
+fn distance_in(line: Int, word: Str) -> BookedDistance {
+  units.read_distance(word)
+    else fail problem(line, "a distance is 0.001 to 999999.999, with up to four decimals")
 }
 
 fn zenith_in(line: Int, word: Str) -> Zenith {

@@ -1,5 +1,5 @@
 // The usual ways to misread or misbook a measurement, and what it might have been before each.
-import ./units { Angle, Distance, Zenith }
+import ./units { Angle, BookedDistance, Zenith }
 
 // `rarity` multiplies a suspect's cost. The fewer values that a slip could have come from, the less
 // likely it is that one of them fits by chance. The numbers were tuned on simulated surveys.
@@ -11,11 +11,11 @@ pub table Slip   | word: Str        | rarity: F64 {
 }
 
 // Leading zeros count, so that 012.345 can be a slip for 102.345 or 112.345.
-const distance_digits = 9
+const distance_digits = 10
 const angle_digits = 8
 
 // Whether this slip, made in booking the distance `actual`, could give `booked`.
-pub spec fn Slip.explains_distance(self, actual: Distance, booked: Distance) -> Bool {
+pub spec fn Slip.explains_distance(self, actual: BookedDistance, booked: BookedDistance) -> Bool {
   @explains_digits(actual, booked)
 }
 
@@ -37,8 +37,9 @@ spec fn written_digits(tenths: Int) -> Int {
 spec fn Slip.explains_digits(self, actual: Int, booked: Int) -> Bool {
   match self {
     :swapped_digits => actual != booked
-      and any place in 0..8 { is_swapped_at(actual, booked, place) }
-    :wrong_digit => actual != booked and any place in 0..9 { is_same_but_at(actual, booked, place) }
+      and any place in 0..9 { is_swapped_at(actual, booked, place) }
+    :wrong_digit => actual != booked
+      and any place in 0..10 { is_same_but_at(actual, booked, place) }
     :wrong_way => false
     :unexplained => true
   }
@@ -61,10 +62,14 @@ spec fn is_swapped_at(a: Int, b: Int, place: Int) -> Bool {
     and a / unit / 100 == b / unit / 100
 }
 
-pub fn Slip.true_distances(self, booked: Distance) -> List<Distance> {
+// A fourth decimal that's 0 may never have been written, so no slip is looked for in it.
+pub fn Slip.true_distances(self, booked: BookedDistance) -> List<BookedDistance> {
   claim every actual in result { @explains_distance(actual, booked) }
 
-  @true_numbers(booked, distance_digits).filter_map(number => Distance.of(number))
+  step = units.precision_of(booked)
+  @true_numbers(booked, distance_digits)
+    .filter(number => number % step == 0)
+    .filter_map(number => BookedDistance.of(number))
 }
 
 pub fn Slip.true_angles(self, booked: Angle) -> List<Angle> {
@@ -84,7 +89,7 @@ pub fn Slip.true_zeniths(self, booked: Zenith) -> List<Zenith> {
 }
 
 fn Slip.true_numbers(self, booked: Int, digits: Int) -> List<Int> {
-  require booked >= 0, 1 <= digits <= 9
+  require booked >= 0, 1 <= digits <= 10
   claim every number in result { number >= 0 and @explains_digits(number, booked) }
 
   numbers = match self {
@@ -100,7 +105,7 @@ fn Slip.true_numbers(self, booked: Int, digits: Int) -> List<Int> {
 fn digit_at(number: Int, place: Int) -> Int { number / Int(10).pow(place) % 10 }
 
 fn with_digit(number: Int, place: Int, digit: Int) -> Int {
-  require number >= 0, 0 <= place < 9, 0 <= digit <= 9
+  require number >= 0, 0 <= place < 10, 0 <= digit <= 9
   claim result >= 0 and is_same_but_at(result, number, place) by { cases place }
 
   number + (digit - digit_at(number, place)) * Int(10).pow(place)
@@ -108,7 +113,7 @@ fn with_digit(number: Int, place: Int, digit: Int) -> Int {
 
 // Swaps a digit with the one before it.
 fn swapped(number: Int, place: Int) -> Int {
-  require number >= 0, 0 <= place < 8
+  require number >= 0, 0 <= place < 9
   claim result >= 0 and is_swapped_at(result, number, place)
 
   halfway = with_digit(number, place, digit_at(number, place + 1))

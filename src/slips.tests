@@ -3,8 +3,9 @@ fn true_angles(slip: Slip, booked: Str) -> List<Text> {
   slip.true_angles(angle).map(value => units.angle_text(value))
 }
 
-expect Slip.swapped_digits.true_distances(12_334) == [12_343, 13_234, 21_334, 102_334]
-expect Slip.wrong_way.true_distances(12_334).is_empty()
+expect Slip.swapped_digits.true_distances(123_340) == [123_430, 132_340, 213_340, 1_023_340]
+expect Slip.swapped_digits.true_distances(111_105) == [111_150, 111_015, 1_011_105]
+expect Slip.wrong_way.true_distances(123_340).is_empty()
 expect true_angles(:wrong_way, "87-10-30") == ["272-49-30.0"]
 
 test "digits swap across an angle's dashes, if that leaves an angle" {
@@ -19,13 +20,25 @@ test "a zenith can only have been another zenith, and only by a slip in its digi
 }
 
 test "any digit of a distance can be wrong, but it can't have been nothing" {
-  expect Slip.wrong_digit.true_distances(123_456).size == 81
-  expect Slip.wrong_digit.true_distances(100_000).size == 80
+  expect Slip.wrong_digit.true_distances(1_234_560).size == 81
+  expect Slip.wrong_digit.true_distances(1_234_567).size == 90
+  expect Slip.wrong_digit.true_distances(1_000_000).size == 80
 }
 
-test "each slip, made again, undoes itself" (angle: Angle, distance: Distance) {
+test "each slip, made again, undoes itself" (angle: Angle, steps: units.Distance) {
+  distance = steps * units.thousandth
   for slip in Slip.all {
     expect slip.true_angles(angle).all(other => slip.true_angles(other).has(angle))
     expect slip.true_distances(distance).all(other => slip.true_distances(other).has(distance))
+  }
+}
+
+test "a slip in four decimals undoes itself, unless it left the fourth a 0" (
+  booked: BookedDistance,
+) {
+  for slip in Slip.all {
+    for other in slip.true_distances(booked) {
+      expect slip.true_distances(other).has(booked) == (other % 10 != 0 or booked % 10 == 0)
+    }
   }
 }

@@ -46,7 +46,7 @@ fn book_of(work: Fieldwork) -> Book {
   if foresight is some(azimuth) { head.push(["foresight", dms(azimuth)]) }
   for at, angle in angles { route[at + opening.first_turn()].push(dms(angle)) }
   for leg, shot in work.shots {
-    route[leg].push(decimal_text(shot.distance))
+    route[leg].push(decimal_text(shot.distance / 10))
     if shot.zenith is some(zenith) { route[leg].push(dms(zenith)) }
   }
 

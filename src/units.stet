@@ -12,11 +12,13 @@ pub const unit_scale = 100_000_000
 
 // One step of a length, in the steps of a booked one.
 pub const thousandth = 10
+pub const max_booked_distance = max_distance * thousandth
 
 // Angles turn clockwise. An azimuth is the angle from north.
 pub type Angle = Int where 0 <= it < full_turn
 pub type Distance = Int where 1 <= it <= max_distance
 pub type Coordinate = Int where -99_999_999_999 <= it <= 99_999_999_999
+pub type BookedDistance = Int where thousandth <= it <= max_booked_distance
 pub type BookedCoordinate = Int where -999_999_999_990 <= it <= 999_999_999_990
 
 // The angle from straight up, on either face of the instrument.
@@ -36,15 +38,11 @@ fn is_plain_number(word: Str, decimals: Int) -> Bool {
     and (word.cut('.').1 else "").size <= decimals
 }
 
-fn read_length(word: Str) -> Int? {
-  if is_plain_number(word, decimals: 3) { (try Thousandths.read(word)).units } else { none }
-}
-
 fn read_booked(word: Str) -> Int? {
   if is_plain_number(word, decimals: 4) { (try TenThousandths.read(word)).units } else { none }
 }
 
-pub fn read_distance(word: Str) -> Distance? { Distance.of(try read_length(word)) }
+pub fn read_distance(word: Str) -> BookedDistance? { BookedDistance.of(try read_booked(word)) }
 
 pub fn read_coordinate(word: Str) -> BookedCoordinate? {
   BookedCoordinate.of(try read_booked(word))
@@ -56,6 +54,11 @@ pub fn rounded(booked: BookedCoordinate) -> Coordinate {
   claim if (10 * result - booked).abs() == 5 { (10 * result).abs() > booked.abs() }
 
   (booked + booked.sign() * thousandth / 2) / thousandth
+}
+
+// The step that a distance was booked to. A fourth decimal of 0 counts as none.
+pub fn precision_of(booked: BookedDistance) -> Int {
+  if booked % thousandth == 0 { thousandth } else { 1 }
 }
 
 // Reads a number of seconds, such as "7.5", as an angle.
@@ -129,7 +132,11 @@ pub fn nearest(value: F64) -> Int {
 
 // A value that's copied from a reply into a request is read as the very number that was written.
 pub proof fn distances_read_back(distance: Distance) {
-  claim read_distance(length_text(distance)) == distance
+  claim read_distance(length_text(distance)) == 10 * distance
+}
+
+pub proof fn booked_distances_read_back(distance: BookedDistance) {
+  claim read_distance(booked_text(distance)) == distance
 }
 
 pub proof fn coordinates_read_back(coordinate: Coordinate) {

@@ -1,5 +1,6 @@
-expect read_distance("123.45") == 123_450
-expect read_distance("7") == 7_000
+expect read_distance("123.45") == 1_234_500
+expect read_distance("7") == 70_000
+expect read_distance("173.1549") == 1_731_549
 expect read_coordinate("-0.001") == -10
 expect read_coordinate("-0.0001") == -1
 expect read_seconds("7.5") == 75
@@ -19,7 +20,7 @@ test "a coordinate is rounded to the nearest step, with a half going away from z
 
 test "a distance is refused, and never rounded or guessed at" {
   word =
-    each("", ".", "0", "-1", "+1", "1.0001", "1.2000", "12e1", "1,5", "1.2.3", "1000000", "NaN")
+    each("", ".", "0", "-1", "+1", "1.00001", "1.20000", "12e1", "1,5", "1.2.3", "1000000", "NaN")
   expect read_distance(word) is none
 }
 
@@ -44,11 +45,12 @@ test "an angle is refused unless it's whole and in range" {
 
 test "what's written reads back" (angle: Angle, distance: Distance, coordinate: Coordinate) {
   expect read_angle(angle_text(angle)) == angle
-  expect read_distance(length_text(distance)) == distance
+  expect read_distance(length_text(distance)) == distance * thousandth
   expect read_coordinate(length_text(coordinate)) == coordinate * thousandth
 }
 
-test "what's booked reads back" (coordinate: BookedCoordinate) {
+test "what's booked reads back" (distance: BookedDistance, coordinate: BookedCoordinate) {
+  expect read_distance(booked_text(distance)) == distance
   expect read_coordinate(booked_text(coordinate)) == coordinate
 }
 
@@ -57,7 +59,7 @@ test "a number with fewer decimals is read exactly" (whole: u16, digit: u8) {
   for (decimals, steps) in [("", 0), (".{last}", 100 * last), (".0{last}", 10 * last)] {
     expect read_coordinate("{whole}{decimals}") == (Int(whole) * 1000 + steps) * thousandth
     expect read_coordinate("-{whole}{decimals}") == -(Int(whole) * 1000 + steps) * thousandth
-    expect read_distance("1{decimals}") == 1000 + steps
+    expect read_distance("1{decimals}") == (1000 + steps) * thousandth
   }
 
   expect read_seconds("{whole}") == Int(whole) * second

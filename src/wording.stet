@@ -148,7 +148,12 @@ pub spec fn guess(request: Request, guessed: Guess) -> [u8] {
     }
     :distance(leg, fits) => {
       booked = request.work.shots.get(leg)?.distance else return ""
-      "distance " + leg_name(request, leg) + " booked " + length(booked) + " fits " + length(fits)
+      "distance "
+        + leg_name(request, leg)
+        + " booked "
+        + booked_length(booked)
+        + " fits "
+        + booked_length(fits)
     }
     :zenith(leg, fits) => {
       shot = request.work.shots.get(leg) else return ""
