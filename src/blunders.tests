@@ -178,14 +178,26 @@ fn Guess.booked_in(self, work: Fieldwork) -> Fieldwork? {
 
 fn closes(work: Fieldwork) -> Bool { closure.check(work.traverse).closes() }
 
-type Ground = level | rolling | steep
+// How steep a survey's legs can be, in degrees, and how many decimals their distances have.
+table Ground        | steepest: Int | decimals: Int {
+  level             | 0             | 3
+  rolling           | 10            | 3
+  steep             | 45            | 3
+  level_collected   | 0             | 4
+  rolling_collected | 10            | 4
+  steep_collected   | 45            | 4
+}
+
+fn slopes() -> List<Ground> { Ground.all.filter(ground => ground.steepest > 0) }
 
 fn Ground.book(self, edit rng: random.Rng, traverse: Traverse) -> Fieldwork {
-  match self {
-    :level => field.on_level(traverse)
-    :rolling => field.on_slopes(edit rng, traverse, steepest: 10 * degree)
-    :steep => field.on_slopes(edit rng, traverse, steepest: 45 * degree)
+  work = if @steepest == 0 {
+    field.on_level(traverse)
+  } else {
+    field.on_slopes(edit rng, traverse, steepest: @steepest * degree)
   }
+
+  if @decimals == 4 { field.with_fourth_decimals(work) } else { work }
 }
 
 // Changes one measurement by an amount that has no pattern.
@@ -347,7 +359,7 @@ fn percent_within(ranks: [Int], places: Int) -> Int {
 // README.md quotes the least percentages in this test and the next.
 test "a bad zenith's leg is always a suspect, nearly always shown, and mostly first" {
   (mistake, first) = each<(Mistake, Int)>((:swap, 95), (:digit, 85), (:wild, 80))
-  ground = each(Ground.rolling, Ground.steep)
+  ground = each(slopes())
   ranks =
     ranks_of(ground, wandering_survey, (edit rng, work) => bad_zenith(edit rng, work, mistake))
   expect ranks.size > 200 and percent_within(ranks, 5) >= 99 and percent_within(ranks, 1) >= first
@@ -356,7 +368,7 @@ test "a bad zenith's leg is always a suspect, nearly always shown, and mostly fi
 test "on a nearly straight route, a bad zenith's leg is always a suspect, and mostly shown" {
   (mistake, shown, first) =
     each<(Mistake, Int, Int)>((:swap, 99, 85), (:digit, 85, 50), (:wild, 75, 25))
-  ground = each(Ground.rolling, Ground.steep)
+  ground = each(slopes())
   ranks = ranks_of(ground, road_survey, (edit rng, work) => bad_zenith(edit rng, work, mistake))
   expect ranks.size > 200
     and percent_within(ranks, 5) >= shown
@@ -366,7 +378,7 @@ test "on a nearly straight route, a bad zenith's leg is always a suspect, and mo
 // The other tests would let the leg's zenith stand for it.
 test "a bad slope distance nearly always comes first as a distance" {
   var rng = random.new(1), failed = 0, named = 0
-  (ground, is_swap) = (each(Ground.rolling, Ground.steep), each(true, false))
+  (ground, is_swap) = (each(slopes()), each(true, false))
   for _ in 0..2000 {
     surveyed = wandering_survey(edit rng)
     careful = ground.book(edit rng, surveyed)
@@ -439,8 +451,10 @@ test "a bad distance is a suspect at any scale and tolerance, unless the work on
     room = position_limit(careful) - checks.position().miss.length()
     if not checks.closes() or room < 3.0 { continue }
 
+    leg = rng.below(careful.distances.size)
+    fourth = if ground.decimals == 4 { rng.below(10) } else { 0 }
     blunder: Guess =
-      :distance(rng.below(careful.distances.size), of_any_size(edit rng, 999_999_999) * thousandth)
+      :distance(leg, max(thousandth, of_any_size(edit rng, 999_999_999) * thousandth - fourth))
     booked = blunder.booked_in(work) else continue
     expect closes(booked)
       or suspects(booked).any(suspect => suspect.guess.is_for_same_measurement(blunder))

@@ -89,6 +89,21 @@ pub fn on_slopes(edit rng: random.Rng, traverse: Traverse, steepest: Int) -> Fie
   with_shots(traverse, shots, scale) else on_level(traverse)
 }
 
+// The work as a data collector books it, with a fourth decimal on each distance. Some of them
+// are 0. Each leg reduces to what it did, so that work which only just closed still does.
+pub fn with_fourth_decimals(work: Fieldwork) -> Fieldwork {
+  // It has its own generator, so that a test draws the same surveys with or without it.
+  var rng = random.new(work.traverse.length()), shots = copy work.shots
+  for edit shot in shots {
+    distance = units.BookedDistance.of(shot.distance + rng.between(-5, 4)) else continue
+    if Shot { ..shot, distance }.reduced(work.scale) == shot.reduced(work.scale) {
+      shot.distance = distance
+    }
+  }
+
+  Fieldwork { ..work, shots }
+}
+
 // Returns none if a leg is too long once it's reduced.
 pub fn with_shots(traverse: Traverse, shots: [Shot], scale: Scale?) -> Fieldwork? {
   var distances = List<Distance>()
