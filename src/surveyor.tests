@@ -10,6 +10,18 @@ type Row = List<Text>
 
 fn decimal_text(steps: Int) -> Text { (F64(steps) / 1000.0).to_fixed(3) }
 
+fn collected_text(ten_thousandths: Int) -> Text { (F64(ten_thousandths) / 10_000.0).to_fixed(4) }
+
+// A length with three or four decimals, in ten-thousandths.
+fn fine_steps(word: Str) -> Int {
+  steps(word) * (if word.cut('.').1?.size == 3 { 10 } else { 1 })
+}
+
+// A reply leaves off a fourth decimal of 0.
+fn as_quoted(word: Str) -> Str {
+  if word.cut('.').1?.size == 4 { word.trim_suffix("0") } else { word }
+}
+
 fn dms(tenths: Int) -> Text {
   seconds = tenths / 10
   "{seconds / 3600}-{(seconds / 60 % 60).zero_pad(2)}-{(seconds % 60).zero_pad(2)}.{tenths % 10}"
@@ -64,19 +76,47 @@ fn any_book(edit rng: random.Rng) -> Book {
     field.survey(edit rng, legs, is_loop: shape == 1, has_foresight)
   }
 
-  if rng.chance(0.5) { return book_of(field.on_level(survey.traverse)) }
-  book_of(field.on_slopes(edit rng, survey.traverse, steepest: 45 * 36_000))
+  work = if rng.chance(0.5) {
+    field.on_level(survey.traverse)
+  } else {
+    field.on_slopes(edit rng, survey.traverse, steepest: 45 * 36_000)
+  }
+
+  if rng.chance(0.5) { return book_of(work) }
+
+  // Most lengths get a fourth decimal, which may be 0.
+  book_of(work).with_lengths(word => if rng.chance(0.8) { "{word}{rng.below(10)}" } else { word })
+}
+
+// The same book, with each coordinate and distance written again.
+fn Book.with_lengths(self, write: fn(Str) -> Text) -> Book {
+  var head = copy @head, route = copy @route
+  for edit row in head {
+    if row[0] == "known" { row = row[..2] + [write(row[2]), write(row[3])] }
+  }
+
+  for edit row in route {
+    if row.size > 3 { row[3] = write(row[3]) }
+  }
+
+  Book { head, route }
 }
 
 // A leg's reduced distance as a calculator gives it. Only a level leg can be exactly a half, and
 // that one is worked out in whole numbers.
 fn Book.reduced(self, leg: Int) -> Int {
   scale = lines_of(@head, "scale").first().map(row => steps(row[1])) else 100_000_000
-  scaled = steps(@route[leg][3]) * scale
+  scaled = fine_steps(@route[leg][3]) * scale
   zenith = @route[leg].get(4).map(word => tenths_of(word)) else (90 * 36_000)
-  if zenith % (90 * 36_000) == 0 { return (scaled + 50_000_000) / 100_000_000 }
-  product = F64(scaled) / 1e8 * (F64(zenith) / 36_000.0).to_radians().sin().abs()
+  if zenith % (90 * 36_000) == 0 { return (scaled + 500_000_000) / 1_000_000_000 }
+  product = F64(scaled) / 1e9 * (F64(zenith) / 36_000.0).to_radians().sin().abs()
   product.round().to_int() else panic("a leg is short")
+}
+
+// To the nearest thousandth, with a half going away from zero.
+fn rounded_steps(word: Str) -> Int {
+  fine = fine_steps(word)
+  fine.sign() * ((fine.abs() + 5) / 10)
 }
 
 // The same book with no zeniths and no scale.
@@ -141,13 +181,16 @@ fn expect_sound_adjustment(book: Book, reply: [Row]) {
   points = lines_of(reply, "point")
   expect points.map(row => row[1]) == names
   for known in lines_of(book.head, "known") {
-    expect points.all(point => point[1] != known[1] or point[2..] == known[2..])
+    expect points.all(
+      point => point[1] != known[1]
+        or point[2..].join(" ") == known[2..].map(word => as_quoted(word)).join(" ")
+    )
   }
 
   // With its correction taken out again, a leg is as long as its reduced distance.
   for at, leg in legs {
-    east = steps(points[at + 1][2]) - steps(points[at][2]) - steps(leg[3])
-    north = steps(points[at + 1][3]) - steps(points[at][3]) - steps(leg[4])
+    east = rounded_steps(points[at + 1][2]) - rounded_steps(points[at][2]) - steps(leg[3])
+    north = rounded_steps(points[at + 1][3]) - rounded_steps(points[at][3]) - steps(leg[4])
     expect F64(east).hypot(F64(north)).is_near(F64(book.reduced(at)), 1.42)
 
     has_factor = book.route[at].size == 5 or not lines_of(book.head, "scale").is_empty()
@@ -156,7 +199,10 @@ fn expect_sound_adjustment(book: Book, reply: [Row]) {
   }
 }
 
-fn digits_of(word: Str) -> List<u8> { word.pad_start(12, '0').bytes.filter(c => c.is_digit()) }
+fn digits_of(word: Str) -> List<u8> {
+  whole = if word.contains("-") { word } else { collected_text(fine_steps(word)) }
+  whole.pad_start(12, '0').bytes.filter(c => c.is_digit())
+}
 
 fn tenths_of(angle: Str) -> Int {
   parts = angle.split('-').map(part => steps(part))
@@ -192,8 +238,9 @@ fn expect_sound_suspects(book: Book, reply: [Row]) {
 
     // The value is found by its name, and in a loop the first station's name comes twice.
     column = if suspect[0] == "angle" { 2 } else if suspect[0] == "distance" { 3 } else { 4 }
-    at = book.route.find_where(row => row[1] == suspect[1] and row.get(column) == booked)
-      else panic("{suspect} wasn't booked")
+    at = book.route.find_where(
+      row => row[1] == suspect[1] and row.size > column and as_quoted(row[column]) == booked
+    ) else panic("{suspect} wasn't booked")
     expect column == 2 or suspect[2] == book.route[at + 1][1]
 
     var retaken = copy book
@@ -243,6 +290,8 @@ fn Book.spoil(edit self, edit rng: random.Rng) {
     if 45 * 36_000 <= tenths % (180 * 36_000) <= 135 * 36_000 and tenths < 360 * 36_000 {
       row[4] = dms(tenths)
     }
+  } else if row[3].cut('.').1?.size == 4 {
+    row[3] = collected_text(max(10, steps(row[3]) + 10 * error))
   } else {
     row[3] = decimal_text(max(1, steps(row[3]) + error))
   }
@@ -268,6 +317,15 @@ test "the results are those that reducing each leg by hand would get" (seed: u32
   while book.is_unchecked_loop() { book = any_book(edit rng) }
   for _ in 0..3 {
     expect results_of(book) == results_of(book.reduced_by_hand())
+    book.spoil(edit rng)
+  }
+}
+
+test "a fourth decimal of 0 gives the same answer as leaving it off" (seed: u32) {
+  var rng = random.new(seed), book = any_book(edit rng)
+  for _ in 0..3 {
+    expect book.with_lengths(word => as_quoted(word)).reply()
+      == book.with_lengths(word => collected_text(fine_steps(word))).reply()
     book.spoil(edit rng)
   }
 }

@@ -45,8 +45,14 @@ fn check_largest_requests(socket: net.Socket) {
     panic("it's cut off")
   }
 
+  collected = longest_traverse("3600 1:1", "999999.9989", "-99000000.0005")
+  if not exchange(socket, collected.pad_end(65_507, '\n'))
+      .ends_with(" -99000000.0005 -99000000.0005\n") {
+    panic("the known end has moved")
+  }
+
   // Every distance is a suspect here, so each is tried in full.
-  for shot in ["1000", "1024.610 102-34-56.7"] {
+  for shot in ["1000", "1024.610 102-34-56.7", "1000.0004", "1024.6104 102-34-56.7"] {
     failure = exchange(socket, longest_traverse("3600 1:1000", shot, "-99788300"))
     if not failure.contains("\nsuspects 5 of 300\n") {
       panic("expected 300 suspects, and got {failure}")
