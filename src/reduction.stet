@@ -51,6 +51,8 @@ pub fn Shot.reduced(self, scale: Scale?) -> Distance? {
 // The distance to book for a leg, with the zenith and the decimals that it has, that comes nearest
 // to `reduced`.
 pub fn Fieldwork.unreduced(self, leg: Size, reduced: Distance) -> BookedDistance {
+  claim if @shots[leg].distance % 10 == 0 { result % 10 == 0 }
+
   shot = @shots[leg]
   step = units.precision_of(shot.distance)
   steps = units.nearest(F64(reduced * thousandth / step) / factor(shot.zenith, @scale))

@@ -65,6 +65,9 @@ spec fn is_swapped_at(a: Int, b: Int, place: Int) -> Bool {
 // A fourth decimal that's 0 may never have been written, so no slip is looked for in it.
 pub fn Slip.true_distances(self, booked: BookedDistance) -> List<BookedDistance> {
   claim every actual in result { @explains_distance(actual, booked) }
+  claim if booked % 10 == 0 {
+    every actual in result { actual % 10 == 0 }
+  }
 
   step = units.precision_of(booked)
   @true_numbers(booked, distance_digits)

@@ -133,18 +133,35 @@ pub fn nearest(value: F64) -> Int {
 // A value that's copied from a reply into a request is read as the very number that was written.
 pub proof fn distances_read_back(distance: Distance) {
   claim read_distance(length_text(distance)) == 10 * distance
+
+  thousandths_read_back(distance)
 }
 
 pub proof fn booked_distances_read_back(distance: BookedDistance) {
   claim read_distance(booked_text(distance)) == distance
+
+  thousandths_read_back(distance / 10)
 }
 
 pub proof fn coordinates_read_back(coordinate: Coordinate) {
   claim read_coordinate(length_text(coordinate)) == 10 * coordinate
+
+  thousandths_read_back(coordinate)
 }
 
 pub proof fn booked_coordinates_read_back(coordinate: BookedCoordinate) {
   claim read_coordinate(booked_text(coordinate)) == coordinate
+
+  thousandths_read_back(coordinate / 10)
+}
+
+proof fn thousandths_read_back(length: Int) {
+  require length.abs() <= 99_999_999_999
+  claim read_booked(length_text(length)) == 10 * length
+
+  text = length_text(length)
+  prove is_plain_number(text, 4)
+  prove Thousandths.read(text)?.units == length
 }
 
 pub proof fn zeniths_read_back(zenith: Zenith) {
