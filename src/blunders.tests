@@ -145,6 +145,18 @@ test "a leg is one suspect, by its distance if its zenith is no likelier" {
   expect guesses_for(one_leg("17.806", "18.072 80-20-00")) == [:distance(0, 180_620)]
 }
 
+// A booked 0 can't be told from no fourth decimal at all.
+test "a fourth decimal is named as swapped with the third, unless that left it a 0" {
+  (actual, booked, value, slip) = each<(Str, Str, Int, Slip)>(
+    ("173.1519", "173.1591", 1_731_519, :swapped_digits),
+    ("173.1550", "173.1505", 1_731_550, :swapped_digits),
+    ("173.1505", "173.1550", 1_731_510, :wrong_digit),
+  )
+  expect suspects(work_of(one_leg(actual, booked)))[..] is [only]
+    and only.guess == :distance(0, value)
+    and only.slip == slip
+}
+
 // The first would need a zenith of 40 degrees, and the second a distance over the longest.
 test "no value fits that a request couldn't have" {
   expect guesses_for(one_leg("64.279", "100 50-00-00")) == [:distance(0, 839_100)]
