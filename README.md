@@ -59,13 +59,18 @@ This is examples/loop.txt:
 | `foresight TARGET` | What the closing angle is turned to. For a loop of interior angles, repeat the bearing's azimuth. |
 
 Angles are `D-MM-SS` or `D-MM-SS.S`, and azimuths run clockwise from north. Lengths are in any one
-unit, with up to three decimals. A name or an id has up to 20 of `A-Z a-z 0-9 - _ .`, and a traverse
+unit, with up to four decimals. A name or an id has up to 20 of `A-Z a-z 0-9 - _ .`, and a traverse
 up to 300 legs. Blank lines are ignored, and `#` starts a comment.
 
+The misses, the corrections and the new stations' coordinates are worked out in thousandths. The
+sights and the misses use each known coordinate to the nearest 0.001, with a half going away from
+zero. A fourth decimal of 0 gives the same answer as leaving it off.
+
 A leg's **reduced distance** is its booked distance × the sine of its zenith, without its sign, × K.
-A factor that isn't given is 1. The product is rounded once, to the nearest 0.001, with a half going
-up, and can't be over 999999.999. So `station C 274-45-51 174.536 97-12-40` is a leg of 173.155. The
-checks and the adjustment are just what you'd get by booking the reduced distances yourself.
+A factor that isn't given is 1. The product comes from all four decimals, is rounded once, to the
+nearest 0.001, with a half going up, and can't be over 999999.999. So `174.536 97-12-40` is a leg of
+173.155, and so is a plain `173.1549`. The checks and the adjustment are just what you'd get by
+booking the reduced distances yourself.
 
 ## A reply
 | First line | What follows |
@@ -93,7 +98,7 @@ rule).
 |-|-|
 | `turn NAME SECONDS` | What to add to each angle, if there's a foresight. These remove the `angles` miss. |
 | `leg FROM TO EAST NORTH` | What to add to each leg. These remove the `balanced` miss, or with no foresight the `measured` one. It ends with `reduced D` if the leg has a zenith or the request has a scale. |
-| `point NAME EAST NORTH` | Each station's adjusted coordinates. |
+| `point NAME EAST NORTH` | Each station's adjusted coordinates. The known ends are as you gave them, with any fourth decimal that isn't 0. |
 
 **The suspects.** Each is a measurement that could be the only blunder. The value that `fits` shows
 how far out it would be. It's a guess, so measure again, and don't book it.
@@ -102,7 +107,7 @@ how far out it would be. It's a guess, so measure again, and don't book it.
 |-|-|
 | `suspects SHOWN of FOUND` | The likeliest five at most, in order. Parallel legs often fit equally well. |
 | `angle NAME booked A fits B SLIP` | SLIP is `swapped-digits`, `wrong-digit`, `wrong-way` (turned anticlockwise) or `unexplained`. |
-| `distance FROM TO booked A fits B SLIP` | The same, for a distance. Both values are unreduced, as you'd book them. |
+| `distance FROM TO booked A fits B SLIP` | The same, for a distance. Both values are unreduced, as you'd book them, with any fourth decimal that isn't 0. |
 | `zenith FROM TO booked A fits B SLIP` | The same, for a zenith, but only with `swapped-digits` or `wrong-digit`. Otherwise the leg's distance stands for it. A leg is listed once, by whichever is likelier, so shoot it again and check both. |
 | `retake angles`, `distances` or `everything` | No one mistake was found that explains the miss, so start with these. It's `distances` if the angles add up and the position misses by too much both as measured and as balanced. Two bad angles that cancel look the same, so take the angles next. |
 
@@ -122,14 +127,15 @@ Proved, for every request that's answered:
 - **The request.** The stations' names, the angles, the distances, the zeniths, the scale, the bearing
   and the tolerance are the ones on its lines. The traverse starts and ends where its `known` lines
   say, no other station is a known point, and only the two ends can share a name. A backsight is taken
-  from the first station and a foresight from the last, each to the target on its line. Only the first
-  leg can have a bearing, and no tolerance, scale, sight, angle, distance or zenith is ignored.
+  from the first station and a foresight from the last, each to the target on its line. Those places
+  are used to the nearest 0.001, with a half going away from zero. Only the first leg can have a
+  bearing, and no tolerance, scale, sight, angle, distance or zenith is ignored.
   A loop with a backsight and no foresight is never accepted.
 - **The reduced distances.** Each is its own leg's distance × the server's sine of its zenith × the
   scale, rounded once, with a half going up. That sine is exactly 1 on a level sight. Only a scale
-  over 1 can lengthen a leg, and one with no zenith and no scale stays as it is. The misses, the
-  verdict, the corrections and the coordinates come from the reduced distances, and from no zenith
-  or scale besides.
+  over 1 can lengthen a leg by more than that rounding, and one with no zenith and no scale is just
+  rounded. The misses, the verdict, the corrections and the coordinates come from the reduced
+  distances, and from no zenith or scale besides.
 - **The misses.** Each leg's azimuth is the sum of the angles before it. Each station is placed by
   adding up distance × sine and distance × cosine, in floating point, and rounding once.
 - **The verdict.** A traverse is adjusted if, and only if, its angles as booked and its position
@@ -137,8 +143,9 @@ Proved, for every request that's answered:
   that are `over` are never balanced. Each `ok` or `over` is true of the miss beside it.
 - **The corrections.** They add up exactly to the misses reported with them, and the corrected angles
   arrive exactly at the foresight. Up to each station, their total is its share to the nearest step.
-- **The coordinates.** They start and end exactly on the known points. Each station moves by just the
-  corrections of the legs before it.
+- **The coordinates.** They start and end exactly on the rounded known points, and those two `point`
+  lines give the known points unrounded. Each station moves by just the corrections of the legs
+  before it.
 - **The suspects.** With the value that `fits` in place of that one measurement, and its leg reduced
   again, no leg would be too long and the traverse would be within its tolerance. A slip that's named
   would turn that value into the booked one, unreduced. A zenith is named only for swapped digits or a
@@ -162,13 +169,15 @@ these are only tested:
   with floats, and with 90-digit arithmetic where they're very nearly a half.
 - That a whole reply has the results that reducing by hand would get, and that a request sent again
   with a value that `fits` is accepted.
+- That a fourth decimal of 0 changes nothing in a whole reply.
 - That the azimuth from one known point to another is the nearest 0.1 seconds.
 - That the sines and cosines put the stations where they really are. They're compared with a plain
   version on simulated surveys, and the places are measured again to get the request's values back.
 - The `miss D ratio 1:N` that's printed after a miss. The verdict doesn't use it.
 - Finding and scoring the suspects. These tests have surveys of 4 to 15 legs that closed until one
   blunder was made, and in each of them its angle or its leg is found. They're run on level ground, and
-  with scales on slopes of up to 10 and up to 45 degrees. For a bad angle or distance:
+  with scales on slopes of up to 10 and up to 45 degrees, each with three decimals and with four. For
+  a bad angle or distance:
   - On routes that wander, it comes first at least 95% of the time. A bad slope distance does so as a
     `distance`, though about 1 in 50 is put down to its leg's zenith.
   - On nearly straight routes, an angle that's out by a degree or more is always shown, and comes
@@ -177,7 +186,8 @@ these are only tested:
   - It's still found with a tolerance close to the instrument's noise, and with the strictest ratio
     that the survey passes. In longer runs of that last kind 2 in 240,000 weren't, and with 50 to
     300 legs, 11 in 4,000. Another 8 and 25 were missed in replies with more than five suspects.
-    Such runs on slopes missed no more than on level ground.
+    In other runs of 80,000 surveys each, 2 were missed in all on level ground and 8 on slopes, and
+    just as many with four decimals as with three.
 - How often a bad zenith's leg is shown, and comes first, by its zenith or its distance. It's always
   found, in the same surveys, and these are the least that the tests allow. A zenith near level moves
   its leg very little, so many blunders in one still close, and others can leave a small miss that
