@@ -123,46 +123,51 @@ ends anywhere else, needs no foresight. But ends that lie close together check t
 weakly, so take the closing angle then too.
 
 ## What's proved, and what's tested
-Proved, for every request that's answered:
+Proved, for every request that `closes` or `fails`:
 - **The request.** The stations' names, the angles, the distances, the zeniths, the scale, the bearing
   and the tolerance are the ones on its lines. The traverse starts and ends where its `known` lines
   say, no other station is a known point, and only the two ends can share a name. A backsight is taken
-  from the first station and a foresight from the last, each to the target on its line. Those places
+  from the first station and a foresight from the last, each to the target on its line. Known points
   are used to the nearest 0.001, with a half going away from zero. Only the first leg can have a
   bearing, and no tolerance, scale, sight, angle, distance or zenith is ignored.
-  A loop with a backsight and no foresight is never accepted.
+- **Loops.** A traverse with a backsight and no foresight is never accepted if its ends round to the
+  same place. Ends that round just 0.001 apart aren't a loop, and can close with any first angle.
 - **The reduced distances.** Each is its own leg's distance × the server's sine of its zenith × the
   scale, rounded once, with a half going up. That sine is exactly 1 on a level sight. Only a scale
   over 1 can lengthen a leg by more than that rounding, and one with no zenith and no scale is just
   rounded. The misses, the verdict, the corrections and the coordinates come from the reduced
   distances, and from no zenith or scale besides.
-- **The misses.** Each leg's azimuth is the sum of the angles before it. Each station is placed by
-  adding up distance × sine and distance × cosine, in floating point, and rounding once.
+- **The misses.** Each leg's azimuth is the backsight or the bearing, carried through the angles up to
+  that leg. Each station is placed by adding up distance × sine and distance × cosine, in floating
+  point, and rounding once.
 - **The verdict.** A traverse is adjusted if, and only if, its angles as booked and its position
   after balancing are within its tolerance. With no foresight, it's the position as measured. Angles
   that are `over` are never balanced. Each `ok` or `over` is true of the miss beside it.
 - **The corrections.** They add up exactly to the misses reported with them, and the corrected angles
-  arrive exactly at the foresight. Up to each station, their total is its share to the nearest step.
+  arrive exactly at the foresight. Up to each station, they add up to its share of the miss, to the
+  nearest 0.1 seconds or 0.001.
 - **The coordinates.** They start and end exactly on the rounded known points, and those two `point`
   lines give the known points unrounded. Each station moves by just the corrections of the legs
   before it.
 - **The suspects.** With the value that `fits` in place of that one measurement, and its leg reduced
   again, no leg would be too long and the traverse would be within its tolerance. A slip that's named
   would turn that value into the booked one, unreduced. A zenith is named only for swapped digits or a
-  wrong digit, and fits within its range. No angle or leg is listed twice, and the five that are shown
-  have the best scores, in order.
+  wrong digit, and fits within its range. No angle or leg is listed twice, though a loop's first
+  station can be named once for each of its two angles. Of the suspects that were found, the five
+  that the server scores likeliest are shown, in order.
 - **The reply's text.** A `closes` or `fails` reply has just the lines above, with those very numbers,
   and the request's own names and booked values. One that fails has no coordinates. An angle, a
   zenith, a distance or a coordinate that's copied into a request is read as the same number, unless
   it's a coordinate beyond 99999999.999 either way.
-- **Sending.** The sender gets that reply, or `pad` if it would be over three times the request. At
-  most one datagram goes out for each that comes in, and to nobody else.
+- **Sending.** Handling a datagram, even one that's refused, sends at most one back, and only to its
+  sender. That's its reply, or `pad` if the reply would be over three times the request.
 
 The compiler also checks that an answer depends on nothing but its request, and can't change the
 measurements. That a `pad` reply is itself at most three times its request is checked on every call.
 
 The proofs don't say that a request is accepted or answered at all, or that any suspect is found. So
 these are only tested:
+- That each datagram is read whole, and handled just once, with its own sender's address.
 - Splitting a request into words, what number a word stands for, which requests are refused and why,
   and that none causes a panic.
 - That a zenith's sine is right. It's worked out to 120 bits, and the reduced distances are compared
