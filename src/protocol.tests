@@ -575,3 +575,105 @@ test "the ends of a distance's range are accepted with four decimals" {
   expect answer(collected_leg(each("0.0010", "999999.9990"))) is some(text)
     and text.starts_with("fails t\n")
 }
+
+// Expects it to close, with just these lines between its `measured` line and its first leg.
+fn expect_to_confirm(text: Str, lines: Str) {
+  expect answer(text) is some(whole)
+    and whole.starts_with("closes t\n")
+    and whole.contains(" ok\n{lines}leg A B ")
+    and whole.count("confirm") == lines.count("confirm")
+}
+
+// One mark, copied from two control lists.
+fn between_two_copies(first_angle: Str) -> Text {
+  """
+    traverse t
+    tolerance 20 1:10000
+    known MAST 1000 2500
+    known A 1000.0004 2000
+    known Z 1000.0005 2000
+    backsight MAST
+    station A {first_angle} 148.377
+    station B 262-31-34 121.906
+    station C 274-45-51 173.155
+    station D 276-34-54 129.352
+    station Z
+    """
+}
+
+test "the first angle is to be confirmed if the ends are nearly one place, sound or not" {
+  expect answer(between_two_copies("26-14-09")) is some(text) and text.starts_with("""
+    closes t
+    length 572.790
+    angles unchecked
+    measured +0.002 +0.007 miss 0.007 ratio 1:78678 ok
+    confirm angle A
+    leg A B -0.001 -0.002
+    """)
+  expect_to_confirm(between_two_copies("62-14-09"), "confirm angle A\n")
+  expect_answer(
+    changed(between_two_copies("26-14-09"), "1000.0005", "1000.0000"),
+    "refused t\nline 11: a loop needs a closing angle and a foresight",
+  )
+}
+
+// B stands on the end mark, and its angle should be 180-00-00.
+const over_the_end = """
+  traverse t
+  tolerance 20 1:10000
+  known A 0 0
+  known Z 0 100
+  bearing A 0-00-00 100
+  station B 108-00-00 100
+  station C 270-00-00 100
+  station D 270-00-00 100
+  station E 270-00-00 100
+  station Z
+  """
+
+test "an angle on the end mark is to be confirmed, unless there's a closing angle" {
+  expect_answer(over_the_end, """
+    closes t
+    length 500.000
+    angles unchecked
+    measured +0.000 +0.000 miss 0.000 ratio exact ok
+    confirm angle B
+    leg A B +0.000 +0.000
+    leg B C +0.000 +0.000
+    leg C D +0.000 +0.000
+    leg D E +0.000 +0.000
+    leg E Z +0.000 +0.000
+    point A 0.000 0.000
+    point B 0.000 100.000
+    point C -95.106 130.902
+    point D -64.204 226.007
+    point E 30.902 195.106
+    point Z 0.000 100.000
+    """)
+  sighted = changed(over_the_end, "108-00-00", "180-00-00") + " 270-00-00\nforesight 0-00-00"
+  expect answer(sighted) is some(text)
+    and text.starts_with("closes t\n")
+    and not text.contains("confirm")
+}
+
+// B is 3 from the end, and A is 500.
+const short_last_leg = """
+  traverse t
+  tolerance 20 1:10000
+  known A 0 0
+  known Z 0 500
+  backsight 180-00-00
+  station A 180-00-00 497
+  station B 180-00-00 3
+  station Z
+  """
+
+test "near the end is within 60 times the miss that's allowed, and no further" {
+  (ratio, lines) = each(
+    ("1:10000", "confirm angle B\n"),
+    ("1:10001", ""),
+    ("1:61", "confirm angle B\n"),
+    ("1:60", "confirm angle A\nconfirm angle B\n"),
+  )
+  expect_to_confirm(changed(short_last_leg, "1:10000", ratio), lines)
+}
