@@ -19,6 +19,14 @@ pub fn road_survey(edit rng: random.Rng, legs: Int, has_foresight: Bool) -> Surv
   measure(edit rng, road(edit rng, legs), has_foresight, shake: 50.0)
 }
 
+// A survey with no foresight, whose end is anywhere from on one of its stations to 1000 away.
+pub fn survey_ending_by_a_station(edit rng: random.Rng, legs: Int) -> Survey {
+  var truth = site(edit rng, legs, is_loop: false)
+  (station, gap) = (rng.below(legs), F64(10).pow(7.0 * rng.float() - 1.0))
+  truth[legs] = ahead_of(truth[station], gap, tau * rng.float())
+  measure(edit rng, truth, has_foresight: false, shake: 40.0)
+}
+
 // `shake` is the angles' standard deviation.
 fn measure(edit rng: random.Rng, truth: [Point], has_foresight: Bool, shake: F64) -> Survey {
   legs = truth.size - 1

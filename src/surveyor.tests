@@ -4,7 +4,7 @@ import random
 import ./field
 import ./protocol
 import ./reduction { Fieldwork }
-import ./traverse { Traverse }
+import ./traverse { Tolerance, Traverse }
 
 type Row = List<Text>
 
@@ -159,6 +159,28 @@ fn expect_sound_positions(book: Book, reply: [Row]) {
   }
 }
 
+// The `confirm` lines come straight after `measured`, and nowhere else.
+fn expect_sound_warnings(book: Book, reply: [Row]) {
+  reach = 60 * i128(steps(lines_of(reply, "length")[0][1]))
+  ratio = steps(lines_of(book.head, "tolerance")[0][2].trim_prefix("1:"))
+  points = lines_of(reply, "point")
+  end = points[points.size - 1]
+
+  var expected = List<Row>()
+  for at, row in book.route {
+    ["station", name, _, ..] = row[..] else continue
+    east = i128(rounded_steps(points[at][2]) - rounded_steps(end[2]))
+    north = i128(rounded_steps(points[at][3]) - rounded_steps(end[3]))
+    is_near = (east * east + north * north) * ratio * ratio <= reach * reach
+    if is_near and lines_of(book.head, "foresight").is_empty() {
+      expected.push(["confirm", "angle", name])
+    }
+  }
+
+  expect reply[3][0] == "measured" and reply[4..4 + expected.size] == expected
+  expect lines_of(reply, "confirm") == expected
+}
+
 fn expect_sound_adjustment(book: Book, reply: [Row]) {
   names = book.route.map(row => row[1])
   expect not reply.any(row => row.has("over"))
@@ -267,6 +289,7 @@ fn expect_sound_reply(book: Book) -> Bool {
 
   expect_sound_positions(book, reply)
   if reply[0] == ["closes", "job"] {
+    expect_sound_warnings(book, reply)
     expect_sound_adjustment(book, reply)
     return true
   }
@@ -355,4 +378,31 @@ test "no traverse closes with an angle that's far out, wherever that angle is" {
       expect booked.reply()[0] != ["closes", "job"]
     }
   }
+}
+
+// One degree can hide the whole of the miss that's allowed, and a second can hide in cancelling the
+// miss that the work already had.
+test "no traverse closes on an angle that's out by two degrees or more without naming it" {
+  var rng = random.new(1), warned = 0
+  for _ in 0..300 {
+    (legs, ratio) = (rng.between(5, 12), Int(10).pow(rng.between(2, 4)))
+    traverse = field.survey_ending_by_a_station(edit rng, legs).traverse
+    tolerance = Tolerance { ..traverse.tolerance, ratio }
+    careful = book_of(field.on_level(Traverse { ..traverse, tolerance }))
+    if not expect_sound_reply(careful) { continue }
+
+    for at, row in careful.route {
+      ["station", name, angle, ..] = row[..] else continue
+      var booked = copy careful
+      size = if rng.chance(0.5) { 2 * 36_000 } else { rng.between(2 * 36_000, 180 * 36_000) }
+      error = if rng.chance(0.5) { size } else { -size }
+      booked.route[at][2] = dms((tenths_of(angle) + error).floor_mod(360 * 36_000))
+      reply = booked.reply()
+      if reply[0] == ["fails", "job"] { continue }
+      expect reply.has(["confirm", "angle", name])
+      warned += 1
+    }
+  }
+
+  expect warned > 100
 }

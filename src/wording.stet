@@ -91,6 +91,28 @@ pub spec fn turn_lines(request: Request, corrections: [Int]) -> [u8] {
     + line(["turn", angle_name(request, at), with_sign(correction, 1)])
 }
 
+// No further from the known end than 60 times the length ÷ N. Both sides are squared.
+spec fn is_near_end(traverse: Traverse, place: Vector) -> Bool {
+  (east, north) = (place.east - traverse.end.east, place.north - traverse.end.north)
+  (reach, ratio) = (60 * traverse.distances.sum(), traverse.tolerance.ratio)
+  (east * east + north * north) * ratio * ratio <= reach * reach
+}
+
+// With no foresight, each station has an angle but the last, and the first after a bearing.
+pub spec fn confirm_lines(request: Request, places: [Vector]) -> [u8] {
+  place = places.last() else return ""
+  station = places.size - 1
+  traverse = request.work.traverse
+  has_angle =
+    station < request.stations.size - 1 and (station > 0 or traverse.opening is :backsight(_))
+  earlier = confirm_lines(request, places[..station])
+  if has_angle and is_near_end(traverse, place) {
+    earlier + line(["confirm angle", name(request, station)])
+  } else {
+    earlier
+  }
+}
+
 // A leg that has a zenith or a scale gives its reduced distance, even if that's the booked one.
 pub spec fn leg_ending(work: Fieldwork, leg: Int) -> [u8] {
   shot = work.shots.get(leg) else return ""
@@ -130,13 +152,13 @@ pub spec fn point_lines(request: Request, places: [Vector]) -> [u8] {
 }
 
 pub spec fn adjustment_lines(request: Request, adjusted: Adjustment) -> [u8] {
-  turns = if request.work.traverse.foresight is none {
-    ""
+  angles = if request.work.traverse.foresight is none {
+    confirm_lines(request, adjusted.places)
   } else {
     turn_lines(request, adjusted.angles)
   }
 
-  turns + leg_lines(request, adjusted.east, adjusted.north) + point_lines(request, adjusted.places)
+  angles + leg_lines(request, adjusted.east, adjusted.north) + point_lines(request, adjusted.places)
 }
 
 // The names and the booked value are the request's own.
