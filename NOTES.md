@@ -22,6 +22,7 @@ None.
 10. A request with no zenith and no scale has its distances only rounded to 0.001, and its reply
     mentions neither, nor says `reduced`.
 11. A fourth decimal of 0 gives the same answer as leaving it off.
+12. A traverse with no foresight never closes without naming each angle that's near its end.
 
 ## Other rules
 - A miss that's exactly at its limit passes.
@@ -31,6 +32,8 @@ None.
   further, by up to 0.0005 for each leg and 0.0007 for each known end, and can turn a short sight.
 - Known points that round to the same thousandths are in the same place. So one can't be sighted from
   the other, and a traverse between them is a loop.
+- An angle is named for being near the end, whether it's sound or not. If the miss that's allowed is
+  only a few thousandths, rounding can let one that isn't named be out by more than two degrees.
 - A known point in mid-traverse is refused, since adjusting would move it. Send two traverses.
 - Five suspects at most are shown, even on a straight route, where the right leg may be among the rest.
 - Corrections are rounded as a running total, so each station's shift is the nearest to its exact

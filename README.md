@@ -75,7 +75,7 @@ booking the reduced distances yourself.
 ## A reply
 | First line | What follows |
 |-|-|
-| `closes ID` | The checks, and the adjustment. |
+| `closes ID` | The checks, any angles to confirm, and the adjustment. |
 | `fails ID` | The checks, and the suspects. |
 | `refused ID` | Why the request can't be read, with its line. |
 | `pad ID SIZE` | Nothing. A reply is never over three times its request, so that a forged sender can't be flooded. Add blank lines until the request is SIZE bytes, and send it again. It's mostly needed by long traverses with short lines and a scale. |
@@ -90,6 +90,17 @@ judged ends in `ok` or `over`, and a traverse closes if none is `over`.
 | `angles MISS limit LIMIT` | In seconds. With no foresight it's `angles unchecked`. |
 | `measured EAST NORTH miss D ratio 1:N` | The miss in position, with the angles as booked. With no miss, the ratio is `exact`. It ends at its ratio if `balanced` follows. |
 | `balanced …` | The same, once the angles' miss is spread. It's there only if the angles are `ok`. |
+
+**The angles to confirm.** With no foresight, only the position checks the angles, and an angle near the
+end hardly moves that. So a traverse that closes with no foresight names each such angle, straight
+after `measured` and in the order walked.
+
+| Line | Meaning |
+|-|-|
+| `confirm angle NAME` | The station's adjusted place is no further from the rounded known end than 60 times the miss that's allowed (the length ÷ N). Its angle could be out by a degree unnoticed, or on the end mark by anything. **Measure that angle again, or take a closing angle.** |
+
+An angle with no such line can still be out by less: by up to about a degree, or two if its error
+happens to cancel the miss in the rest of the work.
 
 **The adjustment.** Angles share their miss equally, and legs share theirs by length (the compass
 rule).
@@ -119,8 +130,7 @@ two different known points checks the scale.
 **A loop needs its closing angle.** A blunder in the first angle turns the whole loop around its start,
 and it still ends there. So a traverse that has a backsight and no foresight is refused if its first
 and last stations have the same coordinates, whatever their names. One that opens with `bearing`, or
-ends anywhere else, needs no foresight. But ends that lie close together check the first angle only
-weakly, so take the closing angle then too.
+ends anywhere else, is accepted with no foresight, and is told to `confirm` any angle near its end.
 
 ## What's proved, and what's tested
 Proved, for every request that `closes` or `fails`:
@@ -132,6 +142,8 @@ Proved, for every request that `closes` or `fails`:
   bearing, and no tolerance, scale, sight, angle, distance or zenith is ignored.
 - **Loops.** A traverse with a backsight and no foresight is never accepted if its ends round to the
   same place. Ends that round just 0.001 apart aren't a loop, and can close with any first angle.
+- **The angles to confirm.** A reply that closes with no foresight has a `confirm` line for each
+  station that has an angle and is near the end, in the order walked. There are no others.
 - **The reduced distances.** Each is its own leg's distance × the server's sine of its zenith × the
   scale, rounded once, with a half going up. That sine is exactly 1 on a level sight. Only a scale
   over 1 can lengthen a leg by more than that rounding, and one with no zenith and no scale is just
@@ -175,6 +187,9 @@ these are only tested:
 - That a whole reply has the results that reducing by hand would get, and that a request sent again
   with a value that `fits` is accepted.
 - That a fourth decimal of 0 changes nothing in a whole reply.
+- That an angle which is out by two degrees or more, in work that otherwise closes, either fails or
+  gets a `confirm` line. Those surveys have 5 to 12 legs, and tolerances from 1:100 to 1:10000.
+- That the longest replies fit in one datagram.
 - That the azimuth from one known point to another is the nearest 0.1 seconds.
 - That the sines and cosines put the stations where they really are. They're compared with a plain
   version on simulated surveys, and the places are measured again to get the request's values back.

@@ -4,6 +4,9 @@ import ./shares
 import ./traverse { Point, Traverse }
 import ./units { full_turn, half_turn }
 
+// One degree swings the end by about a 60th of its distance from the station.
+const reach_of_a_degree = 60
+
 // A place that was worked out, or the way from one place to another.
 pub data Vector { east: Int, north: Int }
 
@@ -136,6 +139,14 @@ fn check_position(traverse: Traverse, corrections: [Int]) -> PositionCheck {
   length = i128(traverse.length())
   ratio = i128(traverse.tolerance.ratio)
   PositionCheck { miss, is_ok: miss.squared_length() * ratio * ratio <= length * length }
+}
+
+// Whether an angle at that place could be out by about a degree, and move the end by no more than
+// the miss that's allowed.
+pub fn is_near_end(traverse: Traverse, place: Vector) -> Bool {
+  reach = reach_of_a_degree * i128(traverse.length())
+  ratio = i128(traverse.tolerance.ratio)
+  place.minus(Vector.of(traverse.end)).squared_length() * ratio * ratio <= reach * reach
 }
 
 fn Vector.squared_length(self) -> i128 { i128(@east) * @east + i128(@north) * @north }

@@ -677,3 +677,48 @@ test "near the end is within 60 times the miss that's allowed, and no further" {
   )
   expect_to_confirm(changed(short_last_leg, "1:10000", ratio), lines)
 }
+
+// B is measured 3.010 from the end and adjusted to 3.000, or measured 2.990 and adjusted to 3.001.
+test "it's the adjusted station that's near the end, or not" {
+  (first, last, end, lines) =
+    each(("497", "3", "500.010", "confirm angle B\n"), ("496.999", "3.001", "499.989", ""))
+  text = changed(changed(short_last_leg, "-00 497", "-00 {first}"), "-00 3", "-00 {last}")
+  expect_to_confirm(changed(text, "0 500", "0 {end}"), lines)
+}
+
+test "nearness is judged from the rounded end, by the reduced length" {
+  expect_to_confirm(changed(short_last_leg, "0 500", "0 500.0004"), "confirm angle B\n")
+  sloping = changed(short_last_leg, "-00 497", "-00 573.886 60-00-00")
+  expect_to_confirm(sloping, "confirm angle B\n")
+  expect_to_confirm(changed(sloping, "1:10000", "1:10001"), "")
+}
+
+test "a bearing isn't an angle to confirm, and a reply that fails has none" {
+  given = changed(short_last_leg, "backsight 180-00-00\nstation A 180", "bearing A 0")
+  expect_to_confirm(changed(given, "1:10000", "1:60"), "confirm angle B\n")
+  expect answer(changed(short_last_leg, "497", "479")) is some(text)
+    and text.starts_with("fails t\n")
+    and not text.contains("confirm")
+}
+
+// A straight route north, whose lines are short and whose names are long.
+fn terse_route(ratio: Int, end: Int) -> Text {
+  names = List.filled_by(41, at => at.zero_pad(20))
+  top = "traverse t\ntolerance 20 1:{ratio}\nknown A 0 0\nknown Z 0 {end}\nbearing A 0-00-00 1\n"
+  top + names.map(name => "station {name} 180-00-00 1\n").join("") + "station Z"
+}
+
+// Expects it to be told to pad to just a third of its whole reply, and returns that reply.
+fn reply_once_padded(text: Str) -> Text {
+  whole = answer(text.pad_end(max_datagram_size, '\n')) else panic("that's a request")
+  size = whole.size.ceil_div(3)
+  expect_answer(text, "pad t {size}")
+  expect_answer(text.pad_end(size - 1, '\n'), "pad t {size}")
+  expect answer(text.pad_end(size, '\n')) == whole
+  whole
+}
+
+test "the angles to confirm count toward a reply's size" {
+  expect answer(terse_route(ratio: 10_000, end: 42)) is some(text) and text.starts_with("closes")
+  expect reply_once_padded(terse_route(ratio: 1, end: 42)).count("\nconfirm angle ") == 41
+}

@@ -53,7 +53,9 @@ fn adjustment_lines(request: Request, adjusted: Adjustment) -> Text {
 
   names = request.stations
   var text = ""
-  if request.work.traverse.foresight is not none {
+  if request.work.traverse.foresight is none {
+    text.add(confirm_lines(request, adjusted.places))
+  } else {
     for at, correction in adjusted.angles {
       invariant text == wording.turn_lines(request, adjusted.angles[..at])
 
@@ -62,9 +64,9 @@ fn adjustment_lines(request: Request, adjusted: Adjustment) -> Text {
     }
   }
 
-  spec turns = text
+  spec angles = text
   for leg, east in adjusted.east {
-    invariant text == turns + wording.leg_lines(request, adjusted.east[..leg], adjusted.north)
+    invariant text == angles + wording.leg_lines(request, adjusted.east[..leg], adjusted.north)
 
     correction = Vector { east, north: adjusted.north[leg] }
     reduced = reduced_text(request.work, leg)
@@ -76,6 +78,24 @@ fn adjustment_lines(request: Request, adjusted: Adjustment) -> Text {
     invariant text == corrections + wording.point_lines(request, adjusted.places[..station])
 
     text.add("point {names[station]} {place_text(request, station, place)}\n")
+  }
+
+  text
+}
+
+// With no foresight only the position checks the angles, and one near the end hardly moves that.
+fn confirm_lines(request: Request, places: [Vector]) -> Text {
+  claim result == wording.confirm_lines(request, places)
+
+  traverse = request.work.traverse
+  var text = ""
+  for station, place in places {
+    invariant text == wording.confirm_lines(request, places[..station])
+
+    has_angle = traverse.opening.first_turn() <= station < traverse.distances.size
+    if has_angle and closure.is_near_end(traverse, place) {
+      text.add("confirm angle {request.stations[station]}\n")
+    }
   }
 
   text

@@ -45,6 +45,14 @@ fn check_largest_requests(socket: net.Socket) {
     panic("it's cut off")
   }
 
+  // A reply is longer still with no foresight, and every angle to confirm.
+  unchecked = loosest.replace("foresight 45-00-00\n", "").trim_suffix(" 180-00-00\n")
+  warned = exchange(socket, "{unchecked}\nscale 0.99999999".pad_end(65_507, '\n'))
+  if warned.count("\nconfirm angle ") != 300
+      or not warned.ends_with(" -99000000.000 -99000000.000\n") {
+    panic("it's cut off")
+  }
+
   collected = longest_traverse("3600 1:1", "999999.9989", "-99000000.0005")
   if not exchange(socket, collected.pad_end(65_507, '\n'))
       .ends_with(" -99000000.0005 -99000000.0005\n") {
