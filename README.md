@@ -56,11 +56,15 @@ This is examples/loop.txt:
 | `… DISTANCE ZENITH` | Either of those lines may end with a zenith, and its distance is then along the slope. A zenith is an angle from straight up: 45 to 135 degrees, or on the other face 225 to 315. |
 | `scale K` | One factor for every leg, such as a map grid's, from 0.99 to 1.01 with up to eight decimals. It's optional, and known points are never scaled. |
 | `station NAME ANGLE` | The last station, with its closing angle. Leave out the angle if there's no foresight. |
-| `foresight TARGET` | What the closing angle is turned to. For a loop of interior angles, repeat the bearing's azimuth. |
+| `foresight TARGET` | What the closing angle is turned to. For a loop that opens with `bearing` and closes on its first leg, repeat the bearing's azimuth. |
 
 Angles are `D-MM-SS` or `D-MM-SS.S`, and azimuths run clockwise from north. Lengths are in any one
 unit, with up to four decimals. A name or an id has up to 20 of `A-Z a-z 0-9 - _ .`, and a traverse
 up to 300 legs. Blank lines are ignored, and `#` starts a comment.
+
+**Interior angles are right only if the loop is walked anticlockwise.** The loop above is walked
+clockwise, so its angles at B, C and D are the exterior ones. **A loop whose angles are all turned the
+wrong way still closes, mirrored.** No check can tell, and here it would put C 403 out of place.
 
 The misses, the corrections and the new stations' coordinates are worked out in thousandths. The
 sights and the misses use each known coordinate to the nearest 0.001, with a half going away from

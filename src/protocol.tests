@@ -722,3 +722,39 @@ test "the angles to confirm count toward a reply's size" {
   expect answer(terse_route(ratio: 10_000, end: 42)) is some(text) and text.starts_with("closes")
   expect reply_once_padded(terse_route(ratio: 1, end: 42)).count("\nconfirm angle ") == 41
 }
+
+test "a loop whose angles are all turned the wrong way closes as its mirror image" {
+  var mirrored: Text = example_loop
+  for (right, wrong) in [
+    ("62-14-09", "297-45-51"),
+    ("262-31-34", "97-28-26"),
+    ("274-45-51", "85-14-09"),
+    ("276-34-54", "83-25-06"),
+    ("203-53-44", "156-06-16"),
+  ] {
+    mirrored = changed(mirrored, right, wrong)
+  }
+
+  expect answer(mirrored) is some(text)
+    and text.starts_with("closes job-17\n")
+    and text.contains("\npoint C 798.369 1969.554\n")
+}
+
+// The square's corners are truly at 0 0, 0 100, 100 100 and 100 0.
+test "interior angles are right only if the loop is walked anticlockwise" {
+  (azimuth, far_corner) = each(("90-00-00", "100.000 100.000"), ("0-00-00", "-100.000 100.000"))
+  square = """
+    traverse t
+    tolerance 20 1:10000
+    known A 0 0
+    bearing A {azimuth} 100
+    station B 90-00-00 100
+    station C 90-00-00 100
+    station D 90-00-00 100
+    station A 90-00-00
+    foresight {azimuth}
+    """
+  expect answer(square) is some(text)
+    and text.starts_with("closes t\n")
+    and text.contains("\npoint C {far_corner}\n")
+}
