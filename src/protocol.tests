@@ -758,3 +758,49 @@ test "interior angles are right only if the loop is walked anticlockwise" {
     and text.starts_with("closes t\n")
     and text.contains("\npoint C {far_corner}\n")
 }
+
+const short_backsight = """
+  traverse t
+  tolerance 5 1:50000
+  known A 0.0004 0
+  known M 0.0005 -10
+  known B 0.0004 1000
+  backsight M
+  station A 180-00-02.1 1000
+  station B
+  """
+
+test "exact work closes on a short backsight whose points have fourth decimals" {
+  expect_answer(short_backsight, """
+    closes t
+    length 1000.000
+    angles unchecked
+    measured +0.000 +0.000 miss 0.000 ratio exact ok
+    leg A B +0.000 +0.000
+    point A 0.0004 0.000
+    point B 0.0004 1000.000
+    """)
+  expect_answer(
+    changed(short_backsight, "0.0005 -10", "0.0001 0"),
+    "refused t\nline 6: M is where the instrument stands",
+  )
+}
+
+test "exact work closes on a short foresight whose points have fourth decimals" {
+  text = """
+    traverse t
+    tolerance 5 1:50000
+    known A 0.0004 0
+    known F 0.0005 1010
+    known B 0.0004 1000
+    bearing A 0-00-00 1000
+    station B 180-00-02.1
+    foresight F
+    """
+  expect answer(text) is some(whole)
+    and whole.starts_with("closes t\nlength 1000.000\nangles +0.0 limit 5.0 ok\n")
+  expect_answer(
+    changed(text, "0.0005 1010", "0.0001 1000"),
+    "refused t\nline 8: F is where the instrument stands",
+  )
+}
