@@ -154,6 +154,15 @@ fn direction(from: Point, to: Point) -> F64 {
   F64(to.east - from.east).atan2(F64(to.north - from.north)) / tau * F64(full_turn)
 }
 
+// It goes back from the azimuth to the points, and so doesn't share the server's arctangent.
+pub fn is_nearest_azimuth(azimuth: Angle, east: Int, north: Int) -> Bool {
+  tenth = tau / 12_960_000.0
+  (sine, cosine) = ((F64(azimuth) * tenth).sin(), (F64(azimuth) * tenth).cos())
+  along = F64(east) * sine + F64(north) * cosine
+  across = F64(east) * cosine - F64(north) * sine
+  along > 0.0 and across.abs() <= along * tenth * 0.500_001
+}
+
 fn on_circle(angle: F64) -> Angle { whole(angle).floor_mod(full_turn) }
 
 fn whole(value: F64) -> Int { value.round().to_int() else panic("a site is small") }

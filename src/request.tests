@@ -1,3 +1,5 @@
+import random
+import ./field
 import ./samples { changed, link, textbook_loop, traverse_of, uphill, without_foresight }
 import ./units { degree, second }
 
@@ -59,6 +61,40 @@ test "a sight on a known point is its azimuth from the station" {
   expect traverse_of(changed(link, "1000 3000", place)).opening == :backsight(degrees * degree)
   ahead = changed(link, "foresight 0-00-00", "foresight Y\nknown Y 1300 2300")
   expect traverse_of(ahead).foresight == 315 * degree
+}
+
+fn near(edit rng: random.Rng, point: BookedPoint, reach: Int) -> BookedPoint {
+  BookedPoint {
+    east: point.east + rng.between(-reach, reach),
+    north: point.north + rng.between(-reach, reach),
+  }
+}
+
+test "a sight of any length points at its target as given, unless the two round alike" (seed: u32) {
+  var rng = random.new(seed)
+  reach = Int(10).pow(each(1..=11))
+  for _ in 0..20 {
+    origin = BookedPoint { east: 0, north: 0 }
+    (start, end) = (near(edit rng, origin, 1000 * 10_000), near(edit rng, origin, reach))
+    (behind, ahead) = (near(edit rng, start, reach), near(edit rng, end, reach))
+    known = [("A", start), ("Z", end), ("M", behind), ("F", ahead)].map(
+      ((name, at)) => "known {name} {units.booked_text(at.east)} {units.booked_text(at.north)}\n"
+    )
+    text = "traverse t\nbacksight M\nforesight F\ntolerance 20 1:10000\n{known.join("")}"
+      + "station A 90-00-00 100\nstation Z 90-00-00"
+
+    if start.rounded() == behind.rounded() {
+      expect refusal_of(text) == "2: M is where the instrument stands"
+    } else if end.rounded() == ahead.rounded() {
+      expect refusal_of(text) == "3: F is where the instrument stands"
+    } else {
+      Traverse { opening, foresight, .. } = traverse_of(text)
+      expect opening is :backsight(azimuth)
+        and field.is_nearest_azimuth(azimuth, behind.east - start.east, behind.north - start.north)
+      expect foresight is some(azimuth)
+        and field.is_nearest_azimuth(azimuth, ahead.east - end.east, ahead.north - end.north)
+    }
+  }
 }
 
 test "comments, blank lines, tabs and CR LF change nothing" {

@@ -1,15 +1,10 @@
-import math { tau }
 import random
+import ./field
 
-// It goes back from the azimuth to the points, and so doesn't share the code's arctangent.
 fn expect_nearest_azimuth(from: Point, to: Point) {
   expect (from.azimuth_to(to) is none) == (from == to)
   azimuth = from.azimuth_to(to) else return
-  tenth = tau / 12_960_000.0
-  (sine, cosine) = ((F64(azimuth) * tenth).sin(), (F64(azimuth) * tenth).cos())
-  (east, north) = (F64(to.east - from.east), F64(to.north - from.north))
-  (along, across) = (east * sine + north * cosine, east * cosine - north * sine)
-  expect along > 0.0 and across.abs() <= along * tenth * 0.500_001
+  expect field.is_nearest_azimuth(azimuth, to.east - from.east, to.north - from.north)
 }
 
 test "the azimuth between any two points is the nearest tenth of a second" (
