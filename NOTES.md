@@ -23,13 +23,14 @@ None.
     mentions neither, nor says `reduced`.
 11. A fourth decimal of 0 gives the same answer as leaving it off.
 12. A traverse with no foresight never closes without naming each angle that's near its end.
+13. A sight between known points comes from all four decimals of both.
 
 ## Other rules
 - A miss that's exactly at its limit passes.
 - A miss is judged after rounding, as its east and north are printed. Places are rounded to 0.001, and
   azimuths between known points to 0.1 seconds. So a miss that's over its limit by up to 0.0007 can
   pass, which matters only if the limit is a few thousandths. Rounding fourth decimals can move it
-  further, by up to 0.0005 for each leg and 0.0007 for each known end, and can turn a short sight.
+  further, by up to 0.0005 for each leg and 0.0007 for each known end.
 - Known points that round to the same thousandths are in the same place. So one can't be sighted from
   the other, and a traverse between them is a loop.
 - An angle is named for being near the end, whether it's sound or not. If the miss that's allowed is

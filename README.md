@@ -67,8 +67,9 @@ clockwise, so its angles at B, C and D are the exterior ones. **A loop whose ang
 wrong way still closes, mirrored.** No check can tell, and here it would put C 403 out of place.
 
 The misses, the corrections and the new stations' coordinates are worked out in thousandths. The
-sights and the misses use each known coordinate to the nearest 0.001, with a half going away from
-zero. A fourth decimal of 0 gives the same answer as leaving it off.
+misses use each known coordinate to the nearest 0.001, with a half going away from zero. The azimuth
+of a sight from one known point to another comes from all four decimals of both, to the nearest 0.1
+seconds. A fourth decimal of 0 gives the same answer as leaving it off.
 
 A leg's **reduced distance** is its booked distance × the sine of its zenith, without its sign, × K.
 A factor that isn't given is 1. The product comes from all four decimals, is rounded once, to the
@@ -141,9 +142,10 @@ Proved, for every request that `closes` or `fails`:
 - **The request.** The stations' names, the angles, the distances, the zeniths, the scale, the bearing
   and the tolerance are the ones on its lines. The traverse starts and ends where its `known` lines
   say, no other station is a known point, and only the two ends can share a name. A backsight is taken
-  from the first station and a foresight from the last, each to the target on its line. Known points
-  are used to the nearest 0.001, with a half going away from zero. Only the first leg can have a
-  bearing, and no tolerance, scale, sight, angle, distance or zenith is ignored.
+  from the first station and a foresight from the last, each to the target on its line. No sight is
+  between known points that round alike. The misses use the ends to the nearest 0.001, with a half
+  going away from zero. Only the first leg can have a bearing, and no tolerance, scale, sight, angle,
+  distance or zenith is ignored.
 - **Loops.** A traverse with a backsight and no foresight is never accepted if its ends round to the
   same place. Ends that round just 0.001 apart aren't a loop, and can close with any first angle.
 - **The angles to confirm.** A reply that closes with no foresight has a `confirm` line for each
@@ -194,7 +196,7 @@ these are only tested:
 - That an angle which is out by two degrees or more, in work that otherwise closes, either fails or
   gets a `confirm` line. Those surveys have 5 to 12 legs, and tolerances from 1:100 to 1:10000.
 - That the longest replies fit in one datagram.
-- That the azimuth from one known point to another is the nearest 0.1 seconds.
+- That the azimuth from one known point to another is the nearest 0.1 seconds, by all four decimals.
 - That the sines and cosines put the stations where they really are. They're compared with a plain
   version on simulated surveys, and the places are measured again to get the request's values back.
 - The `miss D ratio 1:N` that's printed after a miss. The verdict doesn't use it.

@@ -3,7 +3,7 @@
 // request.
 import ./reduction { Fieldwork, Shot, reduction_of }
 import ./request { Request }
-import ./traverse { BookedPoint, Point, Tolerance, Traverse }
+import ./traverse { BookedPoint, Tolerance, Traverse }
 import ./units { Angle, BookedDistance, Scale, Zenith }
 
 pub spec fn gives_point(row: [Str], name: Str, point: BookedPoint) -> Bool {
@@ -133,22 +133,28 @@ pub spec fn gives_tolerance(row: [Str], tolerance: Tolerance) -> Bool {
 }
 
 // The directions that the angles start from and arrive at are the ones in the rows. A backsight is
-// taken from the first station, and a foresight from the last.
-pub spec fn has_sights_as_booked(rows: [List<Str>], traverse: Traverse) -> Bool {
+// taken from the first station, and a foresight from the last, with no point rounded.
+pub spec fn has_sights_as_booked(rows: [List<Str>], request: Request) -> Bool {
+  Request { start, end, work: Fieldwork { traverse, .. }, .. } = request
   first = rows.filter(row => is_station_row(row)).first() else return false
   opens = match traverse.opening {
     :bearing(azimuth) => first.get(0) == "bearing" and angle_of(first) == azimuth
     :backsight(azimuth) =>
-      first.get(0) != "bearing" and gives_sight(rows, "backsight", traverse.start, azimuth)
+      first.get(0) != "bearing" and gives_sight(rows, "backsight", start, azimuth)
   }
 
   opens and match traverse.foresight {
-    some(azimuth) => gives_sight(rows, "foresight", traverse.end, azimuth)
+    some(azimuth) => gives_sight(rows, "foresight", end, azimuth)
     none => every row in rows { row is not ["foresight", _] }
   }
 }
 
-pub spec fn gives_sight(rows: [List<Str>], keyword: Str, from: Point, azimuth: Angle) -> Bool {
+pub spec fn gives_sight(
+  rows: [List<Str>],
+  keyword: Str,
+  from: BookedPoint,
+  azimuth: Angle,
+) -> Bool {
   opaque
 
   any row in rows {
@@ -157,11 +163,10 @@ pub spec fn gives_sight(rows: [List<Str>], keyword: Str, from: Point, azimuth: A
 }
 
 // A target is a known point if any has its name, and else an azimuth.
-spec fn is_toward(rows: [List<Str>], target: Str, from: Point, azimuth: Angle) -> Bool {
+spec fn is_toward(rows: [List<Str>], target: Str, from: BookedPoint, azimuth: Angle) -> Bool {
   if any row in rows { row is ["known", name, _, _] and name == target } {
     any point: BookedPoint {
-      (any row in rows { gives_point(row, target, point) })
-        and from.azimuth_to(point.rounded()) == azimuth
+      (any row in rows { gives_point(row, target, point) }) and from.azimuth_to(point) == azimuth
     }
   } else {
     units.read_angle(target) == azimuth

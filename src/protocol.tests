@@ -415,15 +415,16 @@ test "a reduced distance that's too long is refused at its leg, wherever the sca
   expect_answer(changed(long, "scale 0.9996", "") + "\nscale 1.01", "refused t\nline 6: {why}")
 }
 
-test "a sight uses each coordinate to the nearest thousandth" {
-  (booked, rounded) = each(
-    ("1000.0000 2500.0000", "1000 2500"),
-    ("1000.0001 2500.0004", "1000 2500"),
-    ("1000.0005 2500.0004", "1000.001 2500"),
-    ("-0.0005 2000.0005", "-0.001 2000.001"),
+test "a sight uses all four decimals, and is the nearest tenth of a second" {
+  (mast, azimuth) = each(
+    ("1000.0000 2500.0000", "0-00-00"),
+    ("1000.0001 2500.0004", "0-00-00"),
+    ("1000.0005 2500.0004", "0-00-00.2"),
+    ("-0.0005 2000.0005", "270-00-00.1"),
+    ("1000.0005 2000.0004", "51-20-24.7"),
   )
-  expect answer(changed(example_loop, "1000.000 2500.000", booked))
-    == answer(changed(example_loop, "1000.000 2500.000", rounded))
+  expect answer(changed(example_loop, "1000.000 2500.000", mast))
+    == answer(example_loop.replace("sight MAST", "sight {azimuth}"))
 }
 
 test "the miss is between the rounded ends, and the ends keep every decimal" {
@@ -451,8 +452,10 @@ test "the miss is between the rounded ends, and the ends keep every decimal" {
   )
 }
 
+// From there, the mast is 0.2 seconds east of north.
 test "a loop starts and ends on its known point, to the fourth decimal" {
-  plain = answer(example_loop) else panic("that's a request")
+  turned = example_loop.replace("sight MAST", "sight 0-00-00.2")
+  plain = answer(turned) else panic("that's a request")
   expect answer(changed(example_loop, "1000.000 2000.000", "999.9995 2000.0004"))
     == plain.replace("point A 1000.000 2000.000", "point A 999.9995 2000.0004")
 }

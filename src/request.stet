@@ -3,9 +3,7 @@ import ./booking {
   gives_point, gives_scale, gives_tolerance, has_one_place_for_each_name, is_station_row,
 }
 import ./reduction { Fieldwork, Shot }
-import ./traverse {
-  AngleTolerance, BookedPoint, Opening, Point, Ratio, Tolerance, Traverse, max_legs,
-}
+import ./traverse { AngleTolerance, BookedPoint, Opening, Ratio, Tolerance, Traverse, max_legs }
 import ./units { Angle, BookedCoordinate, BookedDistance, Distance, Scale, Zenith }
 
 const max_name_size = 20
@@ -66,10 +64,7 @@ pub fn read(text: Str) -> Request fails Problem {
   claim if succeeds { booking.has_known_ends_only(rows_of(text), result) }
   claim if succeeds { has_one_place_for_each_name(result.stations) }
   claim if succeeds { booking.is_as_booked(rows_of(text), result) }
-  claim if succeeds {
-    booking.has_sights_as_booked(rows_of(text), result.work.traverse)
-  }
-
+  claim if succeeds { booking.has_sights_as_booked(rows_of(text), result) }
   claim if succeeds { booking.has_check_on_first_angle(result.work.traverse) }
   claim if succeeds { booking.has_whole_route(rows_of(text), result.work.traverse) }
   claim if succeeds {
@@ -281,11 +276,11 @@ fn FieldBook.request(self) -> Request {
       :bearing(azimuth) =>
         @stations[0].is_bearing and @stations[0].angle == azimuth and @backsight is none
       :backsight(azimuth) =>
-        not @stations[0].is_bearing and @sights(@backsight, traverse.start, azimuth)
+        not @stations[0].is_bearing and @sights(@backsight, result.start, azimuth)
     }
 
     opens and match traverse.foresight {
-      some(azimuth) => @sights(@foresight, traverse.end, azimuth)
+      some(azimuth) => @sights(@foresight, result.end, azimuth)
       none => @foresight is none
     }
   }
@@ -306,8 +301,8 @@ fn FieldBook.request(self) -> Request {
   known_end = @known_point(last)
   (start, end) = (known_start.rounded(), known_end.rounded())
   @check_route()
-  opening = @opening(first, start)
-  foresight = @closing_azimuth(last, end)
+  opening = @opening(first, known_start)
+  foresight = @closing_azimuth(last, known_end)
   distances = @reduced_distances()
 
   // A bad first angle turns a loop around its start, and only a closing angle can show that.
@@ -397,7 +392,7 @@ fn FieldBook.check_route(self) {
   }
 }
 
-fn FieldBook.opening(self, first: Station, start: Point) -> Opening {
+fn FieldBook.opening(self, first: Station, start: BookedPoint) -> Opening {
   match (first.is_bearing, @backsight) {
     (true, none) => :bearing(first.angle else panic("a bearing line has an azimuth"))
     (true, some(sight)) => fail problem(sight.line, "a bearing takes the place of a backsight")
@@ -406,7 +401,7 @@ fn FieldBook.opening(self, first: Station, start: Point) -> Opening {
   }
 }
 
-fn FieldBook.closing_azimuth(self, last: Station, end: Point) -> Angle? {
+fn FieldBook.closing_azimuth(self, last: Station, end: BookedPoint) -> Angle? {
   match (last.angle, @foresight) {
     (none, none) => none
     (none, some(_)) => fail problem(last.line, "the foresight needs an angle here")
@@ -415,9 +410,9 @@ fn FieldBook.closing_azimuth(self, last: Station, end: Point) -> Angle? {
   }
 }
 
-fn FieldBook.azimuth(self, from: Point, sight: Sight) -> Angle {
+fn FieldBook.azimuth(self, from: BookedPoint, sight: Sight) -> Angle {
   if @known.get(sight.target) is some(target) {
-    return from.azimuth_to(target.rounded())
+    return from.azimuth_to(target)
       else fail problem(sight.line, "{sight.target} is where the instrument stands")
   }
 
@@ -481,10 +476,10 @@ spec fn is_sight_of(rows: [List<Str>], keyword: Str, sight: Sight?) -> Bool {
   }
 }
 
-spec fn FieldBook.sights(self, sight: Sight?, from: Point, azimuth: Angle) -> Bool {
+spec fn FieldBook.sights(self, sight: Sight?, from: BookedPoint, azimuth: Angle) -> Bool {
   target = sight?.target else return false
   if @known.get(target) is some(point) {
-    from.azimuth_to(point.rounded()) == azimuth
+    from.azimuth_to(point) == azimuth
   } else {
     units.read_angle(target) == azimuth
   }
@@ -492,7 +487,7 @@ spec fn FieldBook.sights(self, sight: Sight?, from: Point, azimuth: Angle) -> Bo
 
 proof fn sights_are_booked(rows: [List<Str>], book: FieldBook, keyword: Str, sight: Sight?) {
   require book.has_known_points_of(rows), is_sight_of(rows, keyword, sight)
-  claim every from: Point {
+  claim every from: BookedPoint {
     every azimuth: Angle {
       if book.sights(sight, from, azimuth) { booking.gives_sight(rows, keyword, from, azimuth) }
     }

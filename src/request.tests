@@ -1,6 +1,7 @@
 import random
 import ./field
 import ./samples { changed, link, textbook_loop, traverse_of, uphill, without_foresight }
+import ./traverse { Point }
 import ./units { degree, second }
 
 fn refusal_of(text: Str) -> Text {

@@ -7,7 +7,7 @@ pub const max_legs = 300
 
 pub data Point { east: Coordinate, north: Coordinate }
 
-// A known point as it was given. The sights and the misses use it rounded.
+// A known point as it was given. The sights use it as it is, and the misses use it rounded.
 pub data BookedPoint { east: BookedCoordinate, north: BookedCoordinate }
 
 pub fn BookedPoint.rounded(self) -> Point {
@@ -58,8 +58,11 @@ pub data Traverse {
 
 pub fn Traverse.length(self) -> Int { @distances.sum(distance => Int(distance)) }
 
-// Returns none if the points are in the same place.
-pub fn Point.azimuth_to(self, other: Point) -> Angle? {
-  if self == other { return none }
+// Returns none if the points round alike, and so are in the same place. A rounded point has no such
+// method, since rounding would turn a short sight.
+pub fn BookedPoint.azimuth_to(self, other: BookedPoint) -> Angle? {
+  claim (result is none) == (@rounded() == other.rounded())
+
+  if @rounded() == other.rounded() { return none }
   units.wrapped(units.from_radians(F64(other.east - @east).atan2(F64(other.north - @north))))
 }
