@@ -807,3 +807,33 @@ test "exact work closes on a short foresight whose points have fourth decimals" 
     "refused t\nline 8: F is where the instrument stands",
   )
 }
+
+test "the suspects after the first five are named too" {
+  top = "traverse t\ntolerance 20 1:10000\nknown A 0 0\nknown Z 0 800\nbearing A 0-00-00 100\n"
+  middle = ["B", "C", "D", "E", "F", "G"].map(name => "station {name} 180-00-00 100\n").join("")
+  expect_answer(
+    "{top}{middle}station H 180-00-00 112.345\nstation Z",
+    """
+      fails t
+      length 812.345
+      angles unchecked
+      measured +0.000 +12.345 miss 12.345 ratio 1:65 over
+      suspects 5 of 8
+      distance A B booked 100.000 fits 87.655 unexplained
+      distance B C booked 100.000 fits 87.655 unexplained
+      distance C D booked 100.000 fits 87.655 unexplained
+      distance D E booked 100.000 fits 87.655 unexplained
+      distance E F booked 100.000 fits 87.655 unexplained
+      also distance F G booked 100.000
+      also distance G H booked 100.000
+      also distance H Z booked 112.345
+      """,
+  )
+}
+
+test "just five suspects get no other line" {
+  expect answer(changed(example_loop, "62-14-09", "62-15-09")) is some(text)
+    and text.lines()[4] == "suspects 5 of 5"
+    and text.lines().size == 10
+    and not text.contains("also")
+}
