@@ -242,6 +242,24 @@ fn is_slip(slip: Str, booked: Str, fits: Str) -> Bool {
   }
 }
 
+// Finds the row and the column of a value that's quoted, as in `distance B C booked 100.000`. It
+// goes by the value too, since in a loop the first station's name comes twice.
+fn Book.place_of(self, quote: [Text]) -> (Int, Int) {
+  ["booked", booked] = quote.last_items(2) else panic("{quote} is malformed")
+  (column, size) = match quote[0] {
+    "angle" => (2, 4)
+    "distance" => (3, 5)
+    "zenith" => (4, 5)
+    else => panic("{quote} isn't a measurement")
+  }
+
+  at = @route.find_where(
+    row => row[1] == quote[1] and row.size > column and as_quoted(row[column]) == booked
+  ) else panic("{quote} wasn't booked")
+  expect quote.size == size and (column == 2 or quote[2] == @route[at + 1][1])
+  (at, column)
+}
+
 fn expect_sound_suspects(book: Book, reply: [Row]) {
   expect reply.any(row => row.has("over"))
   expect not reply.any(row => row[0] is "turn" | "leg" | "point")
@@ -250,21 +268,19 @@ fn expect_sound_suspects(book: Book, reply: [Row]) {
   count = lines_of(reply, "suspects")[0]
   expect suspects.size == steps(count[1]) and suspects.size == min(5, steps(count[3]))
 
-  legs = suspects.filter(row => row[0] != "angle").map(row => row[1])
-  expect Set.of(legs).size == legs.size
+  // Each suspect that's counted is named once, and a leg's distance and zenith count as one.
+  others = lines_of(reply, "also")
+  quotes = suspects.map(row => copy row[..row.size - 3]) + others.map(row => copy row[1..])
+  named = quotes.map(quote => (book.place_of(quote).0, quote[0] == "angle"))
+  expect named.size == steps(count[3]) and Set.of(named).size == named.size
+  expect named.is_empty() or reply.last_items(named.size) == suspects + others
 
-  for suspect in suspects {
+  for rank, suspect in suspects {
     ["booked", booked, "fits", fits, slip] = suspect.last_items(5) else panic("it's malformed")
     expect is_slip(slip, booked, fits)
     expect suspect[0] != "zenith" or slip is "swapped-digits" | "wrong-digit"
 
-    // The value is found by its name, and in a loop the first station's name comes twice.
-    column = if suspect[0] == "angle" { 2 } else if suspect[0] == "distance" { 3 } else { 4 }
-    at = book.route.find_where(
-      row => row[1] == suspect[1] and row.size > column and as_quoted(row[column]) == booked
-    ) else panic("{suspect} wasn't booked")
-    expect column == 2 or suspect[2] == book.route[at + 1][1]
-
+    (at, column) = book.place_of(quotes[rank])
     var retaken = copy book
     retaken.route[at][column] = fits
     expect retaken.reply()[0] == ["closes", "job"]
@@ -405,4 +421,26 @@ test "no traverse closes on an angle that's out by two degrees or more without n
   }
 
   expect warned > 100
+}
+
+test "on a nearly straight route, the reply names the bad leg wherever it is" {
+  var rng = random.new(1), beyond_five = 0
+  for _ in 0..20 {
+    legs = rng.between(8, 20)
+    traverse = field.road_survey(edit rng, legs, has_foresight: rng.chance(0.5)).traverse
+    careful = book_of(field.on_slopes(edit rng, traverse, steepest: 10 * 36_000))
+    if not expect_sound_reply(careful) { continue }
+
+    for leg in 0..legs {
+      var booked = copy careful
+      booked.route[leg][3] = decimal_text(steps(careful.route[leg][3]) + rng.between(300, 3000))
+      if expect_sound_reply(booked) { continue }
+      ends = "S{leg} S{leg + 1} booked"
+      naming = booked.reply().filter(row => row.join(" ").contains(ends))
+      expect naming.size == 1
+      if naming[0][0] == "also" { beyond_five += 1 }
+    }
+  }
+
+  expect beyond_five > 10
 }

@@ -162,27 +162,32 @@ pub spec fn adjustment_lines(request: Request, adjusted: Adjustment) -> [u8] {
 }
 
 // The names and the booked value are the request's own.
-pub spec fn guess(request: Request, guessed: Guess) -> [u8] {
+pub spec fn measurement(request: Request, guessed: Guess) -> [u8] {
   match guessed {
-    :angle(at, fits) => {
+    :angle(at, _) => {
       booked = request.work.traverse.angles.get(at) else return ""
-      "angle " + angle_name(request, at) + " booked " + angle(booked) + " fits " + angle(fits)
+      "angle " + angle_name(request, at) + " booked " + angle(booked)
     }
-    :distance(leg, fits) => {
+    :distance(leg, _) => {
       booked = request.work.shots.get(leg)?.distance else return ""
-      "distance "
-        + leg_name(request, leg)
-        + " booked "
-        + booked_length(booked)
-        + " fits "
-        + booked_length(fits)
+      "distance " + leg_name(request, leg) + " booked " + booked_length(booked)
     }
-    :zenith(leg, fits) => {
+    :zenith(leg, _) => {
       shot = request.work.shots.get(leg) else return ""
       booked = shot.zenith else return ""
-      "zenith " + leg_name(request, leg) + " booked " + angle(booked) + " fits " + angle(fits)
+      "zenith " + leg_name(request, leg) + " booked " + angle(booked)
     }
   }
+}
+
+pub spec fn guess(request: Request, guessed: Guess) -> [u8] {
+  fits = match guessed {
+    :angle(_, value) => angle(value)
+    :distance(_, value) => booked_length(value)
+    :zenith(_, value) => angle(value)
+  }
+
+  measurement(request, guessed) + " fits " + fits
 }
 
 spec fn slip_word(slip: Slip) -> [u8] {
@@ -198,6 +203,11 @@ pub spec fn guess_lines(request: Request, shown: [Suspect]) -> [u8] {
   suspect = shown.last() else return ""
   guess_lines(request, shown[..shown.size - 1])
     + line([guess(request, suspect.guess), slip_word(suspect.slip)])
+}
+
+pub spec fn also_lines(request: Request, others: [Suspect]) -> [u8] {
+  suspect = others.last() else return ""
+  also_lines(request, others[..others.size - 1]) + line(["also", measurement(request, suspect.guess)])
 }
 
 // The distances are blamed only if the angles add up, and the position fails whether or not
@@ -216,6 +226,7 @@ pub spec fn suspect_lines(request: Request, checks: Closure, suspects: [Suspect]
   shown = min(suspects.size, 5)
   line(["suspects", signed_decimal(shown), "of", signed_decimal(suspects.size)])
     + guess_lines(request, suspects[..shown])
+    + also_lines(request, suspects[shown..])
 }
 
 // A traverse that fails gets no corrections and no coordinates.
