@@ -24,6 +24,7 @@ None.
 11. A fourth decimal of 0 gives the same answer as leaving it off.
 12. A traverse with no foresight never closes without naming each angle that's near its end.
 13. A sight between known points comes from all four decimals of both.
+14. A reply that fails names every suspect that it counts, each once.
 
 ## Other rules
 - A miss that's exactly at its limit passes.
@@ -36,7 +37,7 @@ None.
 - An angle is named for being near the end, whether it's sound or not. If the miss that's allowed is
   only a few thousandths, rounding can let one that isn't named be out by more than two degrees.
 - A known point in mid-traverse is refused, since adjusting would move it. Send two traverses.
-- Five suspects at most are shown, even on a straight route, where the right leg may be among the rest.
+- Suspects that are equally likely come in the order walked, with the angles before the legs.
 - Corrections are rounded as a running total, so each station's shift is the nearest to its exact
   share, and equal legs can get corrections that differ by one step.
 - A number with too many decimals is refused, and never rounded, even if the extra ones are zeros.
@@ -62,7 +63,7 @@ None.
 - If a leg's distance and its zenith are equally likely, the distance is named. A wrong digit in a
   zenith has to fit more closely than one in a distance, since so many nearly fit by chance.
 - Rule 7 comes before rule 5: a request that's sent again with a value that `fits` can get `pad`
-  first, since a reply that closes is longer than one that fails. And a fourth decimal of 0 counts
+  first, since a reply that closes can be longer than one that fails. And a fourth decimal of 0 counts
   toward a request's size like any other byte, so it can spare a `pad`.
 - The server is for a trusted network, and has no quota for senders. The search grows with the square
   of the legs, so a 300-leg failure can take 40 ms, or 50 with zeniths, and 100 of those a second keep

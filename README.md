@@ -121,10 +121,11 @@ how far out it would be. It's a guess, so measure again, and don't book it.
 
 | Line | Meaning |
 |-|-|
-| `suspects SHOWN of FOUND` | The likeliest five at most, in order. Parallel legs often fit equally well. |
+| `suspects SHOWN of FOUND` | The likeliest five at most are shown in full, in order, and the rest follow as `also` lines. Parallel legs often fit equally well. |
 | `angle NAME booked A fits B SLIP` | SLIP is `swapped-digits`, `wrong-digit`, `wrong-way` (turned anticlockwise) or `unexplained`. |
 | `distance FROM TO booked A fits B SLIP` | The same, for a distance. Both values are unreduced, as you'd book them, with any fourth decimal that isn't 0. |
 | `zenith FROM TO booked A fits B SLIP` | The same, for a zenith, but only with `swapped-digits` or `wrong-digit`. Otherwise the leg's distance stands for it. A leg is listed once, by whichever is likelier, so shoot it again and check both. |
+| `also angle NAME booked A`, `also distance FROM TO booked A` or `also zenith FROM TO booked A` | Each other suspect, likeliest first. If the five prove sound, go on to these. |
 | `retake angles`, `distances` or `everything` | No one mistake was found that explains the miss, so start with these. It's `distances` if the angles add up and the position misses by too much both as measured and as balanced. Two bad angles that cancel look the same, so take the angles next. |
 
 Known points, given azimuths and the scale are trusted, and are never suspects. If your second
@@ -171,8 +172,8 @@ Proved, for every request that `closes` or `fails`:
   again, no leg would be too long and the traverse would be within its tolerance. A slip that's named
   would turn that value into the booked one, unreduced. A zenith is named only for swapped digits or a
   wrong digit, and fits within its range. No angle or leg is listed twice, though a loop's first
-  station can be named once for each of its two angles. Of the suspects that were found, the five
-  that the server scores likeliest are shown, in order.
+  station can be named once for each of its two angles. Every suspect that's counted is named, in
+  the order that the server scores them, the first five in full and the rest by `also` lines.
 - **The reply's text.** A `closes` or `fails` reply has just the lines above, with those very numbers,
   and the request's own names and booked values. One that fails has no coordinates. An angle, a
   zenith, a distance or a coordinate that's copied into a request is read as the same number, unless
@@ -201,9 +202,9 @@ these are only tested:
   version on simulated surveys, and the places are measured again to get the request's values back.
 - The `miss D ratio 1:N` that's printed after a miss. The verdict doesn't use it.
 - Finding and scoring the suspects. These tests have surveys of 4 to 15 legs that closed until one
-  blunder was made, and in each of them its angle or its leg is found. They're run on level ground, and
-  with scales on slopes of up to 10 and up to 45 degrees, each with three decimals and with four. For
-  a bad angle or distance:
+  blunder was made, and in each of them its angle or its leg is found, and so is named. "Shown" below
+  means among the first five. They're run on level ground, and with scales on slopes of up to 10 and
+  up to 45 degrees, each with three decimals and with four. For a bad angle or distance:
   - On routes that wander, it comes first at least 95% of the time. A bad slope distance does so as a
     `distance`, though about 1 in 50 is put down to its leg's zenith.
   - On nearly straight routes, an angle that's out by a degree or more is always shown, and comes

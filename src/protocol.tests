@@ -837,3 +837,29 @@ test "just five suspects get no other line" {
     and text.lines().size == 10
     and not text.contains("also")
 }
+
+// Seven legs north from A to Z, all but the first booked alike.
+fn seven_legs(first: Str, shot: Str, end: Str) -> Text {
+  top = "traverse t\ntolerance 20 1:1000\nknown A 0 0\nknown Z 0 {end}\nbearing A 0-00-00 {first}\n"
+  middle = ["B", "C", "D", "E", "F", "G"].map(name => "station {name} 180-00-00 {shot}\n").join("")
+  "{top}{middle}station Z"
+}
+
+// Each 132 could be 123 with its digits swapped.
+test "the other suspects come likeliest first, as they were booked" {
+  expect_ending(
+    seven_legs(first: "100.0004", shot: "132.0000", end: "883"),
+    "also distance G Z booked 132.000\nalso distance A B booked 100.0004",
+  )
+}
+
+test "a zenith or an angle can be among the other suspects" {
+  expect_ending(
+    seven_legs(first: "100 80-00-00", shot: "100 80-00-00", end: "677.489"),
+    "also zenith F G booked 80-00-00.0\nalso zenith G Z booked 80-00-00.0",
+  )
+
+  // Any angle could be the one that's 77 seconds out, but an earlier one fits the position worse.
+  sighted = seven_legs(first: "100", shot: "100", end: "700") + " 180-01-17\nforesight 0-00-00"
+  expect_ending(sighted, "also angle C booked 180-00-00.0\nalso angle B booked 180-00-00.0")
+}

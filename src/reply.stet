@@ -9,7 +9,7 @@ import ./traverse { Traverse }
 import ./units { angle_text, booked_text, length_text, seconds_text }
 import ./wording
 
-const max_suspects_shown = 5
+const max_suspects_in_full = 5
 
 pub fn refusal(id: Str, problem: Problem) -> Text {
   place = if problem.line is some(line) { "line {line}: " } else { "" }
@@ -123,7 +123,7 @@ fn reduced_text(work: Fieldwork, leg: Size) -> Text {
 fn suspect_lines(request: Request, checks: Closure, suspects: [Suspect]) -> Text {
   claim result == wording.suspect_lines(request, checks, suspects)
 
-  shown = suspects.first_items(max_suspects_shown)
+  shown = suspects.first_items(max_suspects_in_full)
   var text = "suspects {shown.size} of {suspects.size}\n"
   spec heading = text
   for rank, suspect in shown {
@@ -132,27 +132,47 @@ fn suspect_lines(request: Request, checks: Closure, suspects: [Suspect]) -> Text
     text.add("{guess_text(request, suspect.guess)} {suspect.slip.word}\n")
   }
 
+  others = suspects[shown.size..]
+  spec likeliest = text
+  for rank, suspect in others {
+    invariant text == likeliest + wording.also_lines(request, others[..rank])
+
+    text.add("also {measurement_text(request, suspect.guess)}\n")
+  }
+
   if suspects.is_empty() { text.add("retake {worth_retaking(checks)}\n") }
   text
 }
 
-// The booked value comes straight from the request, which the search can't change.
 fn guess_text(request: Request, guess: Guess) -> Text {
   claim result == wording.guess(request, guess)
 
+  fits = match guess {
+    :angle(_, value) => angle_text(value)
+    :distance(_, value) => booked_text(value)
+    :zenith(_, value) => angle_text(value)
+  }
+
+  "{measurement_text(request, guess)} fits {fits}"
+}
+
+// The booked value comes straight from the request, which the search can't change.
+fn measurement_text(request: Request, guess: Guess) -> Text {
+  claim result == wording.measurement(request, guess)
+
   Request { stations: names, work: Fieldwork { traverse, shots, .. }, .. } = request
   match guess {
-    :angle(at, value) => {
+    :angle(at, _) => {
       name = names[at + traverse.opening.first_turn()]
-      "angle {name} booked {angle_text(traverse.angles[at])} fits {angle_text(value)}"
+      "angle {name} booked {angle_text(traverse.angles[at])}"
     }
-    :distance(at, value) => {
+    :distance(at, _) => {
       booked = booked_text(shots[at].distance)
-      "distance {names[at]} {names[at + 1]} booked {booked} fits {booked_text(value)}"
+      "distance {names[at]} {names[at + 1]} booked {booked}"
     }
-    :zenith(at, value) => {
+    :zenith(at, _) => {
       booked = angle_text(shots[at].zenith else panic("only a zenith that was booked is suspected"))
-      "zenith {names[at]} {names[at + 1]} booked {booked} fits {angle_text(value)}"
+      "zenith {names[at]} {names[at + 1]} booked {booked}"
     }
   }
 }

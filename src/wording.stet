@@ -207,7 +207,8 @@ pub spec fn guess_lines(request: Request, shown: [Suspect]) -> [u8] {
 
 pub spec fn also_lines(request: Request, others: [Suspect]) -> [u8] {
   suspect = others.last() else return ""
-  also_lines(request, others[..others.size - 1]) + line(["also", measurement(request, suspect.guess)])
+  also_lines(request, others[..others.size - 1])
+    + line(["also", measurement(request, suspect.guess)])
 }
 
 // The distances are blamed only if the angles add up, and the position fails whether or not

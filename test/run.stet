@@ -62,7 +62,7 @@ fn check_largest_requests(socket: net.Socket) {
   // Every distance is a suspect here, so each is tried in full.
   for shot in ["1000", "1024.610 102-34-56.7", "1000.0004", "1024.6104 102-34-56.7"] {
     failure = exchange(socket, longest_traverse("3600 1:1000", shot, "-99788300"))
-    if not failure.contains("\nsuspects 5 of 300\n") {
+    if not failure.contains("\nsuspects 5 of 300\n") or failure.count("\nalso ") != 295 {
       panic("expected 300 suspects, and got {failure}")
     }
   }
