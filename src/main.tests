@@ -1,6 +1,7 @@
 // These tests run the real main on a simulated network and clock.
 import tasks
 import server/scenarios { checkpoint, send_sigterm, udp_connect_to, write_bytes }
+import ./replies/expecting { reply_to }
 import ./samples { changed, link, textbook_loop }
 
 with scenarios
@@ -23,7 +24,7 @@ test "a reply names the request that it answers" {
 
 test "clients that ask at once, and again, each get the answer to their own request" {
   requests: List<Text> = [link, changed(link, "270-00", "207-00"), textbook_loop, "traverse a"]
-  answers = requests.map(text => protocol.answer(text) else panic("that's a request"))
+  answers = requests.map(text => reply_to(text))
   with_server(() => {
     for _ in 0..2 {
       replies =

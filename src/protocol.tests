@@ -1,19 +1,18 @@
 import random
+import ./replies/expecting { expect_reply, reply_to }
 import ./samples {
   changed, drift, example_loop, hilly_loop, link, on_grid, textbook_loop, uphill, without_foresight,
 }
 
-fn expect_answer(text: Str, lines: Str) { expect answer(text) == "{lines}\n" }
-
 test "a refusal names its line" {
-  expect_answer(changed(link, "270-00-00", "270-61-00"), """
+  expect_reply(changed(link, "270-00-00", "270-61-00"), """
     refused link
     line 9: an angle is 0-00-00 to 359-59-59.9
     """)
 }
 
 test "a bearing after the first leg isn't taken for a turned angle" {
-  expect_answer(
+  expect_reply(
     """
       traverse t
       tolerance 20 1:10000
@@ -30,7 +29,7 @@ test "a bearing after the first leg isn't taken for a turned angle" {
 
 test "a request can begin with a blank line, a comment or a byte order mark" {
   top = each("\n", "# Tuesday, north field\r\n", "\u{feff}")
-  expect answer(top + link) == answer(link)
+  expect reply_to(top + link) == reply_to(link)
 }
 
 // Returns the same lines of words, with any spacing, comments, blank lines and line endings.
@@ -50,16 +49,16 @@ fn laid_out(edit rng: random.Rng, text: Str) -> Text {
 test "how a request is laid out changes only the line that a refusal names" (seed: u32) {
   var rng = random.new(seed)
   for text in [link, textbook_loop, changed(link, "270-00", "207-00")] {
-    expect answer(laid_out(edit rng, text)) == answer(text)
+    expect reply_to(laid_out(edit rng, text)) == reply_to(text)
   }
 
   page = laid_out(edit rng, changed(link, "270-00-00", "270-61-00"))
   at = page.lines().find_where(line => line.contains("270-61-00")) else panic("it's still there")
-  expect_answer(page, "refused link\nline {at + 1}: an angle is 0-00-00 to 359-59-59.9")
+  expect_reply(page, "refused link\nline {at + 1}: an angle is 0-00-00 to 359-59-59.9")
 }
 
 test "a traverse that closes" {
-  expect_answer(changed(link, "1400 2200", "1400.006 2199.988"), """
+  expect_reply(changed(link, "1400 2200", "1400.006 2199.988"), """
     closes link
     length 600.000
     angles +0.0 limit 40.0 ok
@@ -92,12 +91,11 @@ test "a sight on a known point keeps its tenths of a second" {
     station B 180-00-00
     foresight 90-00-00
     """
-  expect answer(text) is some(whole)
-    and whole.starts_with("closes t\nlength 100.000\nangles +0.0 limit 28.2 ok\n")
+  expect_reply(text, "closes t\nlength 100.000\nangles +0.0 limit 28.2 ok\n...")
 }
 
 test "a traverse with no closing angle" {
-  expect_answer(without_foresight(link), """
+  expect_reply(without_foresight(link), """
     closes link
     length 600.000
     angles unchecked
@@ -118,7 +116,7 @@ fn example_loop_ending(lines: Str) -> Text {
 
 test "a loop with a backsight and no foresight is refused, sound or not, by any name" {
   text = example_loop_ending(each("station A", "station A2\nknown A2 1000.000 2000.000"))
-  expect_answer(changed(text, "62-14-09", each("62-14-09", "26-14-09")), """
+  expect_reply(changed(text, "62-14-09", each("62-14-09", "26-14-09")), """
     refused job-17
     line 10: a loop needs a closing angle and a foresight
     """)
@@ -126,18 +124,23 @@ test "a loop with a backsight and no foresight is refused, sound or not, by any 
 
 test "a loop that opens with a bearing needs no foresight" {
   text = changed(example_loop_ending("station A"), "backsight MAST\nstation A", "bearing A")
-  expect answer(text) is some(whole)
-    and whole.starts_with("closes job-17\n")
-    and whole.contains("\nangles unchecked\nmeasured +0.006 +0.004 miss 0.007 ratio 1:79431 ok\n")
-    and whole.contains("\npoint C 1201.628 1969.549\n")
+  expect_reply(text, """
+    closes job-17
+    ...
+    angles unchecked
+    measured +0.006 +0.004 miss 0.007 ratio 1:79431 ok
+    ...
+    point C 1201.628 1969.549
+    ...
+    """)
 }
 
 test "after a bearing, the first correction is the second station's" {
-  expect answer(textbook_loop) is some(text) and text.contains(" ok\nturn B -2.2\nturn C -2.2\n")
+  expect_reply(textbook_loop, "... ok\nturn B -2.2\nturn C -2.2\n...")
 }
 
 test "the example loop's measured miss isn't judged, since a balanced one follows" {
-  expect_answer(example_loop, """
+  expect_reply(example_loop, """
     closes job-17
     length 572.790
     angles +12.0 limit 44.7 ok
@@ -161,7 +164,7 @@ test "the example loop's measured miss isn't judged, since a balanced one follow
 }
 
 test "a traverse closes if balancing its angles takes out the miss" {
-  expect_answer(drift, """
+  expect_reply(drift, """
     closes t
     length 400.000
     angles +45.0 limit 67.0 ok
@@ -184,35 +187,38 @@ test "a traverse closes if balancing its angles takes out the miss" {
     """)
 }
 
-// Expects these checks, and then the suspects.
-fn expect_failure(text: Str, checks: Str) {
-  expect answer(text) is some(whole)
-    and whole.starts_with("fails t\nlength 400.000\n{checks}\nsuspects ")
-}
-
 test "a traverse fails if it misses only once its angles are balanced" {
   text = changed(drift.replace("180-00-09", "180-00-00"), "E 180-00-00", "E 180-00-45")
-  expect_failure(text, """
+  expect_reply(text, """
+    fails t
+    length 400.000
     angles +45.0 limit 67.0 ok
     measured +0.000 +0.000 miss 0.000 ratio exact
     balanced -0.044 +0.000 miss 0.044 ratio 1:9090 over
+    suspects ...
+    angle E booked 180-00-45.0 fits ...
     """)
-  expect answer(text) is some(whole) and whole.contains("\nangle E booked 180-00-45.0 fits ")
 }
 
 test "the position is judged as measured if the angles are over, or unchecked" {
-  expect_failure(drift.replace("180-00-09", "180-00-14"), """
+  expect_reply(drift.replace("180-00-09", "180-00-14"), """
+    fails t
+    length 400.000
     angles +70.0 limit 67.0 over
     measured +0.068 +0.000 miss 0.068 ratio 1:5882 over
+    suspects ...
     """)
-  expect_failure(changed(drift, "E 180-00-09\nforesight 0-00-00", "E"), """
+  expect_reply(changed(drift, "E 180-00-09\nforesight 0-00-00", "E"), """
+    fails t
+    length 400.000
     angles unchecked
     measured +0.044 +0.000 miss 0.044 ratio 1:9090 over
+    suspects ...
     """)
 }
 
 test "a traverse that fails" {
-  expect_answer(changed(link, "C 270-00-00", "C 207-00-00"), """
+  expect_reply(changed(link, "C 270-00-00", "C 207-00-00"), """
     fails link
     length 600.000
     angles -226800.0 limit 40.0 over
@@ -222,29 +228,27 @@ test "a traverse that fails" {
     """)
 }
 
-fn expect_ending(text: Str, lines: Str) {
-  expect answer(text) is some(whole) and whole.last_bytes(lines.size + 2) == "\n{lines}\n"
-}
-
 test "a suspect is named by its stations" {
-  expect_ending(
+  expect_reply(
     changed(link, "-00 200", "-00 217.53"),
-    "suspects 1 of 1\ndistance B C booked 217.530 fits 200.000 unexplained",
+    "...\nsuspects 1 of 1\ndistance B C booked 217.530 fits 200.000 unexplained",
   )
-  expect answer(changed(textbook_loop, "17-12-59", "33-33-33")) is some(text)
-    and text.contains("\nangle C booked 33-33-33.0 fits 17-12-")
+  expect_reply(
+    changed(textbook_loop, "17-12-59", "33-33-33"),
+    "...\nangle C booked 33-33-33.0 fits 17-12-...",
+  )
 }
 
 test "when no one mistake explains the miss, the reply says where to start" {
   two_distances = changed(changed(link, "-00 300", "-00 317"), "-00 200", "-00 209")
-  expect_ending(two_distances, "suspects 0 of 0\nretake distances")
-  expect_ending(changed(two_distances, "270-00", "271-00"), "suspects 0 of 0\nretake angles")
-  expect_ending(without_foresight(two_distances), "suspects 0 of 0\nretake everything")
+  expect_reply(two_distances, "...\nsuspects 0 of 0\nretake distances")
+  expect_reply(changed(two_distances, "270-00", "271-00"), "...\nsuspects 0 of 0\nretake angles")
+  expect_reply(without_foresight(two_distances), "...\nsuspects 0 of 0\nretake everything")
 }
 
 // Its distances are exact, and each angle is 9 seconds too large.
 test "nothing is to be retaken if balancing the angles takes out the miss" {
-  expect_ending(
+  expect_reply(
     """
       traverse drift
       tolerance 20 1:200000
@@ -256,36 +260,32 @@ test "nothing is to be retaken if balancing the angles takes out the miss" {
       station Z 180-00-09
       foresight 90-00-00
       """,
-    "point A 0.000 0.000\npoint B 0.000 400.000\npoint Z 400.000 400.000",
+    "...\npoint A 0.000 0.000\npoint B 0.000 400.000\npoint Z 400.000 400.000",
   )
-}
-
-test "a reply says when more suspects fit than it shows" {
-  top = "traverse t\ntolerance 20 1:10000\nknown A 0 0\nknown Z 0 795.5\nbearing A 0-00-00 100\n"
-  middle = List.filled_by(7, i => "station S{i} 180-00-00 100\n").join("")
-  expect answer("{top}{middle}station Z") is some(text)
-    and text.contains("\nsuspects 5 of 8\n")
-    and text.count("\ndistance ") == 5
 }
 
 test "of more suspects than are shown, the likeliest comes first" {
   top = "traverse t\ntolerance 20 1:10000\nknown A 0 0\nknown Z 0 823\nbearing A 0-00-00 100\n"
   middle = List.filled_by(7, i => "station S{i} 180-00-00 100\n").join("")
   (from, to) = each(("S0", "S1"), ("S5", "S6"))
-  expect answer(changed("{top}{middle}station Z", "{from} 180-00-00 100", "{from} 180-00-00 132"))
-      is some(text)
-    and text.contains("\nsuspects 5 of 8\ndistance {from} {to} booked 132.000 fits 123.000 swapped")
+  expect_reply(
+    changed("{top}{middle}station Z", "{from} 180-00-00 100", "{from} 180-00-00 132"),
+    "...\nsuspects 5 of 8\ndistance {from} {to} booked 132.000 fits 123.000 swapped-digits\n...",
+  )
 }
 
 test "the measured and the balanced miss each have their own line" {
-  expect answer(changed(link, "Z 90-00-00", "Z 90-00-20")) is some(text)
-    and text.contains("\nmeasured +0.000 +0.000 miss 0.000 ratio exact\nbalanced -0.010 +0.024 ")
+  expect_reply(changed(link, "Z 90-00-00", "Z 90-00-20"), """
+    ...
+    measured +0.000 +0.000 miss 0.000 ratio exact
+    balanced -0.010 +0.024 ...
+    """)
 }
 
 test "a request that's too small for its answer gets it once it's padded" {
-  expect answer("traverse a") == "pad a 12\n"
-  expect answer("traverse a ") == "pad a 12\n"
-  expect answer("traverse a \n") == "refused a\nthe tolerance is missing\n"
+  expect_reply("traverse a", "pad a 12")
+  expect_reply("traverse a ", "pad a 12")
+  expect_reply("traverse a \n", "refused a\nthe tolerance is missing")
 }
 
 test "any bytes after the first line get a reply, and a reply gets none" (rest: List<u8>) {
@@ -294,12 +294,12 @@ test "any bytes after the first line get a reply, and a reply gets none" (rest: 
 
 test "the shortest request with an id of any size has room for its reply" {
   request = "traverse " + "x".repeat(each(1..=20))
-  expect answer(request) is some(text) and text.size <= 3 * request.size
+  expect reply_to(request).size <= 3 * request.size
 }
 
 test "a scale applies to every leg, and to no known point, wherever it comes" {
   moved = changed(on_grid, "scale 0.9996\n", "") + "\nscale 0.9996"
-  expect_answer(each<Str>(on_grid, moved), """
+  expect_reply(each<Str>(on_grid, moved), """
     closes t
     length 699.720
     angles unchecked
@@ -313,20 +313,25 @@ test "a scale applies to every leg, and to no known point, wherever it comes" {
 }
 
 test "a suspect distance is quoted without the scale" {
-  expect answer(changed(on_grid, "-00 300", "-00 310")) is some(text)
-    and text.starts_with("fails t\nlength 709.716\n")
-    and text.lines()[5] == "distance B C booked 310.000 fits 300.000 wrong-digit"
+  expect_reply(changed(on_grid, "-00 300", "-00 310"), """
+    fails t
+    length 709.716
+    angles unchecked
+    measured +0.000 +9.996 miss 9.996 ratio 1:71 over
+    suspects 1 of 1
+    distance B C booked 310.000 fits 300.000 wrong-digit
+    """)
 }
 
 test "only the legs that have a zenith say what they're reduced to, on either face" {
-  level = answer(example_loop) else panic("that's a request")
+  level = reply_to(example_loop)
   first = changed(level, "B C -0.001 +0.000", "B C -0.001 +0.000 reduced 121.906")
-  expect answer(changed(hilly_loop(), "97-12-40", each("97-12-40", "262-47-20")))
+  expect reply_to(changed(hilly_loop(), "97-12-40", each("97-12-40", "262-47-20")))
     == changed(first, "C D -0.002 +0.001", "C D -0.002 +0.001 reduced 173.155")
 }
 
 test "a slip is found in the digits of a slope distance" {
-  expect_answer(changed(hilly_loop(), "174.536", "147.536"), """
+  expect_reply(changed(hilly_loop(), "174.536", "147.536"), """
     fails job-17
     length 546.004
     angles +12.0 limit 44.7 ok
@@ -338,7 +343,7 @@ test "a slip is found in the digits of a slope distance" {
 }
 
 test "a slip is found in the digits of a zenith" {
-  expect_answer(changed(hilly_loop(), "97-12-40", "79-12-40"), """
+  expect_reply(changed(hilly_loop(), "97-12-40", "79-12-40"), """
     fails job-17
     length 571.086
     angles +12.0 limit 44.7 ok
@@ -350,9 +355,9 @@ test "a slip is found in the digits of a zenith" {
 }
 
 test "a leg's distance stands for a bad zenith that no slip explains" {
-  text = answer(changed(hilly_loop(), "97-12-40", "103-47-15")) else panic("that's a request")
-  expect text.starts_with("fails job-17\nlength 569.142\n")
-  expect text.lines()[5..] is ["suspects 1 of 1", suspect]
+  text = changed(hilly_loop(), "97-12-40", "103-47-15")
+  expect_reply(text, "fails job-17\nlength 569.142\n...")
+  expect reply_to(text).lines()[5..] is ["suspects 1 of 1", suspect]
     and suspect.words().list()[..]
       is ["distance", "C", "D", "booked", "174.536", "fits", fits, "unexplained"]
     and fits.to_float() is some(value)
@@ -362,27 +367,31 @@ test "a leg's distance stands for a bad zenith that no slip explains" {
 test "a reduced distance of exactly a half goes up" {
   (first, second) = each(("", ""), (" 90-00-00", " 270-00-00"))
   grid = changed(changed(on_grid, "0.9996", "0.999995"), "399.840 299.880", "100.000 299.999")
-  expect answer(changed(changed(grid, " 400", " 100{first}"), " 300", " 300{second}")) is some(text)
-    and text.starts_with("closes t\nlength 399.999\n")
-    and text.contains(" reduced 100.000\nleg B C +0.000 +0.000 reduced 299.999\n")
+  expect_reply(changed(changed(grid, " 400", " 100{first}"), " 300", " 300{second}"), """
+    closes t
+    length 399.999
+    ...
+    leg A B +0.000 +0.000 reduced 100.000
+    leg B C +0.000 +0.000 reduced 299.999
+    ...
+    """)
 }
 
 test "a zenith and a scale are rounded together" {
-  expect answer(uphill) is some(text)
-    and text.starts_with("closes t\n")
-    and text.contains("\nleg A B +0.000 +0.000 reduced 98.441\n")
+  expect_reply(uphill, "closes t\n...\nleg A B +0.000 +0.000 reduced 98.441\n...")
 }
 
 test "a leg says what it's reduced to even where that changes nothing" {
-  expect answer(changed(link, "-00 200", each("-00 200 90-00-00", "-00 200\nscale 1")))
-      is some(text)
-    and text.contains("\nleg B C +0.000 +0.000 reduced 200.000\n")
+  expect_reply(
+    changed(link, "-00 200", each("-00 200 90-00-00", "-00 200\nscale 1")),
+    "...\nleg B C +0.000 +0.000 reduced 200.000\n...",
+  )
 }
 
 test "a zenith that's out of range, or isn't an angle, is refused" {
   zenith =
     each("44-59-59.9", "135-00-00.1", "180-00-00", "224-59-59.9", "315-00-00.1", "80", "90-60-00")
-  expect_answer(
+  expect_reply(
     changed(uphill, "80-00-00", zenith),
     "refused t\nline 6: a zenith is 45 to 135 or 225 to 315 degrees",
   )
@@ -391,7 +400,7 @@ test "a zenith that's out of range, or isn't an angle, is refused" {
 test "a scale that's out of range, or isn't a plain decimal, is refused" {
   scale =
     each("0.98999999", "1.01000001", "0.999600001", "0.999600000", "9996e-4", "+1", "-1", "1,0")
-  expect_answer(
+  expect_reply(
     changed(uphill, "0.9996", scale),
     "refused t\nline 3: a scale is 0.99 to 1.01, with up to eight decimals",
   )
@@ -400,19 +409,18 @@ test "a scale that's out of range, or isn't a plain decimal, is refused" {
 test "the ends of a zenith's range, and of a scale's, are accepted" {
   steep = changed(uphill, "80-00-00", each("45-00-00", "135-00-00", "225-00-00", "315-00-00"))
   (scale, length) = each(("0.99", "70.004"), ("1", "70.711"), ("1.01", "71.418"))
-  expect answer(changed(steep, "0.9996", scale)) is some(text)
-    and text.starts_with("fails t\nlength {length}\n")
+  expect_reply(changed(steep, "0.9996", scale), "fails t\nlength {length}\n...")
 }
 
 test "a second scale is refused" {
-  expect_answer(uphill + "\nscale 1", "refused t\nline 8: there's already a scale")
+  expect_reply(uphill + "\nscale 1", "refused t\nline 8: there's already a scale")
 }
 
 test "a reduced distance that's too long is refused at its leg, wherever the scale comes" {
   long = changed(uphill, "100 80-00-00", "999999.999")
   why = "the reduced distance is over 999999.999"
-  expect_answer(changed(long, "0.9996", "1.01"), "refused t\nline 6: {why}")
-  expect_answer(changed(long, "scale 0.9996", "") + "\nscale 1.01", "refused t\nline 6: {why}")
+  expect_reply(changed(long, "0.9996", "1.01"), "refused t\nline 6: {why}")
+  expect_reply(changed(long, "scale 0.9996", "") + "\nscale 1.01", "refused t\nline 6: {why}")
 }
 
 test "a sight uses all four decimals, and is the nearest tenth of a second" {
@@ -423,12 +431,12 @@ test "a sight uses all four decimals, and is the nearest tenth of a second" {
     ("-0.0005 2000.0005", "270-00-00.1"),
     ("1000.0005 2000.0004", "51-20-24.7"),
   )
-  expect answer(changed(example_loop, "1000.000 2500.000", mast))
-    == answer(example_loop.replace("sight MAST", "sight {azimuth}"))
+  expect reply_to(changed(example_loop, "1000.000 2500.000", mast))
+    == reply_to(example_loop.replace("sight MAST", "sight {azimuth}"))
 }
 
 test "the miss is between the rounded ends, and the ends keep every decimal" {
-  expect_answer(
+  expect_reply(
     """
       traverse t
       tolerance 20 1:10000
@@ -455,17 +463,17 @@ test "the miss is between the rounded ends, and the ends keep every decimal" {
 // From there, the mast is 0.2 seconds east of north.
 test "a loop starts and ends on its known point, to the fourth decimal" {
   turned = example_loop.replace("sight MAST", "sight 0-00-00.2")
-  plain = answer(turned) else panic("that's a request")
-  expect answer(changed(example_loop, "1000.000 2000.000", "999.9995 2000.0004"))
+  plain = reply_to(turned)
+  expect reply_to(changed(example_loop, "1000.000 2000.000", "999.9995 2000.0004"))
     == plain.replace("point A 1000.000 2000.000", "point A 999.9995 2000.0004")
 }
 
 test "known points that round alike are in the same place" {
-  expect_answer(
+  expect_reply(
     example_loop_ending("station A2\nknown A2 1000.0004 1999.9995"),
     "refused job-17\nline 10: a loop needs a closing angle and a foresight",
   )
-  expect_answer(
+  expect_reply(
     changed(example_loop, "1000.000 2500.000", "1000.0004 1999.9995"),
     "refused job-17\nline 5: MAST is where the instrument stands",
   )
@@ -473,23 +481,22 @@ test "known points that round alike are in the same place" {
 
 test "a coordinate is refused with a fifth decimal, or if it's out of range as written" {
   word = each("98.44200", "99999999.9991", "-99999999.9991")
-  expect_answer(
+  expect_reply(
     changed(collected_leg("100.0004"), "98.4420 0", each("{word} 0", "0 {word}")),
     "refused t\nline 5: a coordinate is -99999999.999 to 99999999.999, with up to four decimals",
   )
 }
 
 test "the ends of a coordinate's range are accepted with four decimals" {
-  expect answer(
-    changed(collected_leg("100.0004"), "98.4420", each("99999999.9990", "-99999999.9990"))
-  ) is some(text) and text.starts_with("fails t\n")
+  word = each("99999999.9990", "-99999999.9990")
+  expect_reply(changed(collected_leg("100.0004"), "98.4420", word), "fails t\n...")
 }
 
 test "a fourth decimal of 0 changes nothing, whether the loop closes or fails" {
   plain = changed(example_loop, "173.155", each("173.155", "137.155", "173.255", "180.012"))
   zeros =
     plain.split('\n').map(line => line.words().map(word => with_zero(word)).join(" ")).join("\n")
-  expect zeros.size == plain.size + 8 and answer(zeros) == answer(plain)
+  expect zeros.size == plain.size + 8 and reply_to(zeros) == reply_to(plain)
 }
 
 fn with_zero(word: Str) -> Text {
@@ -512,17 +519,15 @@ fn collected_loop() -> Text {
 }
 
 test "fourth decimals are rounded, and no leg says that it's reduced" {
-  expect answer(collected_loop()) == answer(example_loop)
+  expect reply_to(collected_loop()) == reply_to(example_loop)
 
-  shorter = answer(changed(collected_loop(), "121.9055", "121.9054"))
-  expect shorter == answer(changed(example_loop, "121.906", "121.905"))
-  expect shorter is some(text)
-    and text.starts_with("closes job-17\nlength 572.789\n")
-    and text.contains("\npoint C 1201.630 1969.555\n")
+  shorter = changed(collected_loop(), "121.9055", "121.9054")
+  expect reply_to(shorter) == reply_to(changed(example_loop, "121.906", "121.905"))
+  expect_reply(shorter, "closes job-17\nlength 572.789\n...\npoint C 1201.630 1969.555\n...")
 }
 
 test "a bad angle is found among distances with four decimals" {
-  expect_answer(changed(collected_loop(), "274-45-51", "247-45-51"), """
+  expect_reply(changed(collected_loop(), "274-45-51", "247-45-51"), """
     fails job-17
     length 572.790
     angles -97188.0 limit 44.7 over
@@ -540,8 +545,8 @@ test "a suspect distance is quoted with its fourth decimal, and slips are in its
     ("137.1595", "173.1595 swapped-digits"),
     ("190.0123", "173.159 unexplained"),
   )
-  expect answer(changed(collected_loop(), "173.1549", booked)) is some(text)
-    and text.lines()[6] == "distance C D booked {booked} fits {fits}"
+  expect reply_to(changed(collected_loop(), "173.1549", booked)).lines()[6]
+    == "distance C D booked {booked} fits {fits}"
 }
 
 // One leg, booked with four decimals, that has a zenith and a scale.
@@ -550,7 +555,7 @@ fn collected_leg(distance: Str) -> Text {
 }
 
 test "a reduced distance comes from all four decimals" {
-  expect_answer(collected_leg("100.0004"), """
+  expect_reply(collected_leg("100.0004"), """
     closes t
     length 98.442
     angles unchecked
@@ -564,27 +569,24 @@ test "a reduced distance comes from all four decimals" {
 test "a value that fits has a fourth decimal only if the booked one has" {
   (booked, quoted) =
     each(("123.4567", "123.4567 fits 100.0006"), ("123.4560", "123.456 fits 100.001"))
-  expect_ending(collected_leg(booked), "distance A B booked {quoted} unexplained")
+  expect_reply(collected_leg(booked), "...\ndistance A B booked {quoted} unexplained")
 }
 
 test "a distance is refused with a fifth decimal, or if it's out of range as written" {
-  expect_answer(
+  expect_reply(
     collected_leg(each("100.00040", "0.0009", "999999.9991")),
     "refused t\nline 6: a distance is 0.001 to 999999.999, with up to four decimals",
   )
 }
 
 test "the ends of a distance's range are accepted with four decimals" {
-  expect answer(collected_leg(each("0.0010", "999999.9990"))) is some(text)
-    and text.starts_with("fails t\n")
+  expect_reply(collected_leg(each("0.0010", "999999.9990")), "fails t\n...")
 }
 
 // Expects it to close, with just these lines between its `measured` line and its first leg.
 fn expect_to_confirm(text: Str, lines: Str) {
-  expect answer(text) is some(whole)
-    and whole.starts_with("closes t\n")
-    and whole.contains(" ok\n{lines}leg A B ")
-    and whole.count("confirm") == lines.count("confirm")
+  expect_reply(text, "closes t\n... ok\n{lines}leg A B ...")
+  expect reply_to(text).count("confirm") == lines.count("confirm")
 }
 
 // One mark, copied from two control lists.
@@ -605,16 +607,17 @@ fn between_two_copies(first_angle: Str) -> Text {
 }
 
 test "the first angle is to be confirmed if the ends are nearly one place, sound or not" {
-  expect answer(between_two_copies("26-14-09")) is some(text) and text.starts_with("""
+  expect_reply(between_two_copies("26-14-09"), """
     closes t
     length 572.790
     angles unchecked
     measured +0.002 +0.007 miss 0.007 ratio 1:78678 ok
     confirm angle A
     leg A B -0.001 -0.002
+    ...
     """)
   expect_to_confirm(between_two_copies("62-14-09"), "confirm angle A\n")
-  expect_answer(
+  expect_reply(
     changed(between_two_copies("26-14-09"), "1000.0005", "1000.0000"),
     "refused t\nline 11: a loop needs a closing angle and a foresight",
   )
@@ -635,7 +638,7 @@ const over_the_end = """
   """
 
 test "an angle on the end mark is to be confirmed, unless there's a closing angle" {
-  expect_answer(over_the_end, """
+  expect_reply(over_the_end, """
     closes t
     length 500.000
     angles unchecked
@@ -654,9 +657,8 @@ test "an angle on the end mark is to be confirmed, unless there's a closing angl
     point Z 0.000 100.000
     """)
   sighted = changed(over_the_end, "108-00-00", "180-00-00") + " 270-00-00\nforesight 0-00-00"
-  expect answer(sighted) is some(text)
-    and text.starts_with("closes t\n")
-    and not text.contains("confirm")
+  expect_reply(sighted, "closes t\n...")
+  expect not reply_to(sighted).contains("confirm")
 }
 
 // B is 3 from the end, and A is 500.
@@ -699,9 +701,9 @@ test "nearness is judged from the rounded end, by the reduced length" {
 test "a bearing isn't an angle to confirm, and a reply that fails has none" {
   given = changed(short_last_leg, "backsight 180-00-00\nstation A 180", "bearing A 0")
   expect_to_confirm(changed(given, "1:10000", "1:60"), "confirm angle B\n")
-  expect answer(changed(short_last_leg, "497", "479")) is some(text)
-    and text.starts_with("fails t\n")
-    and not text.contains("confirm")
+  misbooked = changed(short_last_leg, "497", "479")
+  expect_reply(misbooked, "fails t\n...")
+  expect not reply_to(misbooked).contains("confirm")
 }
 
 // A straight route north, whose lines are short and whose names are long.
@@ -713,16 +715,16 @@ fn terse_route(ratio: Int, end: Int) -> Text {
 
 // Expects it to be told to pad to just a third of its whole reply, and returns that reply.
 fn reply_once_padded(text: Str) -> Text {
-  whole = answer(text.pad_end(max_datagram_size, '\n')) else panic("that's a request")
+  whole = reply_to(text.pad_end(max_datagram_size, '\n'))
   size = whole.size.ceil_div(3)
-  expect_answer(text, "pad t {size}")
-  expect_answer(text.pad_end(size - 1, '\n'), "pad t {size}")
-  expect answer(text.pad_end(size, '\n')) == whole
+  expect_reply(text, "pad t {size}")
+  expect_reply(text.pad_end(size - 1, '\n'), "pad t {size}")
+  expect reply_to(text.pad_end(size, '\n')) == whole
   whole
 }
 
 test "the angles to confirm count toward a reply's size" {
-  expect answer(terse_route(ratio: 10_000, end: 42)) is some(text) and text.starts_with("closes")
+  expect_reply(terse_route(ratio: 10_000, end: 42), "closes t\n...")
   expect reply_once_padded(terse_route(ratio: 1, end: 42)).count("\nconfirm angle ") == 41
 }
 
@@ -738,9 +740,7 @@ test "a loop whose angles are all turned the wrong way closes as its mirror imag
     mirrored = changed(mirrored, right, wrong)
   }
 
-  expect answer(mirrored) is some(text)
-    and text.starts_with("closes job-17\n")
-    and text.contains("\npoint C 798.369 1969.554\n")
+  expect_reply(mirrored, "closes job-17\n...\npoint C 798.369 1969.554\n...")
 }
 
 // The square's corners are truly at 0 0, 0 100, 100 100 and 100 0.
@@ -757,9 +757,7 @@ test "interior angles are right only if the loop is walked anticlockwise" {
     station A 90-00-00
     foresight {azimuth}
     """
-  expect answer(square) is some(text)
-    and text.starts_with("closes t\n")
-    and text.contains("\npoint C {far_corner}\n")
+  expect_reply(square, "closes t\n...\npoint C {far_corner}\n...")
 }
 
 const short_backsight = """
@@ -774,7 +772,7 @@ const short_backsight = """
   """
 
 test "exact work closes on a short backsight whose points have fourth decimals" {
-  expect_answer(short_backsight, """
+  expect_reply(short_backsight, """
     closes t
     length 1000.000
     angles unchecked
@@ -783,7 +781,7 @@ test "exact work closes on a short backsight whose points have fourth decimals" 
     point A 0.0004 0.000
     point B 0.0004 1000.000
     """)
-  expect_answer(
+  expect_reply(
     changed(short_backsight, "0.0005 -10", "0.0001 0"),
     "refused t\nline 6: M is where the instrument stands",
   )
@@ -800,9 +798,8 @@ test "exact work closes on a short foresight whose points have fourth decimals" 
     station B 180-00-02.1
     foresight F
     """
-  expect answer(text) is some(whole)
-    and whole.starts_with("closes t\nlength 1000.000\nangles +0.0 limit 5.0 ok\n")
-  expect_answer(
+  expect_reply(text, "closes t\nlength 1000.000\nangles +0.0 limit 5.0 ok\n...")
+  expect_reply(
     changed(text, "0.0005 1010", "0.0001 1000"),
     "refused t\nline 8: F is where the instrument stands",
   )
@@ -811,7 +808,7 @@ test "exact work closes on a short foresight whose points have fourth decimals" 
 test "the suspects after the first five are named too" {
   top = "traverse t\ntolerance 20 1:10000\nknown A 0 0\nknown Z 0 800\nbearing A 0-00-00 100\n"
   middle = ["B", "C", "D", "E", "F", "G"].map(name => "station {name} 180-00-00 100\n").join("")
-  expect_answer(
+  expect_reply(
     "{top}{middle}station H 180-00-00 112.345\nstation Z",
     """
       fails t
@@ -832,10 +829,9 @@ test "the suspects after the first five are named too" {
 }
 
 test "just five suspects get no other line" {
-  expect answer(changed(example_loop, "62-14-09", "62-15-09")) is some(text)
-    and text.lines()[4] == "suspects 5 of 5"
-    and text.lines().size == 10
-    and not text.contains("also")
+  text = reply_to(changed(example_loop, "62-14-09", "62-15-09"))
+  expect text.lines()[4] == "suspects 5 of 5" and text.lines().size == 10
+  expect not text.contains("also")
 }
 
 // Seven legs north from A to Z, all but the first booked alike.
@@ -847,19 +843,19 @@ fn seven_legs(first: Str, shot: Str, end: Str) -> Text {
 
 // Each 132 could be 123 with its digits swapped.
 test "the other suspects come likeliest first, as they were booked" {
-  expect_ending(
+  expect_reply(
     seven_legs(first: "100.0004", shot: "132.0000", end: "883"),
-    "also distance G Z booked 132.000\nalso distance A B booked 100.0004",
+    "...\nalso distance G Z booked 132.000\nalso distance A B booked 100.0004",
   )
 }
 
 test "a zenith or an angle can be among the other suspects" {
-  expect_ending(
+  expect_reply(
     seven_legs(first: "100 80-00-00", shot: "100 80-00-00", end: "677.489"),
-    "also zenith F G booked 80-00-00.0\nalso zenith G Z booked 80-00-00.0",
+    "...\nalso zenith F G booked 80-00-00.0\nalso zenith G Z booked 80-00-00.0",
   )
 
   // Any angle could be the one that's 77 seconds out, but an earlier one fits the position worse.
   sighted = seven_legs(first: "100", shot: "100", end: "700") + " 180-01-17\nforesight 0-00-00"
-  expect_ending(sighted, "also angle C booked 180-00-00.0\nalso angle B booked 180-00-00.0")
+  expect_reply(sighted, "...\nalso angle C booked 180-00-00.0\nalso angle B booked 180-00-00.0")
 }

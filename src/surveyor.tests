@@ -2,8 +2,8 @@
 // are written and read here, without the server's help.
 import random
 import ./field
-import ./protocol
 import ./reduction { Fieldwork }
+import ./replies/expecting { reply_to }
 import ./traverse { Tolerance, Traverse }
 
 type Row = List<Text>
@@ -131,8 +131,7 @@ fn Book.reduced_by_hand(self) -> Book {
 
 fn Book.reply(self) -> List<Row> {
   text = (@head + @route).map(row => row.join(" ")).join("\n").pad_end(1000, '\n')
-  reply = protocol.answer(text) else panic("that's a request")
-  reply.lines().map(line => line.split(' ').map(word => "{word}"))
+  reply_to(text).lines().map(line => line.split(' ').map(word => "{word}"))
 }
 
 fn lines_of(rows: [Row], keyword: Str) -> List<Row> { rows.filter(row => row[0] == keyword) }
