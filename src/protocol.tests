@@ -1,7 +1,8 @@
 import random
 import ./replies/expecting { expect_reply, reply_to }
 import ./samples {
-  changed, drift, example_loop, hilly_loop, link, on_grid, textbook_loop, uphill, without_foresight,
+  changed, drift, example_loop, hilly_loop, link, numbered_stations, on_grid, route_north,
+  textbook_loop, uphill, without_foresight,
 }
 
 test "a refusal names its line" {
@@ -265,11 +266,10 @@ test "nothing is to be retaken if balancing the angles takes out the miss" {
 }
 
 test "of more suspects than are shown, the likeliest comes first" {
-  top = "traverse t\ntolerance 20 1:10000\nknown A 0 0\nknown Z 0 823\nbearing A 0-00-00 100\n"
-  middle = List.filled_by(7, i => "station S{i} 180-00-00 100\n").join("")
+  route = route_north(numbered_stations(7), shot: "100", end: "823")
   (from, to) = each(("S0", "S1"), ("S5", "S6"))
   expect_reply(
-    changed("{top}{middle}station Z", "{from} 180-00-00 100", "{from} 180-00-00 132"),
+    changed(route, "{from} 180-00-00 100", "{from} 180-00-00 132"),
     "...\nsuspects 5 of 8\ndistance {from} {to} booked 132.000 fits 123.000 swapped-digits\n...",
   )
 }
@@ -706,11 +706,9 @@ test "a bearing isn't an angle to confirm, and a reply that fails has none" {
   expect not reply_to(misbooked).contains("confirm")
 }
 
-// A straight route north, whose lines are short and whose names are long.
-fn terse_route(ratio: Int, end: Int) -> Text {
-  names = List.filled_by(41, at => at.zero_pad(20))
-  top = "traverse t\ntolerance 20 1:{ratio}\nknown A 0 0\nknown Z 0 {end}\nbearing A 0-00-00 1\n"
-  top + names.map(name => "station {name} 180-00-00 1\n").join("") + "station Z"
+// Its lines are short, and its names are long.
+fn terse_route(ratio: Int) -> Text {
+  route_north(List.filled_by(41, at => at.zero_pad(20)), shot: "1", end: "42", ratio: ratio)
 }
 
 // Expects it to be told to pad to just a third of its whole reply, and returns that reply.
@@ -724,8 +722,8 @@ fn reply_once_padded(text: Str) -> Text {
 }
 
 test "the angles to confirm count toward a reply's size" {
-  expect_reply(terse_route(ratio: 10_000, end: 42), "closes t\n...")
-  expect reply_once_padded(terse_route(ratio: 1, end: 42)).count("\nconfirm angle ") == 41
+  expect_reply(terse_route(ratio: 10_000), "closes t\n...")
+  expect reply_once_padded(terse_route(ratio: 1)).count("\nconfirm angle ") == 41
 }
 
 test "a loop whose angles are all turned the wrong way closes as its mirror image" {
@@ -806,26 +804,22 @@ test "exact work closes on a short foresight whose points have fourth decimals" 
 }
 
 test "the suspects after the first five are named too" {
-  top = "traverse t\ntolerance 20 1:10000\nknown A 0 0\nknown Z 0 800\nbearing A 0-00-00 100\n"
-  middle = ["B", "C", "D", "E", "F", "G"].map(name => "station {name} 180-00-00 100\n").join("")
-  expect_reply(
-    "{top}{middle}station H 180-00-00 112.345\nstation Z",
-    """
-      fails t
-      length 812.345
-      angles unchecked
-      measured +0.000 +12.345 miss 12.345 ratio 1:65 over
-      suspects 5 of 8
-      distance A B booked 100.000 fits 87.655 unexplained
-      distance B C booked 100.000 fits 87.655 unexplained
-      distance C D booked 100.000 fits 87.655 unexplained
-      distance D E booked 100.000 fits 87.655 unexplained
-      distance E F booked 100.000 fits 87.655 unexplained
-      also distance F G booked 100.000
-      also distance G H booked 100.000
-      also distance H Z booked 112.345
-      """,
-  )
+  route = route_north(["B", "C", "D", "E", "F", "G", "H"], shot: "100", end: "800")
+  expect_reply(changed(route, "H 180-00-00 100", "H 180-00-00 112.345"), """
+    fails t
+    length 812.345
+    angles unchecked
+    measured +0.000 +12.345 miss 12.345 ratio 1:65 over
+    suspects 5 of 8
+    distance A B booked 100.000 fits 87.655 unexplained
+    distance B C booked 100.000 fits 87.655 unexplained
+    distance C D booked 100.000 fits 87.655 unexplained
+    distance D E booked 100.000 fits 87.655 unexplained
+    distance E F booked 100.000 fits 87.655 unexplained
+    also distance F G booked 100.000
+    also distance G H booked 100.000
+    also distance H Z booked 112.345
+    """)
 }
 
 test "just five suspects get no other line" {
@@ -834,28 +828,25 @@ test "just five suspects get no other line" {
   expect not text.contains("also")
 }
 
-// Seven legs north from A to Z, all but the first booked alike.
-fn seven_legs(first: Str, shot: Str, end: Str) -> Text {
-  top = "traverse t\ntolerance 20 1:1000\nknown A 0 0\nknown Z 0 {end}\nbearing A 0-00-00 {first}\n"
-  middle = ["B", "C", "D", "E", "F", "G"].map(name => "station {name} 180-00-00 {shot}\n").join("")
-  "{top}{middle}station Z"
+fn seven_legs(shot: Str, end: Str) -> Text {
+  route_north(["B", "C", "D", "E", "F", "G"], shot, end, ratio: 1000)
 }
 
 // Each 132 could be 123 with its digits swapped.
 test "the other suspects come likeliest first, as they were booked" {
   expect_reply(
-    seven_legs(first: "100.0004", shot: "132.0000", end: "883"),
+    changed(seven_legs("132.0000", end: "883"), "A 0-00-00 132.0000", "A 0-00-00 100.0004"),
     "...\nalso distance G Z booked 132.000\nalso distance A B booked 100.0004",
   )
 }
 
 test "a zenith or an angle can be among the other suspects" {
   expect_reply(
-    seven_legs(first: "100 80-00-00", shot: "100 80-00-00", end: "677.489"),
+    seven_legs("100 80-00-00", end: "677.489"),
     "...\nalso zenith F G booked 80-00-00.0\nalso zenith G Z booked 80-00-00.0",
   )
 
   // Any angle could be the one that's 77 seconds out, but an earlier one fits the position worse.
-  sighted = seven_legs(first: "100", shot: "100", end: "700") + " 180-01-17\nforesight 0-00-00"
+  sighted = seven_legs("100", end: "700") + " 180-01-17\nforesight 0-00-00"
   expect_reply(sighted, "...\nalso angle C booked 180-00-00.0\nalso angle B booked 180-00-00.0")
 }

@@ -1,6 +1,9 @@
 import random
 import ./field
-import ./samples { changed, link, textbook_loop, traverse_of, uphill, without_foresight }
+import ./samples {
+  changed, link, numbered_stations, route_north, textbook_loop, traverse_of, uphill,
+  without_foresight,
+}
 import ./traverse { Point }
 import ./units { degree, second }
 
@@ -138,30 +141,30 @@ test "a refusal says where and why" {
   expect refusal_of(changed(link, part, replacement)).starts_with(expected)
 }
 
-test "a traverse has from one leg to the most that's allowed" {
-  top = "traverse t\ntolerance 20 1:1000\nknown A 0 0\nbearing A 0-00-00 1\n"
-  middle = List.filled_by(max_legs - 1, i => "station S{i} 180-00-00 1\n").join("")
-  expect refusal_of(top) == "0: a traverse needs at least two stations"
-  expect read("{top}station A").stations.size == 2
-  expect read("{top}{middle}station A").stations.size == max_legs + 1
-  expect refusal_of("{top}{middle}station T 0-00-00 1\nstation A")
-    == "305: a traverse has at most 300 legs"
-}
-
 test "lines in any order and number are read or refused, without a panic" (picks: List<u8>) {
   lines = "{link}\n{textbook_loop}\n{uphill}\nstation Z".lines()
   _ = refusal_of(picks.map(pick => lines[pick % lines.size]).join("\n"))
 }
 
-// A route north from A to Z, through stations with the given names.
+// Its stations start on line 6, and K is known but isn't on it.
 fn route_through(names: [Text]) -> Text {
-  top = "traverse t\ntolerance 20 1:1000\nknown A 0 0\nknown K 5 5\nbearing A 0-00-00 1\n"
-  middle = names.map(name => "station {name} 180-00-00 1\n").join("")
-  "{top}{middle}station Z\nknown Z 0 {names.size + 1}"
+  route_north(names, shot: "1", end: "{names.size + 1}") + "\nknown K 5 5"
+}
+
+fn loop_of(legs: Int) -> Text {
+  changed(route_through(numbered_stations(legs - 1)), "station Z", "station A")
+}
+
+test "a traverse has from one leg to the most that's allowed" {
+  expect refusal_of(changed(loop_of(legs: 1), "station A", ""))
+    == "0: a traverse needs at least two stations"
+  expect read(loop_of(legs: 1)).stations.size == 2
+  expect read(loop_of(max_legs)).stations.size == max_legs + 1
+  expect refusal_of(loop_of(max_legs + 1)) == "306: a traverse has at most 300 legs"
 }
 
 test "a known point or a repeated name is refused wherever it comes in the route" {
-  names = List.filled_by(each(1..12), at => "S{at}")
+  names = numbered_stations(each(1..12))
   expect read(route_through(names)).stations == ["A"] + names + ["Z"]
   for at in 0..names.size {
     for name in ["A", "K", "Z"] + names[..at] {
@@ -179,7 +182,7 @@ test "a known point or a repeated name is refused wherever it comes in the route
 }
 
 test "a line of the wrong form is refused wherever it comes in the route" {
-  names = List.filled_by(each(1..12), at => "S{at}")
+  names = numbered_stations(each(1..12))
   route = route_through(names)
   for at, name in names {
     for (line, why) in [

@@ -78,6 +78,16 @@ pub fn hilly_loop() -> Text {
   changed(changed(example_loop, "121.906", "122.110 86-41-20"), "173.155", "174.536 97-12-40")
 }
 
+// A straight route from A, at 0 0, through these stations to Z, which is known to be `end` north of
+// it. It opens with a bearing on line 5, has no foresight, and books every leg as `shot`.
+pub fn route_north(through: [Text], shot: Str, end: Str, ratio: Int = 10_000) -> Text {
+  top = "traverse t\ntolerance 20 1:{ratio}\nknown A 0 0\nknown Z 0 {end}\n"
+  middle = through.map(name => "station {name} 180-00-00 {shot}\n").join("")
+  "{top}bearing A 0-00-00 {shot}\n{middle}station Z"
+}
+
+pub fn numbered_stations(count: Size) -> List<Text> { List.filled_by(count, at => "S{at}") }
+
 // Returns the text with one part of it changed.
 pub fn changed(text: Str, part: Str, replacement: Str) -> Text {
   if text.count(part) != 1 { panic("the sample should have {part} exactly once") }
