@@ -7,8 +7,8 @@ pub fn reply_to(request: Str) -> Text { protocol.answer(request) else panic("tha
 pub fn expect_reply(request: Str, lines: Str) {
   (reply, pattern) = (reply_to(request), "{lines}\n")
 
-  // Comparing them makes a failure show where they differ.
-  if not matches(reply, pattern) { expect reply == pattern }
+  // Unlike `expect matches(…)`, this shows the reply if it fails, and where the two differ.
+  expect reply == if matches(reply, pattern) { reply } else { pattern }
 }
 
 fn matches(text: Str, pattern: Str) -> Bool {
