@@ -1,8 +1,8 @@
 import random
 import ./replies/expecting { expect_reply, reply_to }
 import ./samples {
-  changed, drift, example_loop, hilly_loop, link, numbered_stations, on_grid, route_north,
-  textbook_loop, uphill, without_foresight,
+  changed, collected_leg, collected_loop, drift, example_loop, example_loop_ending, hilly_loop,
+  link, on_grid, route_north, textbook_loop, uphill, without_foresight,
 }
 
 test "a refusal names its line" {
@@ -111,10 +111,6 @@ test "a traverse with no closing angle" {
     """)
 }
 
-fn example_loop_ending(lines: Str) -> Text {
-  changed(example_loop, "station A 203-53-44\nforesight MAST", lines)
-}
-
 test "a loop with a backsight and no foresight is refused, sound or not, by any name" {
   text = example_loop_ending(each("station A", "station A2\nknown A2 1000.000 2000.000"))
   expect_reply(changed(text, "62-14-09", each("62-14-09", "26-14-09")), """
@@ -218,62 +214,6 @@ test "the position is judged as measured if the angles are over, or unchecked" {
     """)
 }
 
-test "a traverse that fails" {
-  expect_reply(changed(link, "C 270-00-00", "C 207-00-00"), """
-    fails link
-    length 600.000
-    angles -226800.0 limit 40.0 over
-    measured -163.803 +267.302 miss 313.499 ratio 1:1 over
-    suspects 1 of 1
-    angle C booked 207-00-00.0 fits 270-00-00.0 swapped-digits
-    """)
-}
-
-test "a suspect is named by its stations" {
-  expect_reply(
-    changed(link, "-00 200", "-00 217.53"),
-    "...\nsuspects 1 of 1\ndistance B C booked 217.530 fits 200.000 unexplained",
-  )
-  expect_reply(
-    changed(textbook_loop, "17-12-59", "33-33-33"),
-    "...\nangle C booked 33-33-33.0 fits 17-12-...",
-  )
-}
-
-test "when no one mistake explains the miss, the reply says where to start" {
-  two_distances = changed(changed(link, "-00 300", "-00 317"), "-00 200", "-00 209")
-  expect_reply(two_distances, "...\nsuspects 0 of 0\nretake distances")
-  expect_reply(changed(two_distances, "270-00", "271-00"), "...\nsuspects 0 of 0\nretake angles")
-  expect_reply(without_foresight(two_distances), "...\nsuspects 0 of 0\nretake everything")
-}
-
-// Its distances are exact, and each angle is 9 seconds too large.
-test "nothing is to be retaken if balancing the angles takes out the miss" {
-  expect_reply(
-    """
-      traverse drift
-      tolerance 20 1:200000
-      known A 0 0
-      known Z 400 400
-      backsight 180-00-00
-      station A 180-00-09 400
-      station B 270-00-09 400
-      station Z 180-00-09
-      foresight 90-00-00
-      """,
-    "...\npoint A 0.000 0.000\npoint B 0.000 400.000\npoint Z 400.000 400.000",
-  )
-}
-
-test "of more suspects than are shown, the likeliest comes first" {
-  route = route_north(numbered_stations(7), shot: "100", end: "823")
-  (from, to) = each(("S0", "S1"), ("S5", "S6"))
-  expect_reply(
-    changed(route, "{from} 180-00-00 100", "{from} 180-00-00 132"),
-    "...\nsuspects 5 of 8\ndistance {from} {to} booked 132.000 fits 123.000 swapped-digits\n...",
-  )
-}
-
 test "the measured and the balanced miss each have their own line" {
   expect_reply(changed(link, "Z 90-00-00", "Z 90-00-20"), """
     ...
@@ -312,56 +252,11 @@ test "a scale applies to every leg, and to no known point, wherever it comes" {
     """)
 }
 
-test "a suspect distance is quoted without the scale" {
-  expect_reply(changed(on_grid, "-00 300", "-00 310"), """
-    fails t
-    length 709.716
-    angles unchecked
-    measured +0.000 +9.996 miss 9.996 ratio 1:71 over
-    suspects 1 of 1
-    distance B C booked 310.000 fits 300.000 wrong-digit
-    """)
-}
-
 test "only the legs that have a zenith say what they're reduced to, on either face" {
   level = reply_to(example_loop)
   first = changed(level, "B C -0.001 +0.000", "B C -0.001 +0.000 reduced 121.906")
   expect reply_to(changed(hilly_loop(), "97-12-40", each("97-12-40", "262-47-20")))
     == changed(first, "C D -0.002 +0.001", "C D -0.002 +0.001 reduced 173.155")
-}
-
-test "a slip is found in the digits of a slope distance" {
-  expect_reply(changed(hilly_loop(), "174.536", "147.536"), """
-    fails job-17
-    length 546.004
-    angles +12.0 limit 44.7 ok
-    measured +23.092 +13.588 miss 26.793 ratio 1:20
-    balanced +23.091 +13.584 miss 26.790 ratio 1:20 over
-    suspects 1 of 1
-    distance C D booked 147.536 fits 174.536 swapped-digits
-    """)
-}
-
-test "a slip is found in the digits of a zenith" {
-  expect_reply(changed(hilly_loop(), "97-12-40", "79-12-40"), """
-    fails job-17
-    length 571.086
-    angles +12.0 limit 44.7 ok
-    measured +1.475 +0.868 miss 1.711 ratio 1:333
-    balanced +1.474 +0.863 miss 1.708 ratio 1:334 over
-    suspects 1 of 1
-    zenith C D booked 79-12-40.0 fits 97-12-40.0 swapped-digits
-    """)
-}
-
-test "a leg's distance stands for a bad zenith that no slip explains" {
-  text = changed(hilly_loop(), "97-12-40", "103-47-15")
-  expect_reply(text, "fails job-17\nlength 569.142\n...")
-  expect reply_to(text).lines()[5..] is ["suspects 1 of 1", suspect]
-    and suspect.words().list()[..]
-      is ["distance", "C", "D", "booked", "174.536", "fits", fits, "unexplained"]
-    and fits.to_float() is some(value)
-    and value.is_near(178.287, 0.06)
 }
 
 test "a reduced distance of exactly a half goes up" {
@@ -503,55 +398,12 @@ fn with_zero(word: Str) -> Text {
   if word.contains(".") { "{word}0" } else { word }
 }
 
-// The loop in README.md, as a data collector writes it.
-fn collected_loop() -> Text {
-  var text = changed(example_loop, "1000.000 2500.000", "1000.0001 2500.0004")
-  for (short, long) in [
-    ("148.377", "148.3774"),
-    ("121.906", "121.9055"),
-    ("173.155", "173.1549"),
-    ("129.352", "129.3516"),
-  ] {
-    text = changed(text, short, long)
-  }
-
-  text
-}
-
 test "fourth decimals are rounded, and no leg says that it's reduced" {
   expect reply_to(collected_loop()) == reply_to(example_loop)
 
   shorter = changed(collected_loop(), "121.9055", "121.9054")
   expect reply_to(shorter) == reply_to(changed(example_loop, "121.906", "121.905"))
   expect_reply(shorter, "closes job-17\nlength 572.789\n...\npoint C 1201.630 1969.555\n...")
-}
-
-test "a bad angle is found among distances with four decimals" {
-  expect_reply(changed(collected_loop(), "274-45-51", "247-45-51"), """
-    fails job-17
-    length 572.790
-    angles -97188.0 limit 44.7 over
-    measured +8.157 -94.851 miss 95.201 ratio 1:6 over
-    suspects 1 of 1
-    angle C booked 247-45-51.0 fits 274-45-51.0 swapped-digits
-    """)
-}
-
-test "a suspect distance is quoted with its fourth decimal, and slips are in its own digits" {
-  (booked, fits) = each(
-    ("137.1549", "173.1549 swapped-digits"),
-    ("173.5149", "173.1549 swapped-digits"),
-    ("178.1549", "173.1549 wrong-digit"),
-    ("137.1595", "173.1595 swapped-digits"),
-    ("190.0123", "173.159 unexplained"),
-  )
-  expect reply_to(changed(collected_loop(), "173.1549", booked)).lines()[6]
-    == "distance C D booked {booked} fits {fits}"
-}
-
-// One leg, booked with four decimals, that has a zenith and a scale.
-fn collected_leg(distance: Str) -> Text {
-  changed(changed(uphill, "98.441", "98.4420"), "100 80", "{distance} 80")
 }
 
 test "a reduced distance comes from all four decimals" {
@@ -564,12 +416,6 @@ test "a reduced distance comes from all four decimals" {
     point A 0.000 0.000
     point B 98.442 0.000
     """)
-}
-
-test "a value that fits has a fourth decimal only if the booked one has" {
-  (booked, quoted) =
-    each(("123.4567", "123.4567 fits 100.0006"), ("123.4560", "123.456 fits 100.001"))
-  expect_reply(collected_leg(booked), "...\ndistance A B booked {quoted} unexplained")
 }
 
 test "a distance is refused with a fifth decimal, or if it's out of range as written" {
@@ -801,52 +647,4 @@ test "exact work closes on a short foresight whose points have fourth decimals" 
     changed(text, "0.0005 1010", "0.0001 1000"),
     "refused t\nline 8: F is where the instrument stands",
   )
-}
-
-test "the suspects after the first five are named too" {
-  route = route_north(["B", "C", "D", "E", "F", "G", "H"], shot: "100", end: "800")
-  expect_reply(changed(route, "H 180-00-00 100", "H 180-00-00 112.345"), """
-    fails t
-    length 812.345
-    angles unchecked
-    measured +0.000 +12.345 miss 12.345 ratio 1:65 over
-    suspects 5 of 8
-    distance A B booked 100.000 fits 87.655 unexplained
-    distance B C booked 100.000 fits 87.655 unexplained
-    distance C D booked 100.000 fits 87.655 unexplained
-    distance D E booked 100.000 fits 87.655 unexplained
-    distance E F booked 100.000 fits 87.655 unexplained
-    also distance F G booked 100.000
-    also distance G H booked 100.000
-    also distance H Z booked 112.345
-    """)
-}
-
-test "just five suspects get no other line" {
-  text = reply_to(changed(example_loop, "62-14-09", "62-15-09"))
-  expect text.lines()[4] == "suspects 5 of 5" and text.lines().size == 10
-  expect not text.contains("also")
-}
-
-fn seven_legs(shot: Str, end: Str) -> Text {
-  route_north(["B", "C", "D", "E", "F", "G"], shot, end, ratio: 1000)
-}
-
-// Each 132 could be 123 with its digits swapped.
-test "the other suspects come likeliest first, as they were booked" {
-  expect_reply(
-    changed(seven_legs("132.0000", end: "883"), "A 0-00-00 132.0000", "A 0-00-00 100.0004"),
-    "...\nalso distance G Z booked 132.000\nalso distance A B booked 100.0004",
-  )
-}
-
-test "a zenith or an angle can be among the other suspects" {
-  expect_reply(
-    seven_legs("100 80-00-00", end: "677.489"),
-    "...\nalso zenith F G booked 80-00-00.0\nalso zenith G Z booked 80-00-00.0",
-  )
-
-  // Any angle could be the one that's 77 seconds out, but an earlier one fits the position worse.
-  sighted = seven_legs("100", end: "700") + " 180-01-17\nforesight 0-00-00"
-  expect_reply(sighted, "...\nalso angle C booked 180-00-00.0\nalso angle B booked 180-00-00.0")
 }

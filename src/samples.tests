@@ -78,6 +78,31 @@ pub fn hilly_loop() -> Text {
   changed(changed(example_loop, "121.906", "122.110 86-41-20"), "173.155", "174.536 97-12-40")
 }
 
+// The loop in README.md, with these lines for its last station and its foresight.
+pub fn example_loop_ending(lines: Str) -> Text {
+  changed(example_loop, "station A 203-53-44\nforesight MAST", lines)
+}
+
+// The loop in README.md, as a data collector writes it.
+pub fn collected_loop() -> Text {
+  var text = changed(example_loop, "1000.000 2500.000", "1000.0001 2500.0004")
+  for (short, long) in [
+    ("148.377", "148.3774"),
+    ("121.906", "121.9055"),
+    ("173.155", "173.1549"),
+    ("129.352", "129.3516"),
+  ] {
+    text = changed(text, short, long)
+  }
+
+  text
+}
+
+// One leg, booked with four decimals, that has a zenith and a scale.
+pub fn collected_leg(distance: Str) -> Text {
+  changed(changed(uphill, "98.441", "98.4420"), "100 80", "{distance} 80")
+}
+
 // A straight route from A, at 0 0, through these stations to Z, which is known to be `end` north of
 // it. It opens with a bearing on line 5, has no foresight, and books every leg as `shot`.
 pub fn route_north(through: [Text], shot: Str, end: Str, ratio: Int = 10_000) -> Text {
