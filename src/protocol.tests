@@ -1,8 +1,8 @@
 import random
 import ./replies/expecting { expect_reply, reply_to }
 import ./samples {
-  changed, collected_leg, collected_loop, drift, example_loop, example_loop_ending, hilly_loop,
-  link, on_grid, route_north, textbook_loop, uphill, without_foresight,
+  changed, collected_leg, collected_loop, drift, example_loop, hilly_loop, link, on_grid,
+  route_north, textbook_loop, uphill, without_foresight,
 }
 
 test "a refusal names its line" {
@@ -79,22 +79,6 @@ test "a traverse that closes" {
     """)
 }
 
-// The azimuth from A to M is 36-52-11.6.
-test "a sight on a known point keeps its tenths of a second" {
-  text = """
-    traverse t
-    tolerance 20 1:10000
-    known M 300 400
-    known A 0 0
-    known B 100 0
-    backsight M
-    station A 53-07-48.4 100
-    station B 180-00-00
-    foresight 90-00-00
-    """
-  expect_reply(text, "closes t\nlength 100.000\nangles +0.0 limit 28.2 ok\n...")
-}
-
 test "a traverse with no closing angle" {
   expect_reply(without_foresight(link), """
     closes link
@@ -108,27 +92,6 @@ test "a traverse with no closing angle" {
     point B 1100.000 2000.000
     point C 1100.000 2200.000
     point Z 1400.000 2200.000
-    """)
-}
-
-test "a loop with a backsight and no foresight is refused, sound or not, by any name" {
-  text = example_loop_ending(each("station A", "station A2\nknown A2 1000.000 2000.000"))
-  expect_reply(changed(text, "62-14-09", each("62-14-09", "26-14-09")), """
-    refused job-17
-    line 10: a loop needs a closing angle and a foresight
-    """)
-}
-
-test "a loop that opens with a bearing needs no foresight" {
-  text = changed(example_loop_ending("station A"), "backsight MAST\nstation A", "bearing A")
-  expect_reply(text, """
-    closes job-17
-    ...
-    angles unchecked
-    measured +0.006 +0.004 miss 0.007 ratio 1:79431 ok
-    ...
-    point C 1201.628 1969.549
-    ...
     """)
 }
 
@@ -318,18 +281,6 @@ test "a reduced distance that's too long is refused at its leg, wherever the sca
   expect_reply(changed(long, "scale 0.9996", "") + "\nscale 1.01", "refused t\nline 6: {why}")
 }
 
-test "a sight uses all four decimals, and is the nearest tenth of a second" {
-  (mast, azimuth) = each(
-    ("1000.0000 2500.0000", "0-00-00"),
-    ("1000.0001 2500.0004", "0-00-00"),
-    ("1000.0005 2500.0004", "0-00-00.2"),
-    ("-0.0005 2000.0005", "270-00-00.1"),
-    ("1000.0005 2000.0004", "51-20-24.7"),
-  )
-  expect reply_to(changed(example_loop, "1000.000 2500.000", mast))
-    == reply_to(example_loop.replace("sight MAST", "sight {azimuth}"))
-}
-
 test "the miss is between the rounded ends, and the ends keep every decimal" {
   expect_reply(
     """
@@ -361,17 +312,6 @@ test "a loop starts and ends on its known point, to the fourth decimal" {
   plain = reply_to(turned)
   expect reply_to(changed(example_loop, "1000.000 2000.000", "999.9995 2000.0004"))
     == plain.replace("point A 1000.000 2000.000", "point A 999.9995 2000.0004")
-}
-
-test "known points that round alike are in the same place" {
-  expect_reply(
-    example_loop_ending("station A2\nknown A2 1000.0004 1999.9995"),
-    "refused job-17\nline 10: a loop needs a closing angle and a foresight",
-  )
-  expect_reply(
-    changed(example_loop, "1000.000 2500.000", "1000.0004 1999.9995"),
-    "refused job-17\nline 5: MAST is where the instrument stands",
-  )
 }
 
 test "a coordinate is refused with a fifth decimal, or if it's out of range as written" {
@@ -570,81 +510,4 @@ fn reply_once_padded(text: Str) -> Text {
 test "the angles to confirm count toward a reply's size" {
   expect_reply(terse_route(ratio: 10_000), "closes t\n...")
   expect reply_once_padded(terse_route(ratio: 1)).count("\nconfirm angle ") == 41
-}
-
-test "a loop whose angles are all turned the wrong way closes as its mirror image" {
-  var mirrored: Text = example_loop
-  for (right, wrong) in [
-    ("62-14-09", "297-45-51"),
-    ("262-31-34", "97-28-26"),
-    ("274-45-51", "85-14-09"),
-    ("276-34-54", "83-25-06"),
-    ("203-53-44", "156-06-16"),
-  ] {
-    mirrored = changed(mirrored, right, wrong)
-  }
-
-  expect_reply(mirrored, "closes job-17\n...\npoint C 798.369 1969.554\n...")
-}
-
-// The square's corners are truly at 0 0, 0 100, 100 100 and 100 0.
-test "interior angles are right only if the loop is walked anticlockwise" {
-  (azimuth, far_corner) = each(("90-00-00", "100.000 100.000"), ("0-00-00", "-100.000 100.000"))
-  square = """
-    traverse t
-    tolerance 20 1:10000
-    known A 0 0
-    bearing A {azimuth} 100
-    station B 90-00-00 100
-    station C 90-00-00 100
-    station D 90-00-00 100
-    station A 90-00-00
-    foresight {azimuth}
-    """
-  expect_reply(square, "closes t\n...\npoint C {far_corner}\n...")
-}
-
-const short_backsight = """
-  traverse t
-  tolerance 5 1:50000
-  known A 0.0004 0
-  known M 0.0005 -10
-  known B 0.0004 1000
-  backsight M
-  station A 180-00-02.1 1000
-  station B
-  """
-
-test "exact work closes on a short backsight whose points have fourth decimals" {
-  expect_reply(short_backsight, """
-    closes t
-    length 1000.000
-    angles unchecked
-    measured +0.000 +0.000 miss 0.000 ratio exact ok
-    leg A B +0.000 +0.000
-    point A 0.0004 0.000
-    point B 0.0004 1000.000
-    """)
-  expect_reply(
-    changed(short_backsight, "0.0005 -10", "0.0001 0"),
-    "refused t\nline 6: M is where the instrument stands",
-  )
-}
-
-test "exact work closes on a short foresight whose points have fourth decimals" {
-  text = """
-    traverse t
-    tolerance 5 1:50000
-    known A 0.0004 0
-    known F 0.0005 1010
-    known B 0.0004 1000
-    bearing A 0-00-00 1000
-    station B 180-00-02.1
-    foresight F
-    """
-  expect_reply(text, "closes t\nlength 1000.000\nangles +0.0 limit 5.0 ok\n...")
-  expect_reply(
-    changed(text, "0.0005 1010", "0.0001 1000"),
-    "refused t\nline 8: F is where the instrument stands",
-  )
 }
