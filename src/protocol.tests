@@ -1,10 +1,14 @@
 // Which datagrams get a reply, and when that's `pad`. The tests of what a reply says are in
 // replies/.
 import ./replies/expecting { expect_reply, reply_to }
-import ./samples { route_north }
+import ./samples { changed, lone_leg, route_north }
 
 test "any bytes after the first line get a reply, and a reply gets none" (rest: List<u8>) {
   expect answer(concat(["traverse a\n", rest])) is some(text) and answer(text) is none
+}
+
+test "a request whose id is too long gets no reply" {
+  expect answer(changed(lone_leg, "traverse t", "traverse " + "x".repeat(21))) is none
 }
 
 test "a request that's too small for its answer gets it once it's padded" {

@@ -35,6 +35,16 @@ pub const link = """
   foresight 0-00-00
   """
 
+// One faultless leg north.
+pub const lone_leg = """
+  traverse t
+  tolerance 20 1:10000
+  known A 0 0
+  known B 0 100
+  bearing A 0-00-00 100
+  station B
+  """
+
 // A straight route north, whose distances are exact and whose angles are each 9 seconds too large.
 pub const drift = """
   traverse t

@@ -34,6 +34,17 @@ test "known points that round alike are in the same place" {
   )
 }
 
+test "a loop closes with a mistyped sight point, turned as a whole" {
+  expect_reply(changed(example_loop, "MAST 1000.000", "MAST 1100.000"), """
+    closes job-17
+    ...
+    balanced +0.005 -0.002 miss 0.005 ratio 1:106364 ok
+    ...
+    point C 1191.744 1930.603
+    ...
+    """)
+}
+
 test "a loop whose angles are all turned the wrong way closes as its mirror image" {
   var mirrored: Text = example_loop
   for (right, wrong) in [

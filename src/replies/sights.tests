@@ -1,4 +1,4 @@
-// The azimuth of a backsight or a foresight on a known point.
+// The azimuth of a backsight or a foresight.
 import ../samples { changed, example_loop }
 import ./expecting { expect_reply, reply_to }
 
@@ -28,6 +28,14 @@ test "a sight uses all four decimals, and is the nearest tenth of a second" {
   )
   expect reply_to(changed(example_loop, "1000.000 2500.000", mast))
     == reply_to(example_loop.replace("sight MAST", "sight {azimuth}"))
+}
+
+test "a target that reads as an azimuth is a known point if one has that name" {
+  expect reply_to(example_loop.replace("MAST", "90-00-00")) == reply_to(example_loop)
+  expect_reply(
+    example_loop.replace("sight MAST", "sight 90-00-00"),
+    "closes job-17\n...\npoint C 969.554 1798.369\n...",
+  )
 }
 
 const short_backsight = """

@@ -27,6 +27,16 @@ test "a suspect is named by its stations" {
   )
 }
 
+test "a loop's first station is a suspect once for each of its two angles" {
+  expect_reply(changed(example_loop, "203-53-44", "230-53-44"), """
+    fails job-17
+    ...
+    suspects 2 of 2
+    angle A booked 230-53-44.0 fits 203-53-44.0 swapped-digits
+    angle A booked 62-14-09.0 fits 35-13-58.0 unexplained
+    """)
+}
+
 test "a suspect distance is quoted without the scale" {
   expect_reply(changed(on_grid, "-00 300", "-00 310"), """
     fails t
@@ -163,6 +173,18 @@ test "when no one mistake explains the miss, the reply says where to start" {
   expect_reply(two_distances, "...\nsuspects 0 of 0\nretake distances")
   expect_reply(changed(two_distances, "270-00", "271-00"), "...\nsuspects 0 of 0\nretake angles")
   expect_reply(without_foresight(two_distances), "...\nsuspects 0 of 0\nretake everything")
+}
+
+test "two bad angles that cancel look like bad distances" {
+  expect_reply(changed(changed(example_loop, "262-31-34", "263-31-34"), "276-34", "275-34"), """
+    fails job-17
+    length 572.790
+    angles +12.0 limit 44.7 ok
+    measured -3.252 +1.409 miss 3.544 ratio 1:161
+    balanced -3.253 +1.405 miss 3.543 ratio 1:161 over
+    suspects 0 of 0
+    retake distances
+    """)
 }
 
 // Its distances are exact, and each angle is 9 seconds too large.
