@@ -16,16 +16,17 @@ pub spec fn gives_point(row: [Str], name: Str, point: BookedPoint) -> Bool {
 // The traverse starts and ends where `known` lines put its first and last stations. No other
 // station is named in one, and none gives an end another place.
 pub spec fn has_known_ends_only(rows: [List<Str>], request: Request) -> Bool {
-  Request { stations, start, end, work: Fieldwork { traverse, .. } } = request
+  Request { stations, booked_start, booked_end, work: Fieldwork { traverse, .. } } = request
   last = stations.size - 1
-  (any row in rows { gives_point(row, stations[0], start) })
-    and (any row in rows { gives_point(row, stations[last], end) })
-    and traverse.start == start.rounded()
-    and traverse.end == end.rounded()
+  (any row in rows { gives_point(row, stations[0], booked_start) })
+    and (any row in rows { gives_point(row, stations[last], booked_end) })
+    and traverse.start == booked_start.rounded()
+    and traverse.end == booked_end.rounded()
     and every row in rows {
       every at, name in stations {
         if row is ["known", word, _, _] and word == name {
-          (at == 0 or at == last) and gives_point(row, name, if at == 0 { start } else { end })
+          (at == 0 or at == last)
+            and gives_point(row, name, if at == 0 { booked_start } else { booked_end })
         }
       }
     }
@@ -135,16 +136,16 @@ pub spec fn gives_tolerance(row: [Str], tolerance: Tolerance) -> Bool {
 // The directions that the angles start from and arrive at are the ones in the rows. A backsight is
 // taken from the first station, and a foresight from the last, with no point rounded.
 pub spec fn has_sights_as_booked(rows: [List<Str>], request: Request) -> Bool {
-  Request { start, end, work: Fieldwork { traverse, .. }, .. } = request
+  Request { booked_start, booked_end, work: Fieldwork { traverse, .. }, .. } = request
   first = rows.filter(row => is_station_row(row)).first() else return false
   opens = match traverse.opening {
     :bearing(azimuth) => first.get(0) == "bearing" and angle_of(first) == azimuth
     :backsight(azimuth) =>
-      first.get(0) != "bearing" and gives_sight(rows, "backsight", start, azimuth)
+      first.get(0) != "bearing" and gives_sight(rows, "backsight", booked_start, azimuth)
   }
 
   opens and match traverse.foresight {
-    some(azimuth) => gives_sight(rows, "foresight", end, azimuth)
+    some(azimuth) => gives_sight(rows, "foresight", booked_end, azimuth)
     none => every row in rows { row is not ["foresight", _] }
   }
 }

@@ -109,8 +109,8 @@ fn place_text(request: Request, station: Size, place: Vector) -> Text {
     return "{length_text(place.east)} {length_text(place.north)}"
   }
 
-  known = if station == 0 { request.start } else { request.end }
-  "{booked_text(known.east)} {booked_text(known.north)}"
+  booked = if station == 0 { request.booked_start } else { request.booked_end }
+  "{booked_text(booked.east)} {booked_text(booked.north)}"
 }
 
 fn reduced_text(work: Fieldwork, leg: Size) -> Text {

@@ -8,9 +8,13 @@ import ./units { Angle, BookedCoordinate, BookedDistance, Distance, Scale, Zenit
 
 const max_name_size = 20
 
-// `start` and `end` are the known ends as they were given, which the traverse has rounded.
-pub data Request { stations: List<Text>, start: BookedPoint, end: BookedPoint, work: Fieldwork }
-  where stations.size == work.shots.size + 1
+// The known ends are here as they were booked. The traverse's own `start` and `end` are rounded.
+pub data Request {
+  stations: List<Text>,
+  booked_start: BookedPoint,
+  booked_end: BookedPoint,
+  work: Fieldwork,
+} where stations.size == work.shots.size + 1
 
 // Why a request can't be read. Its line is none if the trouble is that a line is missing.
 pub data Problem { line: Int?, reason: Text }
@@ -261,11 +265,11 @@ fn FieldBook.request(self) -> Request {
   claim if succeeds { booking.is_reduced(result.work) }
 
   claim if succeeds {
-    Request { stations: names, start, end, work: Fieldwork { traverse, .. } } = result
-    @known.get(names[0]) == start
-      and @known.get(names[names.size - 1]) == end
-      and traverse.start == start.rounded()
-      and traverse.end == end.rounded()
+    Request { stations: names, booked_start, booked_end, work: Fieldwork { traverse, .. } } = result
+    @known.get(names[0]) == booked_start
+      and @known.get(names[names.size - 1]) == booked_end
+      and traverse.start == booked_start.rounded()
+      and traverse.end == booked_end.rounded()
       and (every at in 1..names.size - 1 { not @known.has(names[at]) })
       and has_one_place_for_each_name(names)
   }
@@ -276,11 +280,11 @@ fn FieldBook.request(self) -> Request {
       :bearing(azimuth) =>
         @stations[0].is_bearing and @stations[0].angle == azimuth and @backsight is none
       :backsight(azimuth) =>
-        not @stations[0].is_bearing and @sights(@backsight, result.start, azimuth)
+        not @stations[0].is_bearing and @sights(@backsight, result.booked_start, azimuth)
     }
 
     opens and match traverse.foresight {
-      some(azimuth) => @sights(@foresight, result.end, azimuth)
+      some(azimuth) => @sights(@foresight, result.booked_end, azimuth)
       none => @foresight is none
     }
   }
@@ -297,16 +301,16 @@ fn FieldBook.request(self) -> Request {
   if @stations.size < 2 { fail problem(none, "a traverse needs at least two stations") }
   first = @stations[0]
   last = @stations[@stations.size - 1]
-  known_start = @known_point(first)
-  known_end = @known_point(last)
-  (start, end) = (known_start.rounded(), known_end.rounded())
+  booked_start = @known_point(first)
+  booked_end = @known_point(last)
+  (rounded_start, rounded_end) = (booked_start.rounded(), booked_end.rounded())
   @check_route()
-  opening = @opening(first, known_start)
-  foresight = @closing_azimuth(last, known_end)
+  opening = @opening(first, booked_start)
+  foresight = @closing_azimuth(last, booked_end)
   distances = @reduced_distances()
 
   // A bad first angle turns a loop around its start, and only a closing angle can show that.
-  if start == end and opening is :backsight(_) and foresight is none {
+  if rounded_start == rounded_end and opening is :backsight(_) and foresight is none {
     fail problem(last.line, "a loop needs a closing angle and a foresight")
   }
 
@@ -314,8 +318,8 @@ fn FieldBook.request(self) -> Request {
   proof keeps_places(@stations[opening.first_turn()..], station => station.angle)
   proof keeps_places(@stations, station => station.shot)
   traverse = Traverse {
-    start,
-    end,
+    start: rounded_start,
+    end: rounded_end,
     opening,
     angles: @stations[opening.first_turn()..].filter_map(station => station.angle),
     distances,
@@ -324,12 +328,7 @@ fn FieldBook.request(self) -> Request {
   }
 
   work = Fieldwork { traverse, shots: @stations.filter_map(station => station.shot), scale: @scale }
-  Request {
-    stations: @stations.map(station => station.name),
-    start: known_start,
-    end: known_end,
-    work,
-  }
+  Request { stations: @stations.map(station => station.name), booked_start, booked_end, work }
 }
 
 // The scale can come after the legs, so they're reduced only once every line is read.
@@ -392,20 +391,20 @@ fn FieldBook.check_route(self) {
   }
 }
 
-fn FieldBook.opening(self, first: Station, start: BookedPoint) -> Opening {
+fn FieldBook.opening(self, first: Station, booked_start: BookedPoint) -> Opening {
   match (first.is_bearing, @backsight) {
     (true, none) => :bearing(first.angle else panic("a bearing line has an azimuth"))
     (true, some(sight)) => fail problem(sight.line, "a bearing takes the place of a backsight")
-    (false, some(sight)) => :backsight(@azimuth(start, sight))
+    (false, some(sight)) => :backsight(@azimuth(booked_start, sight))
     (false, none) => fail problem(first.line, "the first angle needs a backsight")
   }
 }
 
-fn FieldBook.closing_azimuth(self, last: Station, end: BookedPoint) -> Angle? {
+fn FieldBook.closing_azimuth(self, last: Station, booked_end: BookedPoint) -> Angle? {
   match (last.angle, @foresight) {
     (none, none) => none
     (none, some(_)) => fail problem(last.line, "the foresight needs an angle here")
-    (some(_), some(sight)) => @azimuth(end, sight)
+    (some(_), some(sight)) => @azimuth(booked_end, sight)
     (some(_), none) => fail problem(last.line, "the last angle needs a foresight")
   }
 }

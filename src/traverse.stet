@@ -1,10 +1,11 @@
-// A traverse, with its distances reduced. Its stations are numbered from 0, and leg n runs from
-// station n to the next.
+// A traverse, with its ends rounded and its distances reduced. Its stations are numbered from 0,
+// and leg n runs from station n to the next.
 import ./units { Angle, BookedCoordinate, Coordinate, Distance }
 
 // With this many legs, any reply still fits in one datagram.
 pub const max_legs = 300
 
+// A known point, rounded to thousandths.
 pub data Point { east: Coordinate, north: Coordinate }
 
 // A known point as it was given. The sights use it as it is, and the misses use it rounded.

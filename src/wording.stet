@@ -132,13 +132,13 @@ pub spec fn leg_lines(request: Request, east: [Int], north: [Int]) -> [u8] {
 
 // The known ends are the request's own, to the last decimal.
 pub spec fn coordinates(request: Request, station: Int, place: Vector) -> [u8] {
-  Request { stations, start, end, .. } = request
+  Request { stations, booked_start, booked_end, .. } = request
   if station == 0 {
-    return booked_length(start.east) + " " + booked_length(start.north)
+    return booked_length(booked_start.east) + " " + booked_length(booked_start.north)
   }
 
   if station >= stations.size - 1 {
-    return booked_length(end.east) + " " + booked_length(end.north)
+    return booked_length(booked_end.east) + " " + booked_length(booked_end.north)
   }
 
   length(place.east) + " " + length(place.north)
