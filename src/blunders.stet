@@ -19,13 +19,15 @@ const zenith_digit_doubt = 3.0
 // value, so a short traverse gets a close search, and costs no more for each leg than a long one.
 const search_effort = 3 * max_legs
 
-// Another value for one of a traverse's angles or reduced distances. The geometry works with these.
-pub type Change = angle(at: Size, value: Angle) | distance(at: Size, value: Distance)
+// Another value for one of a traverse's angles or reduced distances, which count thousandths. The
+// geometry works with these.
+pub type Change = angle(at: Size, value: Angle) | reduced_distance(at: Size, value: Distance)
 
-// Another value for one measurement, as it would have been booked. Slips are made in these digits.
+// Another value for one measurement, as it would have been booked, so a distance is unreduced and
+// counts ten-thousandths. Slips are made in these digits.
 pub type Guess =
   | angle(at: Size, value: Angle)
-  | distance(at: Size, value: BookedDistance)
+  | booked_distance(at: Size, value: BookedDistance)
   | zenith(at: Size, value: Zenith)
 
 // The lower its cost, the likelier it is to be the blunder.
@@ -34,7 +36,7 @@ pub data Suspect { guess: Guess, slip: Slip, cost: F64 }
 pub fn Change.is_in(self, traverse: Traverse) -> Bool {
   match self {
     :angle(at, _) => at < traverse.angles.size
-    :distance(at, _) => at < traverse.distances.size
+    :reduced_distance(at, _) => at < traverse.distances.size
   }
 }
 
@@ -51,7 +53,7 @@ pub fn Change.tried_on(self, traverse: Traverse) -> Traverse {
 
   claim every index, distance in result.distances {
     distance
-      == if self is :distance(at, value) and at == index {
+      == if self is :reduced_distance(at, value) and at == index {
         value
       } else {
         traverse.distances[index]
@@ -61,7 +63,7 @@ pub fn Change.tried_on(self, traverse: Traverse) -> Traverse {
   var angles = copy traverse.angles, distances = copy traverse.distances
   match self {
     :angle(at, value) => angles[at] = value
-    :distance(at, value) => distances[at] = value
+    :reduced_distance(at, value) => distances[at] = value
   }
 
   Traverse { ..traverse, angles, distances }
@@ -71,16 +73,17 @@ pub fn Change.tried_on(self, traverse: Traverse) -> Traverse {
 fn Guess.reduced(self, work: Fieldwork) -> Change? {
   match self {
     :angle(at, value) => :angle(at, value)
-    :distance(at, distance) =>
-      :distance(at, try Shot { ..work.shots[at], distance }.reduced(work.scale))
-    :zenith(at, zenith) => :distance(at, try Shot { ..work.shots[at], zenith }.reduced(work.scale))
+    :booked_distance(at, distance) =>
+      :reduced_distance(at, try Shot { ..work.shots[at], distance }.reduced(work.scale))
+    :zenith(at, zenith) =>
+      :reduced_distance(at, try Shot { ..work.shots[at], zenith }.reduced(work.scale))
   }
 }
 
 fn Change.as_booked(self, work: Fieldwork) -> Guess {
   match self {
     :angle(at, value) => :angle(at, value)
-    :distance(at, value) => :distance(at, work.unreduced(at, value))
+    :reduced_distance(at, value) => :booked_distance(at, work.unreduced(at, value))
   }
 }
 
@@ -90,7 +93,7 @@ pub spec fn would_close(work: Fieldwork, guess: Guess) -> Bool {
 
   match guess {
     :angle(at, value) => closes_with(work.traverse, :angle(at, value))
-    :distance(at, distance) => work.shots.get(at) is some(shot)
+    :booked_distance(at, distance) => work.shots.get(at) is some(shot)
       and closes_with_shot(work, at, Shot { distance, zenith: shot.zenith })
     :zenith(at, zenith) => work.shots.get(at) is some(shot)
       and closes_with_shot(work, at, Shot { distance: shot.distance, zenith })
@@ -98,7 +101,8 @@ pub spec fn would_close(work: Fieldwork, guess: Guess) -> Bool {
 }
 
 spec fn closes_with_shot(work: Fieldwork, leg: Size, shot: Shot) -> Bool {
-  shot.reduced(work.scale) is some(reduced) and closes_with(work.traverse, :distance(leg, reduced))
+  shot.reduced(work.scale) is some(reduced)
+    and closes_with(work.traverse, :reduced_distance(leg, reduced))
 }
 
 spec fn closes_with(traverse: Traverse, change: Change) -> Bool {
@@ -110,7 +114,7 @@ pub spec fn is_explained(work: Fieldwork, guess: Guess, slip: Slip) -> Bool {
   match guess {
     :angle(at, value) =>
       work.traverse.angles.get(at) is some(booked) and slip.explains_angle(value, booked)
-    :distance(at, value) =>
+    :booked_distance(at, value) =>
       work.shots.get(at) is some(shot) and slip.explains_distance(value, shot.distance)
     :zenith(at, value) => work.shots.get(at) is some(shot)
       and shot.zenith is some(booked)
@@ -122,7 +126,7 @@ pub spec fn is_explained(work: Fieldwork, guess: Guess, slip: Slip) -> Bool {
 spec fn Change.measurement(self, traverse: Traverse) -> Int {
   match self {
     :angle(at, _) => at
-    :distance(at, _) => traverse.angles.size + at
+    :reduced_distance(at, _) => traverse.angles.size + at
   }
 }
 
@@ -130,7 +134,7 @@ spec fn Change.measurement(self, traverse: Traverse) -> Int {
 spec fn Guess.measurement(self, traverse: Traverse) -> Int {
   match self {
     :angle(at, _) => at
-    :distance(at, _) | :zenith(at, _) => traverse.angles.size + at
+    :booked_distance(at, _) | :zenith(at, _) => traverse.angles.size + at
   }
 }
 
@@ -214,9 +218,10 @@ fn alternatives(traverse: Traverse, estimate: Change) -> List<Change> {
       span = leeway.of_angle(trial, at) else return []
       span.samples(trials).map(change => :angle(at, units.wrapped(value + change)))
     }
-    :distance(at, value) => {
+    :reduced_distance(at, value) => {
       span = leeway.of_distance(trial, at) else return []
-      span.samples(trials).filter_map(change => :distance(at, try Distance.of(value + change)))
+      span.samples(trials)
+        .filter_map(change => :reduced_distance(at, try Distance.of(value + change)))
     }
   }
 }
@@ -235,10 +240,10 @@ fn undo(work: Fieldwork, slip: Slip, estimate: Change) -> Guess? {
       values = slip.true_angles(work.traverse.angles[at])
       :angle(at, try values.min_by(value => units.shortest_turn(value - best).abs()))
     }
-    :distance(at, reduced) => {
+    :reduced_distance(at, reduced) => {
       best = work.unreduced(at, reduced)
       values = slip.true_distances(work.shots[at].distance)
-      :distance(at, try values.min_by(value => (value - best).abs()))
+      :booked_distance(at, try values.min_by(value => (value - best).abs()))
     }
   }
 }
@@ -252,7 +257,7 @@ fn undo_zenith(work: Fieldwork, slip: Slip, estimate: Change) -> Guess? {
       and is_explained(work, guess, slip)
   }
 
-  :distance(at, reduced) = estimate else return none
+  :reduced_distance(at, reduced) = estimate else return none
   shot = work.shots[at]
   best = F64(reduced * units.thousandth) / F64(shot.distance)
   values = slip.true_zeniths(try shot.zenith)
@@ -304,7 +309,9 @@ fn estimates(traverse: Traverse) -> List<Change> {
     excess = units.nearest(F64(miss.east) * radians.sin() + F64(miss.north) * radians.cos())
 
     // The best fit for a short leg can be less than nothing, though a real distance would pass.
-    changes.push(:distance(leg, (traverse.distances[leg] - excess).clamp(1, units.max_distance)))
+    changes.push(
+      :reduced_distance(leg, (traverse.distances[leg] - excess).clamp(1, units.max_distance))
+    )
   }
 
   changes

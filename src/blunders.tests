@@ -29,13 +29,13 @@ test "after a bearing, the first angle is the second station's" {
 }
 
 test "a bad distance is found by its direction" {
-  expect guesses_for(changed(link, "-00 200", "-00 217.53")) == [:distance(1, 2_000_000)]
+  expect guesses_for(changed(link, "-00 200", "-00 217.53")) == [:booked_distance(1, 2_000_000)]
 }
 
 test "parallel legs are both suspects, unless one is too short to hold the error" {
   expect guesses_for(changed(link, "-00 300", "-00 317.53"))
-    == [:distance(0, 824_700), :distance(2, 3_000_000)]
-  expect guesses_for(changed(link, "-00 300", "-00 417.53")) == [:distance(2, 3_000_000)]
+    == [:booked_distance(0, 824_700), :booked_distance(2, 3_000_000)]
+  expect guesses_for(changed(link, "-00 300", "-00 417.53")) == [:booked_distance(2, 3_000_000)]
 }
 
 test "nothing is blamed for what no one mistake explains" {
@@ -48,7 +48,7 @@ test "a blunder is found in work that closed only once it was balanced" {
   expect guesses_for(changed(strict, "B 180-00-09", "B 108-00-09"))
     == [:angle(1, 180 * degree + 9 * second)]
   expect guesses_for(changed(strict, "D 180-00-09 100", "D 180-00-09 10"))[0]
-    == :distance(3, 1_000_000)
+    == :booked_distance(3, 1_000_000)
 }
 
 test "a bad angle is found on a straight route that was already near its limit" {
@@ -100,13 +100,13 @@ test "a bad distance is found in rough work, though its best fit won't do" {
     """
   expect closure.check(traverse_of(paced)).closes()
   expect guesses_for(changed(paced, "{actual}\nstation Z", "{booked}\nstation Z"))
-    .any(guess => guess is :distance(1, _))
+    .any(guess => guess is :booked_distance(1, _))
 }
 
 test "a slip is named, with the value that it came from" {
   (part, booked, guess, slip) = each<(Str, Str, Guess, Slip)>(
-    ("647.25", "674.25", :distance(0, 6_472_500), :swapped_digits),
-    ("610.24", "616.24", :distance(3, 6_102_400), :wrong_digit),
+    ("647.25", "674.25", :booked_distance(0, 6_472_500), :swapped_digits),
+    ("610.24", "616.24", :booked_distance(3, 6_102_400), :wrong_digit),
     ("17-12-59", "17-21-59", :angle(1, 17 * degree + 12 * minute + 590), :swapped_digits),
     ("17-12-59", "18-12-59", :angle(1, 17 * degree + 12 * minute + 590), :wrong_digit),
     ("17-12-59", "342-47-01", :angle(1, 17 * degree + 12 * minute + 590), :wrong_way),
@@ -117,7 +117,7 @@ test "a slip is named, with the value that it came from" {
 
 test "swapped digits tell parallel legs apart" {
   expect guesses_for(changed(link, "-00 300", "-00 30"))
-    == [:distance(2, 3_000_000), :distance(0, 3_700_000)]
+    == [:booked_distance(2, 3_000_000), :booked_distance(0, 3_700_000)]
 }
 
 test "a zenith's slip is named, on either face, with the value that it came from" {
@@ -142,7 +142,7 @@ test "a leg is one suspect, by its distance if its zenith is no likelier" {
   expect guesses_for(one_leg("86.603", "100 80-00-00")) == [:zenith(0, 60 * degree)]
 
   // A wrong digit in either would fit exactly, since 80-10-00 gives 17.806 too.
-  expect guesses_for(one_leg("17.806", "18.072 80-20-00")) == [:distance(0, 180_620)]
+  expect guesses_for(one_leg("17.806", "18.072 80-20-00")) == [:booked_distance(0, 180_620)]
 }
 
 // A booked 0 can't be told from no fourth decimal at all.
@@ -153,13 +153,13 @@ test "a fourth decimal is named as swapped with the third, unless that left it a
     ("173.1505", "173.1550", 1_731_510, :wrong_digit),
   )
   expect suspects(work_of(one_leg(actual, booked)))[..] is [only]
-    and only.guess == :distance(0, value)
+    and only.guess == :booked_distance(0, value)
     and only.slip == slip
 }
 
 // The first would need a zenith of 40 degrees, and the second a distance over the longest.
 test "no value fits that a request couldn't have" {
-  expect guesses_for(one_leg("64.279", "100 50-00-00")) == [:distance(0, 839_100)]
+  expect guesses_for(one_leg("64.279", "100 50-00-00")) == [:booked_distance(0, 839_100)]
   expect guesses_for(one_leg("900000", "999999 45-00-01")).is_empty()
 }
 
@@ -170,8 +170,9 @@ test "a zenith is a suspect where no distance is long enough to be one" {
 // A leg is one measurement, whether it's by its distance or its zenith.
 fn Guess.is_for_same_measurement(self, other: Guess) -> Bool {
   match (self, other) {
-    (:angle(a, _), :angle(b, _)) | (:distance(a, _), :distance(b, _)) => a == b
-    (:zenith(a, _), :zenith(b, _) | :distance(b, _)) | (:distance(a, _), :zenith(b, _)) => a == b
+    (:angle(a, _), :angle(b, _)) | (:booked_distance(a, _), :booked_distance(b, _)) => a == b
+    (:zenith(a, _), :zenith(b, _) | :booked_distance(b, _))
+      | (:booked_distance(a, _), :zenith(b, _)) => a == b
     else => false
   }
 }
@@ -181,7 +182,7 @@ fn Guess.booked_in(self, work: Fieldwork) -> Fieldwork? {
   var angles = copy work.traverse.angles, shots = copy work.shots
   match self {
     :angle(at, value) => angles[at] = value
-    :distance(at, value) => shots[at].distance = value
+    :booked_distance(at, value) => shots[at].distance = value
     :zenith(at, value) => shots[at].zenith = value
   }
 
@@ -221,7 +222,10 @@ fn wild_blunder(edit rng: random.Rng, work: Fieldwork) -> Guess {
   }
 
   at = rng.below(shots.size)
-  :distance(at, max(thousandth, shots[at].distance + rng.between(-70_000, 70_000) * thousandth))
+  :booked_distance(
+    at,
+    max(thousandth, shots[at].distance + rng.between(-70_000, 70_000) * thousandth),
+  )
 }
 
 fn wandering_survey(edit rng: random.Rng) -> Traverse {
@@ -268,7 +272,7 @@ fn swap_blunder(edit rng: random.Rng, work: Fieldwork) -> Guess {
     } else {
       at = rng.below(shots.size)
       text = with_swap(edit rng, units.booked_text(shots[at].distance))
-      if units.read_distance(text) is some(value) { return :distance(at, value) }
+      if units.read_distance(text) is some(value) { return :booked_distance(at, value) }
     }
   }
 }
@@ -361,7 +365,7 @@ fn bad_zenith(edit rng: random.Rng, work: Fieldwork, mistake: Mistake) -> Guess 
   }
 
   // No leg has a zenith, so this leaves the work as it is.
-  :distance(0, work.shots[0].distance)
+  :booked_distance(0, work.shots[0].distance)
 }
 
 fn percent_within(ranks: [Int], places: Int) -> Int {
@@ -400,12 +404,12 @@ test "a bad slope distance nearly always comes first as a distance" {
       wild_blunder(edit rng, careful)
     }
 
-    :distance(leg, _) = blunder else continue
+    :booked_distance(leg, _) = blunder else continue
     booked = blunder.booked_in(careful) else panic("a survey's legs are short")
     if not closes(careful) or closes(booked) { continue }
     failed += 1
     first = suspects(booked)[0]
-    if first.guess is :distance(at, _)
+    if first.guess is :booked_distance(at, _)
         and at == leg
         and (not is_swap or first.slip is :swapped_digits) {
       named += 1
@@ -465,8 +469,10 @@ test "a bad distance is a suspect at any scale and tolerance, unless the work on
 
     leg = rng.below(careful.distances.size)
     fourth = if ground.decimals == 4 { rng.below(10) } else { 0 }
-    blunder: Guess =
-      :distance(leg, max(thousandth, of_any_size(edit rng, 999_999_999) * thousandth - fourth))
+    blunder: Guess = :booked_distance(
+      leg,
+      max(thousandth, of_any_size(edit rng, 999_999_999) * thousandth - fourth),
+    )
     booked = blunder.booked_in(work) else continue
     expect closes(booked)
       or suspects(booked).any(suspect => suspect.guess.is_for_same_measurement(blunder))

@@ -31,7 +31,7 @@ test "a traverse closes in the middle of a measurement's span, and not beyond it
       traverse,
       of_distance(traverse, leg),
       3.0,
-      slide => :distance(leg, distance + slide),
+      slide => :reduced_distance(leg, distance + slide),
     )
   }
 }

@@ -149,7 +149,7 @@ fn guess_text(request: Request, guess: Guess) -> Text {
 
   fits = match guess {
     :angle(_, value) => angle_text(value)
-    :distance(_, value) => booked_text(value)
+    :booked_distance(_, value) => booked_text(value)
     :zenith(_, value) => angle_text(value)
   }
 
@@ -166,7 +166,7 @@ fn measurement_text(request: Request, guess: Guess) -> Text {
       name = names[at + traverse.opening.first_turn()]
       "angle {name} booked {angle_text(traverse.angles[at])}"
     }
-    :distance(at, _) => {
+    :booked_distance(at, _) => {
       booked = booked_text(shots[at].distance)
       "distance {names[at]} {names[at + 1]} booked {booked}"
     }

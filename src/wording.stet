@@ -168,7 +168,7 @@ pub spec fn measurement(request: Request, guessed: Guess) -> [u8] {
       booked = request.work.traverse.angles.get(at) else return ""
       "angle " + angle_name(request, at) + " booked " + angle(booked)
     }
-    :distance(leg, _) => {
+    :booked_distance(leg, _) => {
       booked = request.work.shots.get(leg)?.distance else return ""
       "distance " + leg_name(request, leg) + " booked " + booked_length(booked)
     }
@@ -183,7 +183,7 @@ pub spec fn measurement(request: Request, guessed: Guess) -> [u8] {
 pub spec fn guess(request: Request, guessed: Guess) -> [u8] {
   fits = match guessed {
     :angle(_, value) => angle(value)
-    :distance(_, value) => booked_length(value)
+    :booked_distance(_, value) => booked_length(value)
     :zenith(_, value) => angle(value)
   }
 
