@@ -259,7 +259,7 @@ fn undo_zenith(work: Fieldwork, slip: Slip, estimate: Change) -> Guess? {
 
   :reduced_distance(at, reduced) = estimate else return none
   shot = work.shots[at]
-  best = F64(reduced * units.thousandth) / F64(shot.distance)
+  best = F64(reduced * units.booked_thousandth) / F64(shot.distance)
   values = slip.true_zeniths(try shot.zenith)
   :zenith(at, try values.min_by(value => (reduction.factor(value, work.scale) - best).abs()))
 }

@@ -5,7 +5,7 @@ import ./samples {
   changed, drift, hilly_loop, link, textbook_loop, traverse_of, without_foresight, work_of,
 }
 import ./traverse { Opening, Point, Tolerance }
-import ./units { Zenith, degree, full_turn, minute, second, thousandth }
+import ./units { Zenith, booked_thousandth, degree, full_turn, min_booked_distance, minute, second }
 
 fn guesses_for(text: Str) -> List<Guess> { suspects(work_of(text)).map(suspect => suspect.guess) }
 
@@ -224,7 +224,7 @@ fn wild_blunder(edit rng: random.Rng, work: Fieldwork) -> Guess {
   at = rng.below(shots.size)
   :booked_distance(
     at,
-    max(thousandth, shots[at].distance + rng.between(-70_000, 70_000) * thousandth),
+    max(min_booked_distance, shots[at].distance + rng.between(-70_000, 70_000) * booked_thousandth),
   )
 }
 
@@ -471,7 +471,7 @@ test "a bad distance is a suspect at any scale and tolerance, unless the work on
     fourth = if ground.decimals == 4 { rng.below(10) } else { 0 }
     blunder: Guess = :booked_distance(
       leg,
-      max(thousandth, of_any_size(edit rng, 999_999_999) * thousandth - fourth),
+      max(min_booked_distance, of_any_size(edit rng, 999_999_999) * booked_thousandth - fourth),
     )
     booked = blunder.booked_in(work) else continue
     expect closes(booked)

@@ -4,7 +4,9 @@ import math { tau }
 import random
 import ./reduction { Fieldwork, Shot }
 import ./traverse { Opening, Point, Tolerance, Traverse }
-import ./units { Angle, Distance, Scale, Zenith, degree, full_turn, half_turn, second, thousandth }
+import ./units {
+  Angle, Distance, Scale, Zenith, booked_thousandth, degree, full_turn, half_turn, second,
+}
 
 pub data Survey { truth: List<Point>, traverse: Traverse }
 
@@ -70,7 +72,7 @@ fn measure(edit rng: random.Rng, truth: [Point], has_foresight: Bool, shake: F64
 pub fn on_level(traverse: Traverse) -> Fieldwork {
   Fieldwork {
     traverse,
-    shots: traverse.distances.map(distance => Shot { distance: distance * thousandth }),
+    shots: traverse.distances.map(distance => Shot { distance: distance * booked_thousandth }),
     scale: none,
   }
 }
@@ -87,9 +89,9 @@ pub fn on_slopes(edit rng: random.Rng, traverse: Traverse, steepest: Int) -> Fie
     slope = Distance.of(whole(ground / (F64(tilt) / F64(full_turn) * tau).cos()))
     shots.push(
       if slope is some(read) and rng.chance(0.9) {
-        Shot { distance: read * thousandth, zenith }
+        Shot { distance: read * booked_thousandth, zenith }
       } else {
-        Shot { distance: min(whole(ground), units.max_distance) * thousandth }
+        Shot { distance: min(whole(ground), units.max_distance) * booked_thousandth }
       }
     )
   }

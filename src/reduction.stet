@@ -1,7 +1,7 @@
 // Reduces what an instrument reads to a distance on the grid.
 import ./traverse { Traverse }
 import ./units {
-  BookedDistance, Distance, Scale, Zenith, degree, half_turn, thousandth, unit_scale,
+  BookedDistance, Distance, Scale, Zenith, booked_thousandth, degree, half_turn, unit_scale,
 }
 
 // A sine has 120 bits here. A float's 53 would now and then round a leg the wrong way, even one of
@@ -44,7 +44,7 @@ pub fn Shot.reduced(self, scale: Scale?) -> Distance? {
 
   // What `part_of` drops is less than one of the product's units, so it can't decide the rounding.
   product = Int(part_of(@distance * (scale else unit_scale), sine_of(@zenith)))
-  step = thousandth * unit_scale
+  step = booked_thousandth * unit_scale
   Distance.of((product + step / 2) / step)
 }
 
@@ -55,7 +55,7 @@ pub fn Fieldwork.unreduced(self, leg: Size, reduced: Distance) -> BookedDistance
 
   shot = @shots[leg]
   step = units.precision_of(shot.distance)
-  steps = units.nearest(F64(reduced * thousandth / step) / factor(shot.zenith, @scale))
+  steps = units.nearest(F64(reduced * booked_thousandth / step) / factor(shot.zenith, @scale))
   min(steps * step, units.max_booked_distance)
 }
 

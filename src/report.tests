@@ -157,7 +157,7 @@ test "a traverse is assessed with each of its values at either extreme" (seed: u
 
     level = field.on_level(traverse)
     shots = traverse.distances.map(distance => Shot {
-      distance: distance * units.thousandth,
+      distance: distance * units.booked_thousandth,
       zenith: units.Zenith((45 + 45 * rng.below(3)) * units.degree),
     })
 

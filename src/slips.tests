@@ -26,7 +26,7 @@ test "any digit of a distance can be wrong, but it can't have been nothing" {
 }
 
 test "each slip, made again, undoes itself" (angle: Angle, steps: units.Distance) {
-  distance = steps * units.thousandth
+  distance = steps * units.booked_thousandth
   for slip in Slip.all {
     expect slip.true_angles(angle).all(other => slip.true_angles(other).has(angle))
     expect slip.true_distances(distance).all(other => slip.true_distances(other).has(distance))

@@ -1,6 +1,6 @@
 // Lengths and angles, and how they're written. They're counted in whole steps, so that sums of them
 // are exact. A length counts thousandths of the surveyor's unit, and an angle tenths of a second.
-// A length as it's booked counts ten-thousandths.
+// A length as it's booked counts ten-thousandths, and has "booked" in the name of its type.
 
 pub const second = 10
 pub const minute = 60 * second
@@ -10,15 +10,16 @@ pub const full_turn = 360 * degree
 pub const max_distance = 999_999_999
 pub const unit_scale = 100_000_000
 
-// One step of a length, in the steps of a booked one.
-pub const thousandth = 10
-pub const max_booked_distance = max_distance * thousandth
+// 0.001 as a booked length. Multiplying any other length by this gives it in booked steps.
+pub const booked_thousandth = 10
+pub const min_booked_distance = booked_thousandth
+pub const max_booked_distance = max_distance * booked_thousandth
 
 // Angles turn clockwise. An azimuth is the angle from north.
 pub type Angle = Int where 0 <= it < full_turn
 pub type Distance = Int where 1 <= it <= max_distance
 pub type Coordinate = Int where -99_999_999_999 <= it <= 99_999_999_999
-pub type BookedDistance = Int where thousandth <= it <= max_booked_distance
+pub type BookedDistance = Int where min_booked_distance <= it <= max_booked_distance
 pub type BookedCoordinate = Int where -999_999_999_990 <= it <= 999_999_999_990
 
 // The angle from straight up, on either face of the instrument.
@@ -53,12 +54,12 @@ pub fn rounded(booked: BookedCoordinate) -> Coordinate {
   claim (10 * result - booked).abs() <= 5
   claim if (10 * result - booked).abs() == 5 { (10 * result).abs() > booked.abs() }
 
-  (booked + booked.sign() * thousandth / 2) / thousandth
+  (booked + booked.sign() * booked_thousandth / 2) / booked_thousandth
 }
 
 // The step that a distance was booked to. A fourth decimal of 0 counts as none.
 pub fn precision_of(booked: BookedDistance) -> Int {
-  if booked % thousandth == 0 { thousandth } else { 1 }
+  if booked % booked_thousandth == 0 { booked_thousandth } else { 1 }
 }
 
 // Reads a number of seconds, such as "7.5", as an angle.
@@ -100,7 +101,7 @@ pub fn length_text(length: Int) -> Text { Thousandths.units(length).text() }
 
 // A fourth decimal of 0 is left off, so that it makes no difference whether it was booked.
 pub fn booked_text(length: Int) -> Text {
-  if length % thousandth == 0 { return length_text(length / thousandth) }
+  if length % booked_thousandth == 0 { return length_text(length / booked_thousandth) }
   TenThousandths.units(length).text()
 }
 

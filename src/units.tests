@@ -45,8 +45,8 @@ test "an angle is refused unless it's whole and in range" {
 
 test "what's written reads back" (angle: Angle, distance: Distance, coordinate: Coordinate) {
   expect read_angle(angle_text(angle)) == angle
-  expect read_distance(length_text(distance)) == distance * thousandth
-  expect read_coordinate(length_text(coordinate)) == coordinate * thousandth
+  expect read_distance(length_text(distance)) == distance * booked_thousandth
+  expect read_coordinate(length_text(coordinate)) == coordinate * booked_thousandth
 }
 
 test "what's booked reads back" (distance: BookedDistance, coordinate: BookedCoordinate) {
@@ -57,9 +57,9 @@ test "what's booked reads back" (distance: BookedDistance, coordinate: BookedCoo
 test "a number with fewer decimals is read exactly" (whole: u16, digit: u8) {
   last = Int(digit) % 10
   for (decimals, steps) in [("", 0), (".{last}", 100 * last), (".0{last}", 10 * last)] {
-    expect read_coordinate("{whole}{decimals}") == (Int(whole) * 1000 + steps) * thousandth
-    expect read_coordinate("-{whole}{decimals}") == -(Int(whole) * 1000 + steps) * thousandth
-    expect read_distance("1{decimals}") == (1000 + steps) * thousandth
+    expect read_coordinate("{whole}{decimals}") == (Int(whole) * 1000 + steps) * booked_thousandth
+    expect read_coordinate("-{whole}{decimals}") == -(Int(whole) * 1000 + steps) * booked_thousandth
+    expect read_distance("1{decimals}") == (1000 + steps) * booked_thousandth
   }
 
   expect read_seconds("{whole}") == Int(whole) * second
