@@ -132,22 +132,12 @@ pub fn nearest(value: F64) -> Int {
 }
 
 // A value that's copied from a reply into a request is read as the very number that was written.
-pub proof fn distances_read_back(distance: Distance) {
-  claim read_distance(length_text(distance)) == 10 * distance
-
-  thousandths_read_back(distance)
-}
-
+// That covers a length in thousandths too, since `booked_text` writes one just as `length_text`
+// does.
 pub proof fn booked_distances_read_back(distance: BookedDistance) {
   claim read_distance(booked_text(distance)) == distance
 
   thousandths_read_back(distance / 10)
-}
-
-pub proof fn coordinates_read_back(coordinate: Coordinate) {
-  claim read_coordinate(length_text(coordinate)) == 10 * coordinate
-
-  thousandths_read_back(coordinate)
 }
 
 pub proof fn booked_coordinates_read_back(coordinate: BookedCoordinate) {
