@@ -60,6 +60,25 @@ test "a loop with no foresight is refused for any other fault first" {
   expect refusal_of(changed(unchecked, part, replacement)).starts_with(expected)
 }
 
+// Each fault is added to those before it.
+test "a request with several faults is refused for the one that's checked first" {
+  var text = without_foresight(link)
+  for (part, replacement, expected) in [
+    ("1400 2200", "1000 2000", "10: a loop needs a closing angle"),
+    ("-00 200", "-00 999999\nscale 1.01", "8: the reduced distance is over"),
+    ("station Z", "station Z\nforesight MAST", "11: the foresight needs an angle here"),
+    ("backsight MAST", "backsight B", "6: a sight is a known point or an azimuth"),
+    ("station C", "station B", "10: B was already visited"),
+    ("known Z", "known Y", "11: a traverse can't start or end at unknown Z"),
+    ("known A", "known X", "7: a traverse can't start or end at unknown A"),
+    ("tolerance 20 1:10000", "", "0: the tolerance is missing"),
+    ("270-00-00", "270-61-00", "10: an angle is"),
+  ] {
+    text = changed(text, part, replacement)
+    expect refusal_of(text).starts_with(expected)
+  }
+}
+
 test "a sight on a known point is its azimuth from the station" {
   (place, degrees) = each(("1001 2001", 45), ("1001 1999", 135), ("1000 0", 180), ("-5 2000", 270))
   expect traverse_of(changed(link, "1000 3000", place)).opening == :backsight(degrees * degree)

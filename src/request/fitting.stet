@@ -49,29 +49,28 @@ fn FieldBook.request(self) -> Request {
       and (last.angle is none) == (result.work.traverse.foresight is none)
   }
 
+  // Each of these steps can refuse the request, and only the first fault is told. So their order
+  // decides which refusal a client gets, and NOTES.md gives it.
   tolerance = @tolerance else fail problem(none, "the tolerance is missing")
   if @stations.size < 2 { fail problem(none, "a traverse needs at least two stations") }
   first = @stations[0]
   last = @stations[@stations.size - 1]
   booked_start = @known_point(first)
   booked_end = @known_point(last)
-  (rounded_start, rounded_end) = (booked_start.rounded(), booked_end.rounded())
   @check_route()
   opening = @opening(first, booked_start)
   foresight = @closing_azimuth(last, booked_end)
   distances = @reduced_distances()
-
-  // A bad first angle turns a loop around its start, and only a closing angle can show that.
-  if rounded_start == rounded_end and opening is :backsight(_) and foresight is none {
+  if is_unchecked_loop(booked_start, booked_end, opening, foresight) {
     fail problem(last.line, "a loop needs a closing angle and a foresight")
   }
 
   // Only the last station can lack a measurement, so leaving those out moves none of the others.
-  proof keeps_places(@stations[opening.first_turn()..], station => station.angle)
-  proof keeps_places(@stations, station => station.shot)
+  proof filter_map_keeps_indexes(@stations[opening.first_turn()..], station => station.angle)
+  proof filter_map_keeps_indexes(@stations, station => station.shot)
   traverse = Traverse {
-    start: rounded_start,
-    end: rounded_end,
+    start: booked_start.rounded(),
+    end: booked_end.rounded(),
     opening,
     angles: @stations[opening.first_turn()..].filter_map(station => station.angle),
     distances,
@@ -81,14 +80,6 @@ fn FieldBook.request(self) -> Request {
 
   work = Fieldwork { traverse, shots: @stations.filter_map(station => station.shot), scale: @scale }
   Request { stations: @stations.map(station => station.name), booked_start, booked_end, work }
-}
-
-// The scale can come after the legs, so they're reduced only once every line is read.
-fn FieldBook.reduced_distances(self) -> List<Distance> {
-  @stations[..@stations.size - 1].map(station => {
-    shot = station.shot else panic("every station but the last has a distance")
-    shot.reduced(@scale) else fail problem(station.line, "the reduced distance is over 999999.999")
-  })
 }
 
 fn FieldBook.known_point(self, station: Station) -> BookedPoint {
@@ -169,4 +160,22 @@ fn FieldBook.azimuth(self, from: BookedPoint, sight: Sight) -> Angle {
 
   units.read_angle(sight.target)
     else fail problem(sight.line, "a sight is a known point or an azimuth")
+}
+
+// The scale can come after the legs, so they're reduced only once every line is read.
+fn FieldBook.reduced_distances(self) -> List<Distance> {
+  @stations[..@stations.size - 1].map(station => {
+    shot = station.shot else panic("every station but the last has a distance")
+    shot.reduced(@scale) else fail problem(station.line, "the reduced distance is over 999999.999")
+  })
+}
+
+// A bad first angle turns a loop around its start, and only a closing angle can show that.
+fn is_unchecked_loop(
+  booked_start: BookedPoint,
+  booked_end: BookedPoint,
+  opening: Opening,
+  foresight: Angle?,
+) -> Bool {
+  opening is :backsight(_) and foresight is none and booked_start.rounded() == booked_end.rounded()
 }

@@ -73,7 +73,8 @@ proof fn sights_are_booked(rows: [List<Str>], book: FieldBook, keyword: Str, sig
   }
 }
 
-proof fn keeps_places<T: Exact, U: Exact>(items: [T], pick: fn(T) -> U?) {
+// If only the last item can be left out, each value has the index of the item that it came from.
+proof fn filter_map_keeps_indexes<T: Exact, U: Exact>(items: [T], pick: fn(T) -> U?) {
   require every at in 0..items.size - 1 { pick(items[at]) is not none }
   claim items.filter_map(pick).size >= items.size - 1
   claim items.filter_map(pick).size == items.size or pick(items[items.size - 1]) is none
