@@ -21,66 +21,47 @@ pub fn plea_for_padding(id: Str, request_size: Int) -> Text { "pad {id} {request
 pub fn verdict(id: Str, request: Request, report: Report) -> Text {
   claim result == wording.verdict(id, request, report)
 
-  checks = closure_lines(request.work.traverse, report.checks)
+  checks = check_lines(request.work.traverse, report.checks)
   match report.outcome {
     :adjusted(adjusted) => "closes {id}\n{checks}{adjustment_lines(request, adjusted)}"
     :rejected(suspects) => "fails {id}\n{checks}{suspect_lines(request, report.checks, suspects)}"
   }
 }
 
-fn closure_lines(traverse: Traverse, checks: Closure) -> Text {
+fn check_lines(traverse: Traverse, checks: Closure) -> Text {
   claim result == wording.check_lines(traverse, checks)
 
-  var text = "length {length_text(traverse.length())}\n"
-  if checks.angles is some(angles) {
-    limit = seconds_text(closure.angle_limit(traverse))
-    text.add("angles {signed(seconds_text(angles.miss))} limit {limit} {mark(angles.is_ok)}\n")
-  } else {
-    text.add("angles unchecked\n")
-  }
+  length = length_text(traverse.length())
+  "length {length}\n{angles_line(traverse, checks)}{position_lines(traverse, checks)}"
+}
 
-  text.add("measured {miss_text(traverse, checks.measured.miss)}")
-  if checks.balanced is some(balanced) {
-    text.add("\nbalanced {miss_text(traverse, balanced.miss)}")
-  }
+fn angles_line(traverse: Traverse, checks: Closure) -> Text {
+  angles = checks.angles else return "angles unchecked\n"
+  limit = seconds_text(closure.angle_limit(traverse))
+  "angles {signed(seconds_text(angles.miss))} limit {limit} {mark(angles.is_ok)}\n"
+}
 
-  text.add(" {mark(checks.position().is_ok)}\n")
-  text
+// Only the miss that's judged has a mark. That's the balanced one if there is one, and an `over` on
+// the measured one could then appear in a reply that closes.
+fn position_lines(traverse: Traverse, checks: Closure) -> Text {
+  measured = miss_text(traverse, checks.measured.miss)
+  match checks.balanced {
+    some(balanced) =>
+      "measured {measured}\nbalanced {miss_text(traverse, balanced.miss)} {mark(balanced.is_ok)}\n"
+    none => "measured {measured} {mark(checks.measured.is_ok)}\n"
+  }
 }
 
 fn adjustment_lines(request: Request, adjusted: Adjustment) -> Text {
   claim result == wording.adjustment_lines(request, adjusted)
 
-  names = request.stations
-  var text = ""
-  if request.work.traverse.foresight is none {
-    text.add(confirm_lines(request, adjusted.places))
+  angles = if request.work.traverse.foresight is none {
+    confirm_lines(request, adjusted.places)
   } else {
-    for at, correction in adjusted.angles {
-      invariant text == wording.turn_lines(request, adjusted.angles[..at])
-
-      station = at + request.work.traverse.opening.first_turn()
-      text.add("turn {names[station]} {signed(seconds_text(correction))}\n")
-    }
+    turn_lines(request, adjusted.angles)
   }
 
-  spec angles = text
-  for leg, east in adjusted.east {
-    invariant text == angles + wording.leg_lines(request, adjusted.east[..leg], adjusted.north)
-
-    correction = Vector { east, north: adjusted.north[leg] }
-    reduced = reduced_text(request.work, leg)
-    text.add("leg {names[leg]} {names[leg + 1]} {offset_text(correction)}{reduced}\n")
-  }
-
-  spec corrections = text
-  for station, place in adjusted.places {
-    invariant text == corrections + wording.point_lines(request, adjusted.places[..station])
-
-    text.add("point {names[station]} {place_text(request, station, place)}\n")
-  }
-
-  text
+  "{angles}{leg_lines(request, adjusted)}{point_lines(request, adjusted.places)}"
 }
 
 // With no foresight only the position checks the angles, and one near the end hardly moves that.
@@ -96,6 +77,49 @@ fn confirm_lines(request: Request, places: [Vector]) -> Text {
     if has_angle and closure.is_near_end(traverse, place) {
       text.add("confirm angle {request.stations[station]}\n")
     }
+  }
+
+  text
+}
+
+fn turn_lines(request: Request, corrections: [Int]) -> Text {
+  claim result == wording.turn_lines(request, corrections)
+
+  var text = ""
+  for at, correction in corrections {
+    invariant text == wording.turn_lines(request, corrections[..at])
+
+    station = at + request.work.traverse.opening.first_turn()
+    text.add("turn {request.stations[station]} {signed(seconds_text(correction))}\n")
+  }
+
+  text
+}
+
+fn leg_lines(request: Request, adjusted: Adjustment) -> Text {
+  claim result == wording.leg_lines(request, adjusted.east, adjusted.north)
+
+  names = request.stations
+  var text = ""
+  for leg, east in adjusted.east {
+    invariant text == wording.leg_lines(request, adjusted.east[..leg], adjusted.north)
+
+    correction = Vector { east, north: adjusted.north[leg] }
+    reduced = reduced_text(request.work, leg)
+    text.add("leg {names[leg]} {names[leg + 1]} {offset_text(correction)}{reduced}\n")
+  }
+
+  text
+}
+
+fn point_lines(request: Request, places: [Vector]) -> Text {
+  claim result == wording.point_lines(request, places)
+
+  var text = ""
+  for station, place in places {
+    invariant text == wording.point_lines(request, places[..station])
+
+    text.add("point {request.stations[station]} {place_text(request, station, place)}\n")
   }
 
   text
