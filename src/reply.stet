@@ -1,9 +1,9 @@
-// Writes the text of a reply. README.md gives its format.
+// Writes the text of a reply, from what report.stet has decided. README.md gives its format.
 import ./adjustment { Adjustment }
 import ./blunders { Guess, Suspect }
 import ./closure { Closure, Vector }
 import ./reduction { Fieldwork }
-import ./report { Report }
+import ./report { Report, Retake }
 import ./request { Problem, Request }
 import ./traverse { Traverse }
 import ./units { angle_text, booked_text, length_text, seconds_text }
@@ -23,8 +23,9 @@ pub fn verdict(id: Str, request: Request, report: Report) -> Text {
 
   checks = check_lines(request.work.traverse, report.checks)
   match report.outcome {
-    :adjusted(adjusted) => "closes {id}\n{checks}{adjustment_lines(request, adjusted)}"
-    :rejected(suspects) => "fails {id}\n{checks}{suspect_lines(request, report.checks, suspects)}"
+    :adjusted(adjusted, to_confirm) => "closes {id}\n{checks}{confirm_lines(request, to_confirm)}{adjustment_lines(request, adjusted)}"
+    :rejected(suspects, retake) =>
+      "fails {id}\n{checks}{suspect_lines(request, suspects)}{retake_line(retake)}"
   }
 }
 
@@ -52,34 +53,25 @@ fn position_lines(traverse: Traverse, checks: Closure) -> Text {
   }
 }
 
-fn adjustment_lines(request: Request, adjusted: Adjustment) -> Text {
-  claim result == wording.adjustment_lines(request, adjusted)
+fn confirm_lines(request: Request, stations: [Size]) -> Text {
+  claim result == wording.confirm_lines(request, stations)
 
-  angles = if request.work.traverse.foresight is none {
-    confirm_lines(request, adjusted.places)
-  } else {
-    turn_lines(request, adjusted.angles)
-  }
-
-  "{angles}{leg_lines(request, adjusted)}{point_lines(request, adjusted.places)}"
-}
-
-// With no foresight only the position checks the angles, and one near the end hardly moves that.
-fn confirm_lines(request: Request, places: [Vector]) -> Text {
-  claim result == wording.confirm_lines(request, places)
-
-  traverse = request.work.traverse
   var text = ""
-  for station, place in places {
-    invariant text == wording.confirm_lines(request, places[..station])
+  for at, station in stations {
+    invariant text == wording.confirm_lines(request, stations[..at])
 
-    has_angle = traverse.opening.first_turn() <= station < traverse.distances.size
-    if has_angle and closure.is_near_end(traverse, place) {
-      text.add("confirm angle {request.stations[station]}\n")
-    }
+    text.add("confirm angle {request.stations[station]}\n")
   }
 
   text
+}
+
+fn adjustment_lines(request: Request, adjusted: Adjustment) -> Text {
+  claim result == wording.adjustment_lines(request, adjusted)
+
+  has_foresight = request.work.traverse.foresight is not none
+  turns = if has_foresight { turn_lines(request, adjusted.angles) } else { "" }
+  "{turns}{leg_lines(request, adjusted)}{point_lines(request, adjusted.places)}"
 }
 
 fn turn_lines(request: Request, corrections: [Int]) -> Text {
@@ -144,8 +136,8 @@ fn reduced_text(work: Fieldwork, leg: Size) -> Text {
   " reduced {length_text(work.traverse.distances[leg])}"
 }
 
-fn suspect_lines(request: Request, checks: Closure, suspects: [Suspect]) -> Text {
-  claim result == wording.suspect_lines(request, checks, suspects)
+fn suspect_lines(request: Request, suspects: [Suspect]) -> Text {
+  claim result == wording.suspect_lines(request, suspects)
 
   shown = suspects.first_items(max_suspects_in_full)
   var text = "suspects {shown.size} of {suspects.size}\n"
@@ -164,8 +156,13 @@ fn suspect_lines(request: Request, checks: Closure, suspects: [Suspect]) -> Text
     text.add("also {measurement_text(request, suspect.guess)}\n")
   }
 
-  if suspects.is_empty() { text.add("retake {worth_retaking(checks)}\n") }
   text
+}
+
+fn retake_line(retake: Retake?) -> Text {
+  claim result == wording.retake_line(retake)
+
+  if retake is some(work) { "retake {work.name}\n" } else { "" }
 }
 
 fn guess_text(request: Request, guess: Guess) -> Text {
@@ -199,17 +196,6 @@ fn measurement_text(request: Request, guess: Guess) -> Text {
       "zenith {names[at]} {names[at + 1]} booked {booked}"
     }
   }
-}
-
-// Where to start when no one mistake explains the miss. If the position passes with the angles
-// either as booked or as balanced, then the distances will do as they are.
-fn worth_retaking(checks: Closure) -> Str {
-  angles = checks.angles else return "everything"
-  if not angles.is_ok or checks.measured.is_ok or (checks.balanced?.is_ok else true) {
-    return "angles"
-  }
-
-  "distances"
 }
 
 fn miss_text(traverse: Traverse, miss: Vector) -> Text {

@@ -7,7 +7,7 @@ import ./traverse { Point, Tolerance, Traverse }
 import ./units
 
 fn adjustment_of(traverse: Traverse) -> Adjustment {
-  :adjusted(adjusted) =
+  :adjusted(adjusted, _) =
     assess(field.on_level(traverse)).outcome else panic("the traverse should close")
   adjusted
 }
@@ -93,7 +93,7 @@ test "a survey is adjusted if its position passes by hand, and only then" (seed:
     if limit < 4.0 { continue }
     ratio = units.nearest(F64(traverse.length()) / limit)
     judged = Traverse { ..traverse, tolerance: Tolerance { angle: units.minute, ratio } }
-    expect (assess(field.on_level(judged)).outcome is :adjusted(_)) == passes
+    expect (assess(field.on_level(judged)).outcome is :adjusted(_, _)) == passes
   }
 }
 
@@ -126,8 +126,8 @@ test "any traverse at all is assessed, and its known points stay put" (
   level = field.on_level(traverse)
   for work in [level, field.with_shots(traverse, shots, scale) else level] {
     match assess(work).outcome {
-      :adjusted(adjusted) => expect adjusted.places.last() == Vector.of(end)
-      :rejected(suspects) => expect suspects.all(suspect => suspect.cost.is_finite())
+      :adjusted(adjusted, _) => expect adjusted.places.last() == Vector.of(end)
+      :rejected(suspects, _) => expect suspects.all(suspect => suspect.cost.is_finite())
     }
   }
 }
@@ -163,7 +163,7 @@ test "a traverse is assessed with each of its values at either extreme" (seed: u
 
     scale: units.Scale = if rng.chance(0.5) { 99_000_000 } else { 101_000_000 }
     for work in [level, field.with_shots(traverse, shots, scale) else level] {
-      if assess(work).outcome is :rejected(suspects) {
+      if assess(work).outcome is :rejected(suspects, _) {
         expect suspects.all(suspect => suspect.cost.is_finite())
       }
     }

@@ -4,7 +4,7 @@ import ./adjustment { Adjustment }
 import ./blunders { Guess, Suspect }
 import ./closure { Closure, Vector }
 import ./reduction { Fieldwork }
-import ./report { Report }
+import ./report { Report, Retake }
 import ./request { Request }
 import ./slips { Slip }
 import ./traverse { Traverse }
@@ -91,26 +91,10 @@ pub spec fn turn_lines(request: Request, corrections: [Int]) -> [u8] {
     + line(["turn", angle_name(request, at), with_sign(correction, 1)])
 }
 
-// No further from the known end than 60 times the length ÷ N. Both sides are squared.
-spec fn is_near_end(traverse: Traverse, place: Vector) -> Bool {
-  (east, north) = (place.east - traverse.end.east, place.north - traverse.end.north)
-  (reach, ratio) = (60 * traverse.distances.sum(), traverse.tolerance.ratio)
-  (east * east + north * north) * ratio * ratio <= reach * reach
-}
-
-// With no foresight, each station has an angle but the last, and the first after a bearing.
-pub spec fn confirm_lines(request: Request, places: [Vector]) -> [u8] {
-  place = places.last() else return ""
-  station = places.size - 1
-  traverse = request.work.traverse
-  has_angle =
-    station < request.stations.size - 1 and (station > 0 or traverse.opening is :backsight(_))
-  earlier = confirm_lines(request, places[..station])
-  if has_angle and is_near_end(traverse, place) {
-    earlier + line(["confirm angle", name(request, station)])
-  } else {
-    earlier
-  }
+pub spec fn confirm_lines(request: Request, stations: [Size]) -> [u8] {
+  station = stations.last() else return ""
+  confirm_lines(request, stations[..stations.size - 1])
+    + line(["confirm angle", name(request, station)])
 }
 
 // A leg that has a zenith or a scale gives its reduced distance, even if that's the booked one.
@@ -152,13 +136,10 @@ pub spec fn point_lines(request: Request, places: [Vector]) -> [u8] {
 }
 
 pub spec fn adjustment_lines(request: Request, adjusted: Adjustment) -> [u8] {
-  angles = if request.work.traverse.foresight is none {
-    confirm_lines(request, adjusted.places)
-  } else {
-    turn_lines(request, adjusted.angles)
-  }
-
-  angles + leg_lines(request, adjusted.east, adjusted.north) + point_lines(request, adjusted.places)
+  has_foresight = request.work.traverse.foresight is not none
+  (if has_foresight { turn_lines(request, adjusted.angles) } else { "" })
+    + leg_lines(request, adjusted.east, adjusted.north)
+    + point_lines(request, adjusted.places)
 }
 
 // The names and the booked value are the request's own.
@@ -211,31 +192,31 @@ pub spec fn also_lines(request: Request, others: [Suspect]) -> [u8] {
     + line(["also", measurement(request, suspect.guess)])
 }
 
-// The distances are blamed only if the angles add up, and the position fails whether or not
-// they're balanced.
-spec fn blames_distances(checks: Closure) -> Bool {
-  checks.angles?.is_ok == true and not checks.measured.is_ok and checks.balanced?.is_ok == false
-}
-
-pub spec fn suspect_lines(request: Request, checks: Closure, suspects: [Suspect]) -> [u8] {
-  if suspects.size == 0 {
-    if checks.angles is none { return "suspects 0 of 0\nretake everything\n" }
-    blamed = if blames_distances(checks) { "distances" } else { "angles" }
-    return "suspects 0 of 0\nretake " + blamed + "\n"
-  }
-
+pub spec fn suspect_lines(request: Request, suspects: [Suspect]) -> [u8] {
   shown = min(suspects.size, 5)
   line(["suspects", signed_decimal(shown), "of", signed_decimal(suspects.size)])
     + guess_lines(request, suspects[..shown])
     + also_lines(request, suspects[shown..])
 }
 
+pub spec fn retake_line(retake: Retake?) -> [u8] {
+  match retake {
+    none => ""
+    some(:angles) => "retake angles\n"
+    some(:distances) => "retake distances\n"
+    some(:everything) => "retake everything\n"
+  }
+}
+
 // A traverse that fails gets no corrections and no coordinates.
 pub spec fn verdict(id: [u8], request: Request, report: Report) -> [u8] {
   checks = check_lines(request.work.traverse, report.checks)
   match report.outcome {
-    :adjusted(adjusted) => line(["closes", id]) + checks + adjustment_lines(request, adjusted)
-    :rejected(suspects) =>
-      line(["fails", id]) + checks + suspect_lines(request, report.checks, suspects)
+    :adjusted(adjusted, to_confirm) => line(["closes", id])
+      + checks
+      + confirm_lines(request, to_confirm)
+      + adjustment_lines(request, adjusted)
+    :rejected(suspects, retake) =>
+      line(["fails", id]) + checks + suspect_lines(request, suspects) + retake_line(retake)
   }
 }
