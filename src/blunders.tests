@@ -1,11 +1,13 @@
-import math { tau }
 import random
-import ./field
+import ./field {
+  Ground, any_traverse, at_its_limit, of_any_size, road_traverse, slopes, tightened,
+  wandering_traverse,
+}
 import ./samples {
   changed, drift, hilly_loop, link, textbook_loop, traverse_of, without_foresight, work_of,
 }
-import ./traverse { Opening, Point, Tolerance }
-import ./units { Zenith, booked_thousandth, degree, full_turn, min_booked_distance, minute, second }
+import ./traverse { Point, Tolerance }
+import ./units { Zenith, booked_thousandth, degree, min_booked_distance, minute, second }
 
 fn guesses_for(text: Str) -> List<Guess> { suspects(work_of(text)).map(suspect => suspect.guess) }
 
@@ -191,28 +193,6 @@ fn Guess.booked_in(self, work: Fieldwork) -> Fieldwork? {
 
 fn closes(work: Fieldwork) -> Bool { closure.check(work.traverse).closes() }
 
-// How steep a survey's legs can be, in degrees, and how many decimals their distances have.
-table Ground        | steepest: Int | decimals: Int {
-  level             | 0             | 3
-  rolling           | 10            | 3
-  steep             | 45            | 3
-  level_collected   | 0             | 4
-  rolling_collected | 10            | 4
-  steep_collected   | 45            | 4
-}
-
-fn slopes() -> List<Ground> { Ground.all.filter(ground => ground.steepest > 0) }
-
-fn Ground.book(self, edit rng: random.Rng, traverse: Traverse) -> Fieldwork {
-  work = if @steepest == 0 {
-    field.on_level(traverse)
-  } else {
-    field.on_slopes(edit rng, traverse, steepest: @steepest * degree)
-  }
-
-  if @decimals == 4 { field.with_fourth_decimals(work) } else { work }
-}
-
 // Changes one measurement by an amount that has no pattern.
 fn wild_blunder(edit rng: random.Rng, work: Fieldwork) -> Guess {
   Fieldwork { traverse, shots, .. } = work
@@ -226,13 +206,6 @@ fn wild_blunder(edit rng: random.Rng, work: Fieldwork) -> Guess {
     at,
     max(min_booked_distance, shots[at].distance + rng.between(-70_000, 70_000) * booked_thousandth),
   )
-}
-
-fn wandering_survey(edit rng: random.Rng) -> Traverse {
-  legs = rng.between(4, 15)
-  is_loop = rng.chance(0.5)
-  has_foresight = rng.chance(0.75)
-  field.survey(edit rng, legs, is_loop, has_foresight).traverse
 }
 
 // Plants a blunder in each of many careful surveys, and returns its place among the suspects. A
@@ -257,7 +230,7 @@ fn ranks_of(
 }
 
 test "a wild blunder is always a suspect, and nearly always the first" {
-  ranks = ranks_of(each(Ground.all), wandering_survey, wild_blunder)
+  ranks = ranks_of(each(Ground.all), wandering_traverse, wild_blunder)
   expect ranks.size > 900 and ranks.count(rank => rank == 0) * 100 >= ranks.size * 95
 }
 
@@ -286,14 +259,8 @@ fn with_swap(edit rng: random.Rng, text: Str) -> Text {
 }
 
 test "swapped digits are always a suspect, and nearly always the first" {
-  ranks = ranks_of(each(Ground.all), wandering_survey, swap_blunder)
+  ranks = ranks_of(each(Ground.all), wandering_traverse, swap_blunder)
   expect ranks.size > 400 and ranks.count(rank => rank == 0) * 100 >= ranks.size * 95
-}
-
-fn road_survey(edit rng: random.Rng) -> Traverse {
-  legs = rng.between(4, 15)
-  has_foresight = rng.chance(0.75)
-  field.road_survey(edit rng, legs, has_foresight).traverse
 }
 
 fn bad_angle(edit rng: random.Rng, work: Fieldwork) -> Guess {
@@ -302,40 +269,32 @@ fn bad_angle(edit rng: random.Rng, work: Fieldwork) -> Guess {
 }
 
 test "on a nearly straight route, a bad angle is always shown, and nearly always first" {
-  ranks = ranks_of(each(Ground.all), road_survey, bad_angle)
+  ranks = ranks_of(each(Ground.all), road_traverse, bad_angle)
   expect ranks.size > 900 and ranks.count(rank => rank == 0) * 100 >= ranks.size * 95
   expect ranks.all(rank => rank < 5)
 }
 
 // Its legs are nearly parallel, so a bad distance can't always be told from the others.
 test "on a nearly straight route, any blunder is a suspect, and nearly always shown" {
-  ranks = ranks_of(each(Ground.all), road_survey, wild_blunder)
+  ranks = ranks_of(each(Ground.all), road_traverse, wild_blunder)
   expect ranks.size > 900 and ranks.count(rank => rank < 5) * 100 >= ranks.size * 95
-}
-
-fn tightened(traverse: Traverse) -> Traverse {
-  Traverse { ..traverse, tolerance: Tolerance { angle: 7 * second, ratio: 50_000 } }
 }
 
 test "a blunder is a suspect though the tolerance is close to the instrument's noise" {
   ground = each(Ground.all)
-  expect ranks_of(ground, (edit rng) => tightened(wandering_survey(edit rng)), wild_blunder).size
+  expect ranks_of(ground, (edit rng) => tightened(wandering_traverse(edit rng)), wild_blunder).size
     > 750
-  expect ranks_of(ground, (edit rng) => tightened(road_survey(edit rng)), wild_blunder).size > 200
-}
-
-// The same survey, with the strictest ratio that its position passes.
-fn at_its_limit(traverse: Traverse) -> Traverse {
-  reached = closure.ratio_of(closure.check(traverse).position().miss, traverse.length())
-  ratio = min(reached else 1_000_000, 1_000_000)
-  Traverse { ..traverse, tolerance: Tolerance { ..traverse.tolerance, ratio } }
+  expect ranks_of(ground, (edit rng) => tightened(road_traverse(edit rng)), wild_blunder).size > 200
 }
 
 test "a blunder is a suspect though the work had no room at all" {
   ground = each(Ground.all)
-  expect ranks_of(ground, (edit rng) => at_its_limit(wandering_survey(edit rng)), wild_blunder).size
-    > 900
-  expect ranks_of(ground, (edit rng) => at_its_limit(road_survey(edit rng)), wild_blunder).size
+  expect ranks_of(
+    ground,
+    (edit rng) => at_its_limit(wandering_traverse(edit rng)),
+    wild_blunder,
+  ).size > 900
+  expect ranks_of(ground, (edit rng) => at_its_limit(road_traverse(edit rng)), wild_blunder).size
     > 900
 }
 
@@ -377,7 +336,7 @@ test "a bad zenith's leg is always a suspect, nearly always shown, and mostly fi
   (mistake, first) = each<(Mistake, Int)>((:swap, 95), (:digit, 85), (:wild, 80))
   ground = each(slopes())
   ranks =
-    ranks_of(ground, wandering_survey, (edit rng, work) => bad_zenith(edit rng, work, mistake))
+    ranks_of(ground, wandering_traverse, (edit rng, work) => bad_zenith(edit rng, work, mistake))
   expect ranks.size > 200 and percent_within(ranks, 5) >= 99 and percent_within(ranks, 1) >= first
 }
 
@@ -385,7 +344,7 @@ test "on a nearly straight route, a bad zenith's leg is always a suspect, and mo
   (mistake, shown, first) =
     each<(Mistake, Int, Int)>((:swap, 99, 85), (:digit, 85, 50), (:wild, 75, 25))
   ground = each(slopes())
-  ranks = ranks_of(ground, road_survey, (edit rng, work) => bad_zenith(edit rng, work, mistake))
+  ranks = ranks_of(ground, road_traverse, (edit rng, work) => bad_zenith(edit rng, work, mistake))
   expect ranks.size > 200
     and percent_within(ranks, 5) >= shown
     and percent_within(ranks, 1) >= first
@@ -396,7 +355,7 @@ test "a bad slope distance nearly always comes first as a distance" {
   var rng = random.new(1), failed = 0, named = 0
   (ground, is_swap) = (each(slopes()), each(true, false))
   for _ in 0..2000 {
-    surveyed = wandering_survey(edit rng)
+    surveyed = wandering_traverse(edit rng)
     careful = ground.book(edit rng, surveyed)
     blunder = if is_swap {
       swap_blunder(edit rng, careful)
@@ -417,41 +376,6 @@ test "a bad slope distance nearly always comes first as a distance" {
   }
 
   expect failed > 600 and named * 100 >= failed * 95
-}
-
-// A number from 1 to `most`, which is as likely to have few digits as many.
-fn of_any_size(edit rng: random.Rng, most: Int) -> Int { units.nearest(F64(most).pow(rng.float())) }
-
-// A traverse of any scale and tolerance, whose misses are anywhere within their limits.
-fn any_traverse(edit rng: random.Rng) -> Traverse {
-  legs = rng.between(1, 8)
-  longest = of_any_size(edit rng, 999_999_999)
-  given = rng.below(full_turn)
-  opening: Opening = if rng.chance(0.5) { :backsight(given) } else { :bearing(given) }
-  foresight: Angle? = if rng.chance(0.75) { 0 } else { none }
-  turns = legs - opening.first_turn() + (if foresight is none { 0 } else { 1 })
-  angles: List<Angle> = List.filled_by(turns, _ => rng.below(full_turn))
-  distances: List<Distance> = List.filled_by(legs, _ => of_any_size(edit rng, longest))
-  tolerance = Tolerance {
-    angle: of_any_size(edit rng, degree),
-    ratio: of_any_size(edit rng, 1_000_000),
-  }
-
-  start = Point { east: 0, north: 0 }
-  draft = Traverse { start, end: start, opening, angles, distances, foresight, tolerance }
-
-  limit = closure.angle_limit(draft)
-  arrival = closure.angle_miss(draft).map(miss => units.wrapped(miss + rng.between(-limit, limit)))
-  sighted = Traverse { ..draft, foresight: arrival }
-
-  reached = closure.position_miss(sighted, closure.angle_corrections(sighted))
-  (gap, heading) = (position_limit(draft) * rng.float().sqrt(), tau * rng.float())
-  end = Point {
-    east: reached.east + units.nearest(gap * heading.sin()),
-    north: reached.north + units.nearest(gap * heading.cos()),
-  }
-
-  Traverse { ..sighted, end }
 }
 
 test "a bad distance is a suspect at any scale and tolerance, unless the work only just closed" (

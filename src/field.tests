@@ -1,7 +1,9 @@
 // Makes up a site, and surveys it with a slightly shaky hand. It goes from places to measurements,
 // the other way from the server, so it knows the truth without using the server's arithmetic.
+// Only `at_its_limit` and `any_traverse` use that, since they set work against the server's limits.
 import math { tau }
 import random
+import ./closure
 import ./reduction { Fieldwork, Shot }
 import ./traverse { Opening, Point, Tolerance, Traverse }
 import ./units {
@@ -27,6 +29,70 @@ pub fn survey_ending_by_a_station(edit rng: random.Rng, legs: Int) -> Survey {
   (station, gap) = (rng.below(legs), F64(10).pow(7.0 * rng.float() - 1.0))
   truth[legs] = ahead_of(truth[station], gap, tau * rng.float())
   measure(edit rng, truth, has_foresight: false, shake: 40.0)
+}
+
+// A survey of 4 to 15 legs, which may be a loop, and mostly has a foresight.
+pub fn wandering_traverse(edit rng: random.Rng) -> Traverse {
+  legs = rng.between(4, 15)
+  is_loop = rng.chance(0.5)
+  has_foresight = rng.chance(0.75)
+  survey(edit rng, legs, is_loop, has_foresight).traverse
+}
+
+// The same along a road.
+pub fn road_traverse(edit rng: random.Rng) -> Traverse {
+  legs = rng.between(4, 15)
+  has_foresight = rng.chance(0.75)
+  road_survey(edit rng, legs, has_foresight).traverse
+}
+
+// The same survey, with a tolerance that's close to the instrument's noise.
+pub fn tightened(traverse: Traverse) -> Traverse {
+  Traverse { ..traverse, tolerance: Tolerance { angle: 7 * second, ratio: 50_000 } }
+}
+
+// The same survey, with the strictest ratio that its position passes.
+pub fn at_its_limit(traverse: Traverse) -> Traverse {
+  reached = closure.ratio_of(closure.check(traverse).position().miss, traverse.length())
+  ratio = min(reached else 1_000_000, 1_000_000)
+  Traverse { ..traverse, tolerance: Tolerance { ..traverse.tolerance, ratio } }
+}
+
+// A traverse of any size and tolerance, whose misses are anywhere within their limits.
+pub fn any_traverse(edit rng: random.Rng) -> Traverse {
+  legs = rng.between(1, 8)
+  longest = of_any_size(edit rng, 999_999_999)
+  given = rng.below(full_turn)
+  opening: Opening = if rng.chance(0.5) { :backsight(given) } else { :bearing(given) }
+  foresight: Angle? = if rng.chance(0.75) { 0 } else { none }
+  turns = legs - opening.first_turn() + (if foresight is none { 0 } else { 1 })
+  angles: List<Angle> = List.filled_by(turns, _ => rng.below(full_turn))
+  distances: List<Distance> = List.filled_by(legs, _ => of_any_size(edit rng, longest))
+  tolerance = Tolerance {
+    angle: of_any_size(edit rng, degree),
+    ratio: of_any_size(edit rng, 1_000_000),
+  }
+
+  start = Point { east: 0, north: 0 }
+  draft = Traverse { start, end: start, opening, angles, distances, foresight, tolerance }
+
+  limit = closure.angle_limit(draft)
+  arrival = closure.angle_miss(draft).map(miss => units.wrapped(miss + rng.between(-limit, limit)))
+  sighted = Traverse { ..draft, foresight: arrival }
+
+  reached = closure.position_miss(sighted, closure.angle_corrections(sighted))
+  (gap, heading) = (closure.position_limit(draft) * rng.float().sqrt(), tau * rng.float())
+  end = Point {
+    east: reached.east + units.nearest(gap * heading.sin()),
+    north: reached.north + units.nearest(gap * heading.cos()),
+  }
+
+  Traverse { ..sighted, end }
+}
+
+// A number from 1 to `most`, which is as likely to have few digits as many.
+pub fn of_any_size(edit rng: random.Rng, most: Int) -> Int {
+  units.nearest(F64(most).pow(rng.float()))
 }
 
 // `shake` is the angles' standard deviation.
@@ -66,6 +132,28 @@ fn measure(edit rng: random.Rng, truth: [Point], has_foresight: Bool, shake: F64
   }
 
   Survey { truth, traverse }
+}
+
+// How steep a survey's legs can be, in degrees, and how many decimals their distances have.
+pub table Ground    | steepest: Int | decimals: Int {
+  level             | 0             | 3
+  rolling           | 10            | 3
+  steep             | 45            | 3
+  level_collected   | 0             | 4
+  rolling_collected | 10            | 4
+  steep_collected   | 45            | 4
+}
+
+pub fn slopes() -> List<Ground> { Ground.all.filter(ground => ground.steepest > 0) }
+
+pub fn Ground.book(self, edit rng: random.Rng, traverse: Traverse) -> Fieldwork {
+  work = if @steepest == 0 {
+    on_level(traverse)
+  } else {
+    on_slopes(edit rng, traverse, steepest: @steepest * degree)
+  }
+
+  if @decimals == 4 { with_fourth_decimals(work) } else { work }
 }
 
 // The traverse as it's booked with horizontal distances and no scale.
@@ -154,15 +242,6 @@ fn ahead_of(from: Point, length: F64, heading: F64) -> Point {
 
 fn direction(from: Point, to: Point) -> F64 {
   F64(to.east - from.east).atan2(F64(to.north - from.north)) / tau * F64(full_turn)
-}
-
-// It goes back from the azimuth to the points, and so doesn't share the server's arctangent.
-pub fn is_nearest_azimuth(azimuth: Angle, east: Int, north: Int) -> Bool {
-  tenth = tau / 12_960_000.0
-  (sine, cosine) = ((F64(azimuth) * tenth).sin(), (F64(azimuth) * tenth).cos())
-  along = F64(east) * sine + F64(north) * cosine
-  across = F64(east) * cosine - F64(north) * sine
-  along > 0.0 and across.abs() <= along * tenth * 0.500_001
 }
 
 fn on_circle(angle: F64) -> Angle { whole(angle).floor_mod(full_turn) }

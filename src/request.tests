@@ -1,10 +1,9 @@
 import random
-import ./field
 import ./samples {
   changed, link, numbered_stations, route_north, textbook_loop, traverse_of, uphill,
   without_foresight,
 }
-import ./traverse { Point }
+import ./traverse { Point, is_nearest_azimuth }
 import ./units { degree, second }
 
 fn refusal_of(text: Str) -> Text {
@@ -113,9 +112,9 @@ test "a sight of any length points at its target as given, unless the two round 
     } else {
       Traverse { opening, foresight, .. } = traverse_of(text)
       expect opening is :backsight(azimuth)
-        and field.is_nearest_azimuth(azimuth, behind.east - start.east, behind.north - start.north)
+        and is_nearest_azimuth(azimuth, behind.east - start.east, behind.north - start.north)
       expect foresight is some(azimuth)
-        and field.is_nearest_azimuth(azimuth, ahead.east - end.east, ahead.north - end.north)
+        and is_nearest_azimuth(azimuth, ahead.east - end.east, ahead.north - end.north)
     }
   }
 }

@@ -1,10 +1,19 @@
+import math { tau }
 import random
-import ./field
+
+// It goes back from the azimuth to the points, and so doesn't share the server's arctangent.
+pub fn is_nearest_azimuth(azimuth: Angle, east: Int, north: Int) -> Bool {
+  tenth = tau / 12_960_000.0
+  (sine, cosine) = ((F64(azimuth) * tenth).sin(), (F64(azimuth) * tenth).cos())
+  along = F64(east) * sine + F64(north) * cosine
+  across = F64(east) * cosine - F64(north) * sine
+  along > 0.0 and across.abs() <= along * tenth * 0.500_001
+}
 
 fn expect_nearest_azimuth(from: BookedPoint, to: BookedPoint) {
   expect (from.azimuth_to(to) is none) == (from.rounded() == to.rounded())
   azimuth = from.azimuth_to(to) else return
-  expect field.is_nearest_azimuth(azimuth, to.east - from.east, to.north - from.north)
+  expect is_nearest_azimuth(azimuth, to.east - from.east, to.north - from.north)
 }
 
 test "the azimuth between any two points is the nearest tenth of a second" (
