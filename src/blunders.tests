@@ -1,13 +1,10 @@
-import random
-import ./field {
-  Ground, any_traverse, at_its_limit, of_any_size, road_traverse, slopes, tightened,
-  wandering_traverse,
-}
+// Worked examples of the search. simulation.tests tries it on thousands of surveys.
+import ./field
 import ./samples {
   changed, drift, hilly_loop, link, textbook_loop, traverse_of, without_foresight, work_of,
 }
 import ./traverse { Point, Tolerance }
-import ./units { Zenith, booked_thousandth, degree, min_booked_distance, minute, second }
+import ./units { degree, minute, second }
 
 fn guesses_for(text: Str) -> List<Guess> { suspects(work_of(text)).map(suspect => suspect.guess) }
 
@@ -167,262 +164,6 @@ test "no value fits that a request couldn't have" {
 
 test "a zenith is a suspect where no distance is long enough to be one" {
   expect guesses_for(one_leg("996193.702", "999999 45-00-00")) == [:zenith(0, 85 * degree)]
-}
-
-// A leg is one measurement, whether it's by its distance or its zenith.
-fn Guess.is_for_same_measurement(self, other: Guess) -> Bool {
-  match (self, other) {
-    (:angle(a, _), :angle(b, _)) | (:booked_distance(a, _), :booked_distance(b, _)) => a == b
-    (:zenith(a, _), :zenith(b, _) | :booked_distance(b, _))
-      | (:booked_distance(a, _), :zenith(b, _)) => a == b
-    else => false
-  }
-}
-
-// The work with the guess booked in its place, or none if that would be refused.
-fn Guess.booked_in(self, work: Fieldwork) -> Fieldwork? {
-  var angles = copy work.traverse.angles, shots = copy work.shots
-  match self {
-    :angle(at, value) => angles[at] = value
-    :booked_distance(at, value) => shots[at].distance = value
-    :zenith(at, value) => shots[at].zenith = value
-  }
-
-  field.with_shots(Traverse { ..work.traverse, angles }, shots, work.scale)
-}
-
-fn closes(work: Fieldwork) -> Bool { closure.check(work.traverse).closes() }
-
-// Changes one measurement by an amount that has no pattern.
-fn wild_blunder(edit rng: random.Rng, work: Fieldwork) -> Guess {
-  Fieldwork { traverse, shots, .. } = work
-  if rng.chance(0.5) {
-    at = rng.below(traverse.angles.size)
-    return :angle(at, units.wrapped(traverse.angles[at] + rng.between(30 * minute, 359 * degree)))
-  }
-
-  at = rng.below(shots.size)
-  :booked_distance(
-    at,
-    max(min_booked_distance, shots[at].distance + rng.between(-70_000, 70_000) * booked_thousandth),
-  )
-}
-
-// Plants a blunder in each of many careful surveys, and returns its place among the suspects. A
-// blunder that leaves its traverse within tolerance has none, and any other has to be a suspect.
-fn ranks_of(
-  ground: Ground,
-  survey: fn(edit random.Rng) -> Traverse,
-  plant: fn(edit random.Rng, Fieldwork) -> Guess,
-) -> List<Int> {
-  var rng = random.new(1), ranks = List<Int>()
-  for _ in 0..1000 {
-    surveyed = survey(edit rng)
-    careful = ground.book(edit rng, surveyed)
-    blunder = plant(edit rng, careful)
-    booked = blunder.booked_in(careful) else panic("a survey's legs are short")
-    if not closes(careful) or closes(booked) { continue }
-    rank = suspects(booked).find_where(suspect => suspect.guess.is_for_same_measurement(blunder))
-    ranks.push(rank else panic("{blunder} wasn't suspected in {careful}"))
-  }
-
-  ranks
-}
-
-test "a wild blunder is always a suspect, and nearly always the first" {
-  ranks = ranks_of(each(Ground.all), wandering_traverse, wild_blunder)
-  expect ranks.size > 900 and ranks.count(rank => rank == 0) * 100 >= ranks.size * 95
-}
-
-// Swaps two neighboring digits in the text of one measurement, as a person would.
-fn swap_blunder(edit rng: random.Rng, work: Fieldwork) -> Guess {
-  Fieldwork { traverse, shots, .. } = work
-  loop {
-    if rng.chance(0.5) {
-      at = rng.below(traverse.angles.size)
-      text = with_swap(edit rng, units.angle_text(traverse.angles[at]))
-      if units.read_angle(text) is some(value) { return :angle(at, value) }
-    } else {
-      at = rng.below(shots.size)
-      text = with_swap(edit rng, units.booked_text(shots[at].distance))
-      if units.read_distance(text) is some(value) { return :booked_distance(at, value) }
-    }
-  }
-}
-
-fn with_swap(edit rng: random.Rng, text: Str) -> Text {
-  var bytes = copy text.bytes
-  places = List.filled_by(bytes.size, at => at).filter(at => bytes[at].is_digit())
-  at = rng.below(places.size - 1)
-  bytes.swap(places[at], places[at + 1])
-  bytes.utf8_lossy()
-}
-
-test "swapped digits are always a suspect, and nearly always the first" {
-  ranks = ranks_of(each(Ground.all), wandering_traverse, swap_blunder)
-  expect ranks.size > 400 and ranks.count(rank => rank == 0) * 100 >= ranks.size * 95
-}
-
-fn bad_angle(edit rng: random.Rng, work: Fieldwork) -> Guess {
-  at = rng.below(work.traverse.angles.size)
-  :angle(at, units.wrapped(work.traverse.angles[at] + rng.between(degree, 359 * degree)))
-}
-
-test "on a nearly straight route, a bad angle is always shown, and nearly always first" {
-  ranks = ranks_of(each(Ground.all), road_traverse, bad_angle)
-  expect ranks.size > 900 and ranks.count(rank => rank == 0) * 100 >= ranks.size * 95
-  expect ranks.all(rank => rank < 5)
-}
-
-// Its legs are nearly parallel, so a bad distance can't always be told from the others.
-test "on a nearly straight route, any blunder is a suspect, and nearly always shown" {
-  ranks = ranks_of(each(Ground.all), road_traverse, wild_blunder)
-  expect ranks.size > 900 and ranks.count(rank => rank < 5) * 100 >= ranks.size * 95
-}
-
-test "a blunder is a suspect though the tolerance is close to the instrument's noise" {
-  ground = each(Ground.all)
-  expect ranks_of(ground, (edit rng) => tightened(wandering_traverse(edit rng)), wild_blunder).size
-    > 750
-  expect ranks_of(ground, (edit rng) => tightened(road_traverse(edit rng)), wild_blunder).size > 200
-}
-
-test "a blunder is a suspect though the work had no room at all" {
-  ground = each(Ground.all)
-  expect ranks_of(
-    ground,
-    (edit rng) => at_its_limit(wandering_traverse(edit rng)),
-    wild_blunder,
-  ).size > 900
-  expect ranks_of(ground, (edit rng) => at_its_limit(road_traverse(edit rng)), wild_blunder).size
-    > 900
-}
-
-// Changes one digit in the text of a measurement.
-fn with_wrong_digit(edit rng: random.Rng, text: Str) -> Text {
-  var bytes = copy text.bytes
-  places = List.filled_by(bytes.size, at => at).filter(at => bytes[at].is_digit())
-  bytes[places[rng.below(places.size)]] = '0' + u8(rng.below(10))
-  bytes.utf8_lossy()
-}
-
-type Mistake = swap | digit | wild
-
-// A wild zenith is out by up to 10 degrees. One that's out of range is refused, and needs no
-// search.
-fn bad_zenith(edit rng: random.Rng, work: Fieldwork, mistake: Mistake) -> Guess {
-  for _ in 0..1000 {
-    at = rng.below(work.shots.size)
-    zenith = work.shots[at].zenith else continue
-    booked = match mistake {
-      :swap => units.read_zenith(with_swap(edit rng, units.angle_text(zenith)))
-      :digit => units.read_zenith(with_wrong_digit(edit rng, units.angle_text(zenith)))
-      :wild => Zenith.of(zenith + rng.between(-10 * degree, 10 * degree))
-    }
-
-    if booked is some(value) { return :zenith(at, value) }
-  }
-
-  // No leg has a zenith, so this leaves the work as it is.
-  :booked_distance(0, work.shots[0].distance)
-}
-
-fn percent_within(ranks: [Int], places: Int) -> Int {
-  ranks.count(rank => rank < places) * 100 / ranks.size
-}
-
-// README.md quotes the least percentages in this test and the next.
-test "a bad zenith's leg is always a suspect, nearly always shown, and mostly first" {
-  (mistake, first) = each<(Mistake, Int)>((:swap, 95), (:digit, 85), (:wild, 80))
-  ground = each(slopes())
-  ranks =
-    ranks_of(ground, wandering_traverse, (edit rng, work) => bad_zenith(edit rng, work, mistake))
-  expect ranks.size > 200 and percent_within(ranks, 5) >= 99 and percent_within(ranks, 1) >= first
-}
-
-test "on a nearly straight route, a bad zenith's leg is always a suspect, and mostly shown" {
-  (mistake, shown, first) =
-    each<(Mistake, Int, Int)>((:swap, 99, 85), (:digit, 85, 50), (:wild, 75, 25))
-  ground = each(slopes())
-  ranks = ranks_of(ground, road_traverse, (edit rng, work) => bad_zenith(edit rng, work, mistake))
-  expect ranks.size > 200
-    and percent_within(ranks, 5) >= shown
-    and percent_within(ranks, 1) >= first
-}
-
-// The other tests would let the leg's zenith stand for it.
-test "a bad slope distance nearly always comes first as a distance" {
-  var rng = random.new(1), failed = 0, named = 0
-  (ground, is_swap) = (each(slopes()), each(true, false))
-  for _ in 0..2000 {
-    surveyed = wandering_traverse(edit rng)
-    careful = ground.book(edit rng, surveyed)
-    blunder = if is_swap {
-      swap_blunder(edit rng, careful)
-    } else {
-      wild_blunder(edit rng, careful)
-    }
-
-    :booked_distance(leg, _) = blunder else continue
-    booked = blunder.booked_in(careful) else panic("a survey's legs are short")
-    if not closes(careful) or closes(booked) { continue }
-    failed += 1
-    first = suspects(booked)[0]
-    if first.guess is :booked_distance(at, _)
-        and at == leg
-        and (not is_swap or first.slip is :swapped_digits) {
-      named += 1
-    }
-  }
-
-  expect failed > 600 and named * 100 >= failed * 95
-}
-
-test "a bad distance is a suspect at any scale and tolerance, unless the work only just closed" (
-  seed: u32,
-) {
-  var rng = random.new(seed)
-  ground = each(Ground.all)
-  for _ in 0..20 {
-    surveyed = any_traverse(edit rng)
-    work = ground.book(edit rng, surveyed)
-    careful = work.traverse
-    checks = closure.check(careful)
-    room = position_limit(careful) - checks.position().miss.length()
-    if not checks.closes() or room < 3.0 { continue }
-
-    leg = rng.below(careful.distances.size)
-    fourth = if ground.decimals == 4 { rng.below(10) } else { 0 }
-    blunder: Guess = :booked_distance(
-      leg,
-      max(min_booked_distance, of_any_size(edit rng, 999_999_999) * booked_thousandth - fourth),
-    )
-    booked = blunder.booked_in(work) else continue
-    expect closes(booked)
-      or suspects(booked).any(suspect => suspect.guess.is_for_same_measurement(blunder))
-  }
-}
-
-// Rounding the angles' corrections can swing the end by up to a tenth of a second.
-test "a bad angle is a suspect at any scale and tolerance, unless the work only just closed" (
-  seed: u32,
-) {
-  var rng = random.new(seed)
-  ground = each(Ground.all)
-  for _ in 0..20 {
-    surveyed = any_traverse(edit rng)
-    work = ground.book(edit rng, surveyed)
-    careful = work.traverse
-    checks = closure.check(careful)
-    room = position_limit(careful) - checks.position().miss.length()
-    rounding = 3.0 + F64(careful.length()) * units.to_radians(1)
-    if not checks.closes() or room < rounding or careful.angles.is_empty() { continue }
-
-    blunder = bad_angle(edit rng, work)
-    booked = blunder.booked_in(work) else continue
-    expect closes(booked)
-      or suspects(booked).any(suspect => suspect.guess.is_for_same_measurement(blunder))
-  }
 }
 
 // Once it's balanced, the middle angle hardly moves the end, so the turn that would fit is vast.
