@@ -2,7 +2,7 @@
 // measurement.
 import random
 import ./blunders { Guess }
-import ./field
+import ./field { Ground, of_any_size }
 import ./reduction { Fieldwork }
 import ./traverse { Traverse }
 import ./units { Zenith, booked_thousandth, degree, min_booked_distance, minute }
@@ -53,6 +53,14 @@ pub fn swap_blunder(edit rng: random.Rng, work: Fieldwork) -> Guess {
 pub fn bad_angle(edit rng: random.Rng, work: Fieldwork) -> Guess {
   at = rng.below(work.traverse.angles.size)
   :angle(at, units.wrapped(work.traverse.angles[at] + rng.between(degree, 359 * degree)))
+}
+
+// A distance of any size, with the decimals that the ground is booked to.
+pub fn any_distance(edit rng: random.Rng, work: Fieldwork, ground: Ground) -> Guess {
+  leg = rng.below(work.shots.size)
+  fourth = if ground.decimals == 4 { rng.below(10) } else { 0 }
+  booked = of_any_size(edit rng, 999_999_999) * booked_thousandth - fourth
+  :booked_distance(leg, max(min_booked_distance, booked))
 }
 
 pub type Mistake = swap | digit | wild
