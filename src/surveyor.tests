@@ -6,6 +6,12 @@ import ./reduction { Fieldwork }
 import ./replies/expecting { reply_to }
 import ./traverse { Tolerance, Traverse }
 
+// Angles are in tenths of a second. These aren't units.stet's, so that a slip there would show.
+const second = 10
+const minute = 600
+const degree = 36_000
+const full_turn = 360 * degree
+
 type Row = List<Text>
 
 fn decimal_text(steps: Int) -> Text { (F64(steps) / 1000.0).to_fixed(3) }
@@ -79,7 +85,7 @@ fn any_book(edit rng: random.Rng) -> Book {
   work = if rng.chance(0.5) {
     field.on_level(survey.traverse)
   } else {
-    field.on_slopes(edit rng, survey.traverse, steepest: 45 * 36_000)
+    field.on_slopes(edit rng, survey.traverse, steepest: 45 * degree)
   }
 
   if rng.chance(0.5) { return book_of(work) }
@@ -107,9 +113,9 @@ fn Book.with_lengths(self, write: fn(Str) -> Text) -> Book {
 fn Book.reduced(self, leg: Int) -> Int {
   scale = lines_of(@head, "scale").first().map(row => steps(row[1])) else 100_000_000
   scaled = fine_steps(@route[leg][3]) * scale
-  zenith = @route[leg].get(4).map(word => tenths_of(word)) else (90 * 36_000)
-  if zenith % (90 * 36_000) == 0 { return (scaled + 500_000_000) / 1_000_000_000 }
-  product = F64(scaled) / 1e9 * (F64(zenith) / 36_000.0).to_radians().sin().abs()
+  zenith = @route[leg].get(4).map(word => tenths_of(word)) else (90 * degree)
+  if zenith % (90 * degree) == 0 { return (scaled + 500_000_000) / 1_000_000_000 }
+  product = F64(scaled) / 1e9 * (F64(zenith) / F64(degree)).to_radians().sin().abs()
   product.round().to_int() else panic("a leg is short")
 }
 
@@ -227,7 +233,7 @@ fn digits_of(word: Str) -> List<u8> {
 
 fn tenths_of(angle: Str) -> Int {
   parts = angle.split('-').map(part => steps(part))
-  parts[0] * 36_000 + parts[1] * 600 + parts[2]
+  parts[0] * degree + parts[1] * minute + parts[2]
 }
 
 fn is_slip(slip: Str, booked: Str, fits: Str) -> Bool {
@@ -236,7 +242,7 @@ fn is_slip(slip: Str, booked: Str, fits: Str) -> Bool {
   match slip {
     "wrong-digit" => apart.size == 1
     "swapped-digits" => apart[..] is [i, j] and j == i + 1 and a[i] == b[j] and a[j] == b[i]
-    "wrong-way" => tenths_of(booked) + tenths_of(fits) == 360 * 36_000
+    "wrong-way" => tenths_of(booked) + tenths_of(fits) == full_turn
     else => slip == "unexplained" and not apart.is_empty()
   }
 }
@@ -314,18 +320,27 @@ fn expect_sound_reply(book: Book) -> Bool {
   false
 }
 
+fn Book.put_angle_out(edit self, station: Int, error: Int) {
+  edit angle = @route[station][2]
+  angle = dms((tenths_of(angle) + error).floor_mod(full_turn))
+}
+
 // Misbooks one measurement, by anything from a step to the whole of it. A zenith stays in range.
 fn Book.spoil(edit self, edit rng: random.Rng) {
-  edit row = @route[rng.between(1, @route.size - 2)]
+  station = rng.between(1, @route.size - 2)
   size = Int(10).pow(rng.between(0, 7))
   error = rng.between(-9, 9) * size
   if rng.chance(0.5) {
-    tenths = tenths_of(row[2])
-    row[2] = dms((if rng.chance(0.1) { -tenths } else { tenths + error }).floor_mod(360 * 36_000))
-  } else if row.size == 5 and rng.chance(0.5) {
-    unit = [10, 600, 6000, 36_000, 360_000][rng.below(5)]
+    wrong_way = -2 * tenths_of(@route[station][2])
+    @put_angle_out(station, if rng.chance(0.1) { wrong_way } else { error })
+    return
+  }
+
+  edit row = @route[station]
+  if row.size == 5 and rng.chance(0.5) {
+    unit = [second, minute, 10 * minute, degree, 10 * degree][rng.below(5)]
     tenths = tenths_of(row[4]) + rng.between(-9, 9) * unit
-    if 45 * 36_000 <= tenths % (180 * 36_000) <= 135 * 36_000 and tenths < 360 * 36_000 {
+    if 45 * degree <= tenths % (180 * degree) <= 135 * degree and tenths < full_turn {
       row[4] = dms(tenths)
     }
   } else if row[3].cut('.').1?.size == 4 {
@@ -386,10 +401,9 @@ test "no traverse closes with an angle that's far out, wherever that angle is" {
   for _ in 0..200 {
     careful = any_book(edit rng)
     for at, row in careful.route {
-      ["station", _, angle, ..] = row[..] else continue
+      ["station", _, _, ..] = row[..] else continue
       var booked = copy careful
-      error = rng.between(10 * 36_000, 350 * 36_000)
-      booked.route[at][2] = dms((tenths_of(angle) + error) % (360 * 36_000))
+      booked.put_angle_out(at, rng.between(10 * degree, 350 * degree))
       expect booked.reply()[0] != ["closes", "job"]
     }
   }
@@ -407,11 +421,10 @@ test "no traverse closes on an angle that's out by two degrees or more without n
     if not expect_sound_reply(careful) { continue }
 
     for at, row in careful.route {
-      ["station", name, angle, ..] = row[..] else continue
+      ["station", name, _, ..] = row[..] else continue
       var booked = copy careful
-      size = if rng.chance(0.5) { 2 * 36_000 } else { rng.between(2 * 36_000, 180 * 36_000) }
-      error = if rng.chance(0.5) { size } else { -size }
-      booked.route[at][2] = dms((tenths_of(angle) + error).floor_mod(360 * 36_000))
+      size = if rng.chance(0.5) { 2 * degree } else { rng.between(2 * degree, 180 * degree) }
+      booked.put_angle_out(at, if rng.chance(0.5) { size } else { -size })
       reply = booked.reply()
       if reply[0] == ["fails", "job"] { continue }
       expect reply.has(["confirm", "angle", name])
@@ -427,7 +440,7 @@ test "on a nearly straight route, the reply names the bad leg wherever it is" {
   for _ in 0..20 {
     legs = rng.between(8, 20)
     traverse = field.road_survey(edit rng, legs, has_foresight: rng.chance(0.5)).traverse
-    careful = book_of(field.on_slopes(edit rng, traverse, steepest: 10 * 36_000))
+    careful = book_of(field.on_slopes(edit rng, traverse, steepest: 10 * degree))
     if not expect_sound_reply(careful) { continue }
 
     for leg in 0..legs {
