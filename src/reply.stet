@@ -23,7 +23,12 @@ pub fn verdict(id: Str, request: Request, report: Report) -> Text {
 
   checks = check_lines(request.work.traverse, report.checks)
   match report.outcome {
-    :adjusted(adjusted, to_confirm) => "closes {id}\n{checks}{confirm_lines(request, to_confirm)}{adjustment_lines(request, adjusted)}"
+    :adjusted(adjusted, to_confirm) => {
+      var text = "closes {id}\n{checks}"
+      add_confirm_lines(edit text, request, to_confirm)
+      add_adjustment_lines(edit text, request, adjusted)
+      text
+    }
     :rejected(suspects, retake) =>
       "fails {id}\n{checks}{suspect_lines(request, suspects)}{retake_line(retake)}"
   }
@@ -53,68 +58,60 @@ fn position_lines(traverse: Traverse, checks: Closure) -> Text {
   }
 }
 
-fn confirm_lines(request: Request, stations: [Size]) -> Text {
-  claim result == wording.confirm_lines(request, stations)
+fn add_confirm_lines(edit text: Text, request: Request, stations: [Size]) {
+  claim text == old text + wording.confirm_lines(request, stations)
 
-  var text = ""
   for at, station in stations {
-    invariant text == wording.confirm_lines(request, stations[..at])
+    invariant text == old text + wording.confirm_lines(request, stations[..at])
 
     text.add("confirm angle {request.stations[station]}\n")
   }
-
-  text
 }
 
-fn adjustment_lines(request: Request, adjusted: Adjustment) -> Text {
-  claim result == wording.adjustment_lines(request, adjusted)
+// These lines are most of a reply, so they're added to it in place and not copied there.
+fn add_adjustment_lines(edit text: Text, request: Request, adjusted: Adjustment) {
+  claim text == old text + wording.adjustment_lines(request, adjusted)
 
-  has_foresight = request.work.traverse.foresight is not none
-  turns = if has_foresight { turn_lines(request, adjusted.angles) } else { "" }
-  "{turns}{leg_lines(request, adjusted)}{point_lines(request, adjusted.places)}"
+  if request.work.traverse.foresight is not none {
+    add_turn_lines(edit text, request, adjusted.angles)
+  }
+
+  add_leg_lines(edit text, request, adjusted)
+  add_point_lines(edit text, request, adjusted.places)
 }
 
-fn turn_lines(request: Request, corrections: [Int]) -> Text {
-  claim result == wording.turn_lines(request, corrections)
+fn add_turn_lines(edit text: Text, request: Request, corrections: [Int]) {
+  claim text == old text + wording.turn_lines(request, corrections)
 
-  var text = ""
   for at, correction in corrections {
-    invariant text == wording.turn_lines(request, corrections[..at])
+    invariant text == old text + wording.turn_lines(request, corrections[..at])
 
     station = at + request.work.traverse.opening.first_turn()
     text.add("turn {request.stations[station]} {signed(seconds_text(correction))}\n")
   }
-
-  text
 }
 
-fn leg_lines(request: Request, adjusted: Adjustment) -> Text {
-  claim result == wording.leg_lines(request, adjusted.east, adjusted.north)
+fn add_leg_lines(edit text: Text, request: Request, adjusted: Adjustment) {
+  claim text == old text + wording.leg_lines(request, adjusted.east, adjusted.north)
 
   names = request.stations
-  var text = ""
   for leg, east in adjusted.east {
-    invariant text == wording.leg_lines(request, adjusted.east[..leg], adjusted.north)
+    invariant text == old text + wording.leg_lines(request, adjusted.east[..leg], adjusted.north)
 
     correction = Vector { east, north: adjusted.north[leg] }
     reduced = reduced_text(request.work, leg)
     text.add("leg {names[leg]} {names[leg + 1]} {offset_text(correction)}{reduced}\n")
   }
-
-  text
 }
 
-fn point_lines(request: Request, places: [Vector]) -> Text {
-  claim result == wording.point_lines(request, places)
+fn add_point_lines(edit text: Text, request: Request, places: [Vector]) {
+  claim text == old text + wording.point_lines(request, places)
 
-  var text = ""
   for station, place in places {
-    invariant text == wording.point_lines(request, places[..station])
+    invariant text == old text + wording.point_lines(request, places[..station])
 
     text.add("point {request.stations[station]} {place_text(request, station, place)}\n")
   }
-
-  text
 }
 
 // The ends were rounded for the adjustment. They're written as given, so that they don't move.
