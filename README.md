@@ -1,37 +1,18 @@
 # Does the Survey Close
 
-A stateless UDP server that checks a survey traverse before you pack up the instrument. Send it your
-angles and distances in one datagram. If they close within your tolerance, it spreads the error and
-returns coordinates. If they don't, it names the measurements most worth taking again.
+This is a server that checks a survey traverse, so that you can find your mistakes before you pack up
+the instrument. A traverse is a chain of measured angles and distances that starts and ends on known
+points. You send yours as text in one UDP datagram, and the server works out how far it misses its
+end. If that's within your tolerance, it spreads the error and returns coordinates. If it isn't, it
+names the measurements that are most worth taking again.
 
-## Try it
-Build and start it:
+## Check a traverse
+Build the server and start it, from the top of this project:
 
     stet build
     tmp/main --listen 127.0.0.1:9000
 
-Then, in bash, send it a loop, and the same loop with two digits swapped:
-
-    exec 3<>/dev/udp/127.0.0.1/9000
-    cat examples/loop.txt >&3; timeout 1 cat <&3
-    sed s/173.155/137.155/ examples/loop.txt >&3; timeout 1 cat <&3
-
-The first closes. The second gets:
-
-    fails job-17
-    length 536.790
-    angles +12.0 limit 44.7 ok
-    measured +31.033 +18.261 miss 36.007 ratio 1:14
-    balanced +31.032 +18.258 miss 36.005 ratio 1:14 over
-    suspects 1 of 1
-    distance C D booked 137.155 fits 173.155 swapped-digits
-
-Nothing is kept between requests, so if no reply comes, send it again. There's no sign-in or
-encryption, and a stream of long requests can keep everyone else waiting. So the server is for a
-trusted network: keep it behind a firewall.
-
-## A request
-This is examples/loop.txt:
+The file examples/loop.txt has a loop of four legs, which starts and ends with a sight of a mast:
 
     traverse job-17
     tolerance 20 1:10000
@@ -44,6 +25,58 @@ This is examples/loop.txt:
     station D 276-34-54 129.352
     station A 203-53-44
     foresight MAST
+
+Send it from bash, in a second terminal in the same folder:
+
+    exec 3<>/dev/udp/127.0.0.1/9000
+    cat examples/loop.txt >&3; timeout 1 cat <&3
+
+The loop closes, so the reply has its checks, its corrections and its coordinates:
+
+    closes job-17
+    length 572.790
+    angles +12.0 limit 44.7 ok
+    measured +0.006 +0.004 miss 0.007 ratio 1:79431
+    balanced +0.005 -0.001 miss 0.005 ratio 1:112333 ok
+    turn A -2.4
+    turn B -2.4
+    turn C -2.4
+    turn D -2.4
+    turn A -2.4
+    leg A B -0.001 +0.000
+    leg B C -0.001 +0.000
+    leg C D -0.002 +0.001
+    leg D A -0.001 +0.000
+    point A 1000.000 2000.000
+    point B 1131.293 2069.120
+    point C 1201.631 1969.554
+    point D 1052.397 1881.735
+    point A 1000.000 2000.000
+
+Now swap two digits in one of its distances, and send it again:
+
+    sed s/173.155/137.155/ examples/loop.txt > tmp/swapped.txt
+    cat tmp/swapped.txt >&3; timeout 1 cat <&3
+
+This time it fails, and the last line says which leg to measure again:
+
+    fails job-17
+    length 536.790
+    angles +12.0 limit 44.7 ok
+    measured +31.033 +18.261 miss 36.007 ratio 1:14
+    balanced +31.032 +18.258 miss 36.005 ratio 1:14 over
+    suspects 1 of 1
+    distance C D booked 137.155 fits 173.155 swapped-digits
+
+**A request must be one datagram.** Sending straight from another command, as in `sed … >&3`, splits a
+long one, so save it in a file and send that by `cat`.
+
+Nothing is kept between requests, so if no reply comes, send it again. There's no sign-in or
+encryption, and a stream of long requests can keep everyone else waiting. So the server is for a
+trusted network, and belongs behind a firewall.
+
+## A request
+A request is made of these lines.
 
 | Line | Meaning |
 |-|-|
@@ -62,14 +95,22 @@ Angles are `D-MM-SS` or `D-MM-SS.S`, and azimuths run clockwise from north. Leng
 unit, with up to four decimals. A name or an id has up to 20 of `A-Z a-z 0-9 - _ .`, and a traverse
 up to 300 legs. Blank lines are ignored, and `#` starts a comment.
 
-**Interior angles are right only if the loop is walked anticlockwise.** The loop above is walked
-clockwise, so its angles at B, C and D are the exterior ones. **A loop whose angles are all turned the
-wrong way still closes, mirrored.** No check can tell, and here it would put C 403 out of place.
+Only the first and last stations can be known points, since adjusting would move any other. If you
+pass through one, send two traverses. No two stations can share a name, apart from those two.
+
+**Interior angles are right only if the loop is walked anticlockwise.** The example is walked
+clockwise, so its angles at B, C and D are the exterior ones.
+
+**A loop needs its closing angle.** A blunder in the first angle turns the whole loop around its start,
+and it still ends there. So a traverse that has a backsight and no foresight is refused if its first
+and last stations are in the same place, whatever their names. One that opens with `bearing`, or ends
+anywhere else, is accepted with no foresight, and is told to `confirm` any angle near its end.
 
 The misses, the corrections and the new stations' coordinates are worked out in thousandths. The
-misses use each known coordinate to the nearest 0.001, with a half going away from zero. The azimuth
-of a sight from one known point to another comes from all four decimals of both, to the nearest 0.1
-seconds. A fourth decimal of 0 gives the same answer as leaving it off.
+misses use each known coordinate to the nearest 0.001, with a half going away from zero. Known points
+that round alike are in the same place, so one can't be sighted from the other. The azimuth of a sight
+from one known point to another comes from all four decimals of both, to the nearest 0.1 seconds. A
+fourth decimal of 0 gives the same answer as leaving it off.
 
 A leg's **reduced distance** is its booked distance × the sine of its zenith, without its sign, × K.
 A factor that isn't given is 1. The product comes from all four decimals, is rounded once, to the
@@ -78,6 +119,8 @@ nearest 0.001, with a half going up, and can't be over 999999.999. So `174.536 9
 booking the reduced distances yourself.
 
 ## A reply
+The first line of a reply says which of four kinds it is.
+
 | First line | What follows |
 |-|-|
 | `closes ID` | The checks, any angles to confirm, and the adjustment. |
@@ -97,15 +140,12 @@ judged ends in `ok` or `over`, and a traverse closes if none is `over`.
 | `balanced …` | The same, once the angles' miss is spread. It's there only if the angles are `ok`. |
 
 **The angles to confirm.** With no foresight, only the position checks the angles, and an angle near the
-end hardly moves that. So a traverse that closes with no foresight names each such angle, straight
-after `measured` and in the order walked.
+end hardly moves that. So a traverse that closes with no foresight names each such angle, sound or not,
+straight after `measured` and in the order walked.
 
 | Line | Meaning |
 |-|-|
 | `confirm angle NAME` | The station's adjusted place is no further from the rounded known end than 60 times the miss that's allowed (the length ÷ N). Its angle could be out by a degree unnoticed, or on the end mark by anything. **Measure that angle again, or take a closing angle.** |
-
-An angle with no such line can still be out by less: by up to about a degree, or two if its error
-happens to cancel the miss in the rest of the work.
 
 **The adjustment.** Angles share their miss equally, and legs share theirs by length (the compass
 rule).
@@ -113,7 +153,7 @@ rule).
 | Line | Meaning |
 |-|-|
 | `turn NAME SECONDS` | What to add to each angle, if there's a foresight. These remove the `angles` miss. |
-| `leg FROM TO EAST NORTH` | What to add to each leg. These remove the `balanced` miss, or with no foresight the `measured` one. It ends with `reduced D` if the leg has a zenith or the request has a scale. |
+| `leg FROM TO EAST NORTH` | What to add to each leg. These remove the `balanced` miss, or with no foresight the `measured` one. It ends with `reduced D` if the leg has a zenith or the request has a scale, and only then. |
 | `point NAME EAST NORTH` | Each station's adjusted coordinates. The known ends are as you gave them, with any fourth decimal that isn't 0. |
 
 **The suspects.** Each is a measurement that could be the only blunder. The value that `fits` shows
@@ -128,104 +168,113 @@ how far out it would be. It's a guess, so measure again, and don't book it.
 | `also angle NAME booked A`, `also distance FROM TO booked A` or `also zenith FROM TO booked A` | Each other suspect, likeliest first. If the five prove sound, go on to these. |
 | `retake angles`, `distances` or `everything` | No one mistake was found that explains the miss, so start with these. It's `distances` if the angles add up and the position misses by too much both as measured and as balanced. Two bad angles that cancel look the same, so take the angles next. |
 
-Known points, given azimuths and the scale are trusted, and are never suspects. If your second
-measurement agrees with the first, check how you typed those. **A loop closes just as well with the
-wrong scale,** or with none, and then every coordinate but its start is wrong. Only a traverse between
-two different known points checks the scale.
+In a loop with a backsight, the two angles at the start can be taken for each other, so if either is
+named, measure both. Known points, given azimuths and the scale are trusted, and are never suspects.
+If your second measurement agrees with the first, check how you typed those.
 
-**A loop needs its closing angle.** A blunder in the first angle turns the whole loop around its start,
-and it still ends there. So a traverse that has a backsight and no foresight is refused if its first
-and last stations have the same coordinates, whatever their names. One that opens with `bearing`, or
-ends anywhere else, is accepted with no foresight, and is told to `confirm` any angle near its end.
+## How wrong work can still close
+A reply of `closes` means that your measurements agree with each other and with the known points,
+within your tolerance. These mistakes can get past it, so guard against them yourself.
 
-## What's proved, and what's tested
-Proved, for every request that `closes` or `fails`:
-- **The request.** The stations' names, the angles, the distances, the zeniths, the scale, the bearing
-  and the tolerance are the ones on its lines. The traverse starts and ends where its `known` lines
-  say, no other station is a known point, and only the two ends can share a name. A backsight is taken
-  from the first station and a foresight from the last, each to the target on its line. No sight is
-  between known points that round alike. The misses use the ends to the nearest 0.001, with a half
-  going away from zero. Only the first leg can have a bearing, and no tolerance, scale, sight, angle,
-  distance or zenith is ignored.
-- **Loops.** A traverse with a backsight and no foresight is never accepted if its ends round to the
-  same place. Ends that round just 0.001 apart aren't a loop, and can close with any first angle.
-- **The angles to confirm.** A reply that closes with no foresight has a `confirm` line for each
-  station that has an angle and is near the end, in the order walked. There are no others.
-- **The reduced distances.** Each is its own leg's distance × the server's sine of its zenith × the
-  scale, rounded once, with a half going up. That sine is exactly 1 on a level sight. Only a scale
-  over 1 can lengthen a leg by more than that rounding, and one with no zenith and no scale is just
-  rounded. The misses, the verdict, the corrections and the coordinates come from the reduced
-  distances, and from no zenith or scale besides.
-- **The misses.** Each leg's azimuth is the backsight or the bearing, carried through the angles up to
-  that leg. Each station is placed by adding up distance × sine and distance × cosine, in floating
-  point, and rounding once.
-- **The verdict.** A traverse is adjusted if, and only if, its angles as booked and its position
-  after balancing are within its tolerance. With no foresight, it's the position as measured. Angles
-  that are `over` are never balanced. Each `ok` or `over` is true of the miss beside it.
-- **The corrections.** They add up exactly to the misses reported with them, and the corrected angles
-  arrive exactly at the foresight. Up to each station, they add up to its share of the miss, to the
-  nearest 0.1 seconds or 0.001.
-- **The coordinates.** They start and end exactly on the rounded known points, and those two `point`
-  lines give the known points unrounded. Each station moves by just the corrections of the legs
-  before it.
-- **The suspects.** With the value that `fits` in place of that one measurement, and its leg reduced
-  again, no leg would be too long and the traverse would be within its tolerance. A slip that's named
-  would turn that value into the booked one, unreduced. A zenith is named only for swapped digits or a
-  wrong digit, and fits within its range. No angle or leg is listed twice, though a loop's first
-  station can be named once for each of its two angles. Every suspect that's counted is named, in
-  the order that the server scores them, the first five in full and the rest by `also` lines.
-- **The reply's text.** A `closes` or `fails` reply has just the lines above, with those very numbers,
-  and the request's own names and booked values. One that fails has no coordinates. An angle, a
-  zenith, a distance or a coordinate that's copied into a request is read as the same number, unless
-  it's a coordinate beyond 99999999.999 either way.
-- **Sending.** Handling a datagram, even one that's refused, sends at most one back, and only to its
-  sender. That's its reply, or `pad` if the reply would be over three times the request.
+- **A loop whose angles are all turned the wrong way closes, mirrored.** That happens if you book
+  interior angles while walking clockwise. In the example, it would put C 403 out of place.
+- **A loop closes with a mistyped sight point or azimuth, turned as a whole.** That happens if its
+  opening and closing directions share the mistake, or if it has a bearing and no foresight. In the
+  example, `known MAST 1100.000 2500.000` would put C 40 out of place. Nothing checks the coordinates
+  of a loop's start either.
+- **A loop closes with the wrong scale, or with none,** and then every coordinate but its start is
+  wrong. Only a traverse between two different known points checks the scale.
+- **With no foresight, a bad angle can close.** One that has a `confirm` line can be out by anything if
+  it's on the end mark. So can the first angle if the ends round just 0.001 apart, which isn't refused
+  as a loop. An angle with no such line can be out by about a degree, or by two if its error cancels
+  the miss in the rest of the work. Rounding can hide more if the miss that's allowed is only a few
+  thousandths. A closing angle guards against all of these.
+- **A mistake that leaves the miss within your tolerance is spread like any other error.** A zenith near
+  level moves its leg very little, so many blunders in one still close.
+- **A miss that's barely over its limit can pass,** since it's judged after rounding, as its east and
+  north are printed. That's worth up to 0.0007, and rounding fourth decimals can add up to 0.0005 for
+  each leg and 0.0007 for each known end. It matters only if the limit is a few thousandths.
+- **A request that's cut short can be taken for a whole one,** since nothing marks its end. A loop whose
+  last line is cut from `scale 0.9996` to `scale 0.99` still closes.
 
-The compiler also checks that an answer depends on nothing but its request, and can't change the
-measurements. That a `pad` reply is itself at most three times its request is checked on every call.
+## What's proved, and what's only tested
+### What you can rely on
+These are proved for every request that `closes` or `fails`.
 
-The proofs don't say that a request is accepted or answered at all, or that any suspect is found. So
-these are only tested:
-- That each datagram is read whole, and handled just once, with its own sender's address.
-- Splitting a request into words, what number a word stands for, which requests are refused and why,
-  and that none causes a panic.
-- That a zenith's sine is right. It's worked out to 120 bits, and the reduced distances are compared
-  with floats, and with 90-digit arithmetic where they're very nearly a half.
-- That a whole reply has the results that reducing by hand would get, and that a request sent again
-  with a value that `fits` is accepted.
-- That a fourth decimal of 0 changes nothing in a whole reply.
-- That an angle which is out by two degrees or more, in work that otherwise closes, either fails or
-  gets a `confirm` line. Those surveys have 5 to 12 legs, and tolerances from 1:100 to 1:10000.
-- That the longest replies fit in one datagram.
-- That the azimuth from one known point to another is the nearest 0.1 seconds, by all four decimals.
-- That the sines and cosines put the stations where they really are. They're compared with a plain
-  version on simulated surveys, and the places are measured again to get the request's values back.
-- The `miss D ratio 1:N` that's printed after a miss. The verdict doesn't use it.
-- Finding and scoring the suspects. These tests have surveys of 4 to 15 legs that closed until one
-  blunder was made, and in each of them its angle or its leg is found, and so is named. "Shown" below
-  means among the first five. They're run on level ground, and with scales on slopes of up to 10 and
-  up to 45 degrees, each with three decimals and with four. For a bad angle or distance:
-  - On routes that wander, it comes first at least 95% of the time. A bad slope distance does so as a
-    `distance`, though about 1 in 50 is put down to its leg's zenith.
-  - On nearly straight routes, an angle that's out by a degree or more is always shown, and comes
-    first at least 95% of the time. A bad distance there is hard to tell from the other legs, and now
-    and then isn't among the five.
-  - It's still found with a tolerance close to the instrument's noise, and with the strictest ratio
-    that the survey passes. In longer runs of that last kind 2 in 240,000 weren't, and with 50 to
-    300 legs, 11 in 4,000. Another 8 and 25 were missed in replies with more than five suspects.
-    In other runs of 80,000 surveys each, 2 were missed in all on level ground and 8 on slopes, and
-    just as many with four decimals as with three.
-- How often a bad zenith's leg is shown, and comes first, by its zenith or its distance. It's always
-  found, in the same surveys, and these are the least that the tests allow. A zenith near level moves
-  its leg very little, so many blunders in one still close, and others can leave a small miss that
-  several legs could explain.
+- **Work that's outside your tolerance is never adjusted, and work that's within it always is.** The
+  angles are judged as booked, and the position after balancing, or as measured if there's no
+  foresight. Angles that are `over` are never balanced. Each `ok` or `over` is true of the miss beside
+  it.
+- **Your known points never move.** The coordinates start and end exactly on the rounded known points,
+  and those two `point` lines give them unrounded. Each station moves by just the corrections of the
+  legs before it.
+- **The corrections add up exactly to the misses that are reported with them,** and the corrected
+  angles arrive exactly at the foresight. Up to each station, they add up to its share of the miss, to
+  the nearest 0.1 seconds or 0.001.
+- **A suspect is only reported.** It's quoted as you booked it, and a reply that fails has no
+  coordinates. Every suspect that's counted is named, in the order that the server scores them. No
+  angle or leg is listed twice, though a loop's first station has two angles.
+- **The value that `fits` would close the traverse.** With it in place of that one measurement, and its
+  leg reduced again, no leg would be too long and the work would be within your tolerance. A slip
+  that's named would turn that value into the booked one. A zenith is named only for swapped digits or
+  a wrong digit, and fits within its range.
+- **You're told of each angle near an unchecked end.** A reply that closes with no foresight has a
+  `confirm` line for each station that has an angle and is near the end, and for no other. A traverse
+  with a backsight and no foresight is never accepted if its ends round to the same place.
+- **What's checked is what you sent.** The names, measurements, known ends, sights, scale and tolerance
+  are the ones on your lines, and no tolerance, scale, sight or measurement is ignored. A backsight is
+  taken from the first station and a foresight from the last, and never between points that round
+  alike. The ends are rounded as described above, and the route keeps the rules on known points, names
+  and bearings.
+- **Each leg is reduced from its own distance and zenith, and rounded once.** That uses the server's
+  sine, which is exactly 1 on a level sight. Only a scale over 1 can lengthen a leg by more than that
+  rounding, and one with no zenith and no scale is just rounded. No zenith or scale has any other part
+  in the misses, the verdict, the corrections or the coordinates.
+- **The misses come from walking your measurements.** Each leg's azimuth is the backsight or the bearing,
+  carried through the angles up to that leg. Each station is placed by adding up distance × sine and
+  distance × cosine, in floating point, and rounding once.
+- **The reply says what was worked out.** It has just the lines above, with those very numbers and your
+  own names. An angle, a zenith, a distance or a coordinate that you copy from it into a request is
+  read as the same number, unless it's a coordinate beyond 99999999.999 either way.
 
-  | The zenith has | Wandering: shown | first | Nearly straight: shown | first |
-  |-|-|-|-|-|
-  | swapped digits | 99% | 95% | 99% | 85% |
-  | a wrong digit | 99% | 85% | 85% | 50% |
-  | any error up to 10 degrees | 99% | 80% | 75% | 25% |
+It's also proved that handling any datagram sends at most one back, and only to its sender. That's its
+reply, or `pad` if the reply would be over three times the request. That a `pad` is itself small enough
+is checked on every call. The compiler checks that an answer depends on nothing but its request.
 
-- That a bad distance's leg is a suspect at any size and tolerance, in traverses of up to 8 legs that had
-  closed with 0.003 to spare. So is an angle that's out by a degree or more, given a further 1 part
-  in 2,000,000 of the length to spare.
+### Finding the blunder is only tested
+The proofs don't say that any suspect is found. The tests put one blunder into each of thousands of
+made-up surveys of 4 to 15 legs, on level ground and on slopes, with three decimals and with four.
+
+- **The bad angle or leg is named in every one that fails,** even if the tolerance is as strict as the
+  survey could pass. Beyond those tests, a blunder is now and then missed in work that only just closed
+  without it, and more often in a long traverse. Other tests have up to 8 legs, of any size and
+  tolerance. They always find a bad distance if the work had 0.003 to spare, and an angle that's out by
+  a degree or more if it had a further 1 part in 2,000,000 of its length.
+- **On a route that wanders, a bad angle or distance comes first at least 95% of the time.** For an
+  angle, that's if it has swapped digits, or is out by 30 minutes or more. One that's out by one minute
+  comes first about two times in three, which was measured once and has no test. A bad slope distance
+  is now and then put down to its leg's zenith.
+- **On a nearly straight route, a bad distance is hard to tell from the other legs,** and may be in an
+  `also` line. An angle that's out by a degree or more is always among the first five, and comes first
+  at least 95% of the time.
+- **A bad zenith is harder to pick out.** On a route that wanders, its leg is nearly always among the
+  first five, and comes first at least 80% of the time. On a nearly straight one, it's among the first
+  five at least 75% of the time, but may come first only one time in four. Swapped digits do better on
+  both.
+
+### What else is only tested
+The proofs don't say that a request is accepted, or answered at all. The tests check that:
+- Each datagram is read whole, and handled just once, with its own sender's address.
+- A request is split into the right words and numbers, is refused for the right reasons, and never
+  causes a panic.
+- The sines and cosines are right, so that the legs are reduced correctly and the stations are put
+  where they really are. A sight's azimuth is the nearest 0.1 seconds, by all four decimals.
+- The `miss D ratio 1:N` that's printed after a miss is right. The verdict doesn't use it.
+- A whole reply has the results that reducing by hand would get, and a fourth decimal of 0 changes
+  nothing in it.
+- A request that's sent again with a value that `fits` is accepted.
+- An angle that's out by two degrees or more either fails or gets a `confirm` line, in surveys of 5 to
+  12 legs with tolerances from 1:100 to 1:10000.
+- The longest replies fit in one datagram.
+
+To check all of this yourself, run `stet prove --thorough` and `stet test --thorough --scripts`.

@@ -1,5 +1,5 @@
 // Plants blunders in made-up surveys, and sees whether the search finds them, and how it ranks
-// them. README.md quotes the least percentages that these tests allow.
+// them. The percentages in README.md are the least that these tests allow.
 import random
 import ./blunders { Guess, Suspect, suspects }
 import ./closure { position_limit }
