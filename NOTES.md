@@ -26,18 +26,7 @@ None.
 
 ## Other rules
 - A miss that's exactly at its limit passes.
-- A miss is judged after rounding, as its east and north are printed. Places are rounded to 0.001, and
-  azimuths between known points to 0.1 seconds. So a miss that's over its limit by up to 0.0007 can
-  pass, which matters only if the limit is a few thousandths. Rounding fourth decimals can move it
-  further, by up to 0.0005 for each leg and 0.0007 for each known end.
-- Known points that round to the same thousandths are in the same place. So one can't be sighted from
-  the other, and a traverse between them is a loop.
-- An angle is named for being near the end, whether it's sound or not. If the miss that's allowed is
-  only a few thousandths, rounding can let one that isn't named be out by more than two degrees.
-- A known point in mid-traverse is refused, since adjusting would move it. Send two traverses.
-- Suspects that are equally likely come in the order walked, with the angles before the legs.
-- Corrections are rounded as a running total, so each station's shift is the nearest to its exact
-  share, and equal legs can get corrections that differ by one step.
+- Equal legs can get corrections that differ by one step, since it's their running total that's rounded.
 - A number with too many decimals is refused, and never rounded, even if the extra ones are zeros.
 - Distances run from 0.001 to 999999.999, and coordinates to 99999999.999 either way, as they're
   written and before any rounding. A tolerance runs from 0.1 to 3600 seconds, and from 1:1 to 1:1000000.
@@ -47,24 +36,22 @@ None.
   from the top and from the left. Then come a missing tolerance, too few stations, an unknown end, the
   route, the backsight, the foresight, a reduced distance that's too long (at its leg's line, wherever
   the scale comes), and last a loop's want of a foresight.
-- Only the last station may repeat a name, and only the first station's.
 - Apart from the `traverse` line and the order of the stations, lines may come in any order. A second
   tolerance, scale, backsight, foresight or known point of the same name is refused.
 - A line ends with LF or CR LF, and a byte order mark at the start is ignored.
 - A sight whose target could be either a known point's name or an azimuth is the point.
-- An angle or a leg is a suspect at most once, with its likeliest slip. A slip is tried only at the
-  value nearest to what the geometry suggests, and counts for less the worse it fits. So in work that
-  was already near its limit it can come out as `unexplained`. If the work only passed by the rounding
-  of its places or of its angles' corrections, the blunder can be missed.
+- A suspect is given with its likeliest slip. A slip is tried only at the value nearest to what the
+  geometry suggests, and counts for less the worse it fits. So in work that was already near its limit
+  it can come out as `unexplained`.
 - A distance that `fits` can have a fourth decimal only if the booked one has one other than 0. So by
   rule 10, 173.1505 that's booked as 173.1550 isn't named as `swapped-digits`, though its leg is
   still a suspect.
-- If a leg's distance and its zenith are equally likely, the distance is named. A wrong digit in a
-  zenith has to fit more closely than one in a distance, since so many nearly fit by chance.
+- Suspects that are equally likely come in the order walked, with the angles before the legs. If a
+  leg's distance and its zenith are equally likely, the distance is named. A wrong digit in a zenith
+  has to fit more closely than one in a distance, since so many nearly fit by chance.
 - Rule 7 comes before rule 5: a request that's sent again with a value that `fits` can get `pad`
   first, since a reply that closes can be longer than one that fails. And a fourth decimal of 0 counts
   toward a request's size like any other byte, so it can spare a `pad`.
-- The server is for a trusted network, and has no quota for senders. The search grows with the square
+- There's no quota for senders, and under overload datagrams are lost. The search grows with the square
   of the legs, so a 300-leg failure can take 40 ms, or 50 with zeniths, and 100 of those a second keep
   everyone waiting.
-- Under overload, datagrams are lost, as they may be anywhere on the way.
