@@ -61,11 +61,7 @@ fn position_lines(traverse: Traverse, checks: Closure) -> Text {
 fn add_confirm_lines(edit text: Text, request: Request, stations: [Size]) {
   claim text == old text + wording.confirm_lines(request, stations)
 
-  for at, station in stations {
-    invariant text == old text + wording.confirm_lines(request, stations[..at])
-
-    text.add("confirm angle {request.stations[station]}\n")
-  }
+  for station in stations { text.add("confirm angle {request.stations[station]}\n") }
 }
 
 // These lines are most of a reply, so they're added to it in place and not copied there.
